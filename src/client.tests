@@ -1,0 +1,25 @@
+// A client for the tests that run the real main on a simulated network, disk and clock.
+import json
+import server/scenarios { write_bytes }
+import ./samples { plants }
+
+// Sends requests on the named connection, which stays open, and returns the lines that come back.
+pub fn send(connection: Str, requests: [Text]) -> List<Text> {
+  text = requests.map(request => request + "\n").join("")
+  write_bytes(connection, text, 2s).bytes().utf8_lossy().lines().map(line => copy line)
+}
+
+// Sends one request, and returns all that comes back.
+pub fn ask(connection: Str, request: Str) -> Text { send(connection, [request]).join("\n") }
+
+fn call(id: Int, name: Str) -> json.Writer {
+  json.object().put("id", id).put("call", name).put("pedigree", "rye")
+}
+
+pub fn upload(id: Int, text: Str) -> Text {
+  call(id, "upload").put("plants", plants(text)).finish()
+}
+
+pub fn saved(id: Int, revision: Int) -> Text {
+  json.object().put("reply", "saved").put("id", id).put("revision", revision).finish()
+}

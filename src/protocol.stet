@@ -1,0 +1,58 @@
+// The messages on the wire. Each is a JSON object on a line of its own, and README.md lists them.
+import format { Flat }
+import json { Json }
+import ./plant { Name, Plant }
+import ./refusal { Refusal }
+import ./state { Revision }
+
+pub const max_line_size = 4 << 20
+const max_plants_in_change = 10_000
+const max_exact_number = (1 << 53) - 1  // Many JSON readers round a larger one.
+
+// The client gives each call an id, and every reply to that call repeats it.
+pub type CallId = Int where 0 <= it <= max_exact_number
+
+// ## Requests
+
+pub type Request = upload(Change)
+
+Request is Json { tag = :member("call") }
+
+pub type Plants = List<Plant> where 1 <= it.size <= max_plants_in_change
+pub data Change { pedigree: Name, plants: Plants }
+
+data Header is Json { id: CallId }
+data RequestLine is Json { id: CallId, request: Flat<Request> }
+
+// Returns none for a line that no reply could be addressed to.
+pub fn parse_id(line: [u8]) -> CallId? { json.try_decode<Header>(try line.utf8())?.id }
+
+// An unknown field is refused, or a misspelled one would silently make a parent unknown.
+pub fn parse_request(line: [u8]) -> Request fails Refusal {
+  parsed = json.decode_strict<RequestLine>(line) catch problem {
+    fail Refusal { reason: :invalid, detail: problem.public_message() }
+  }
+
+  parsed.request.value
+}
+
+// ## Replies
+
+pub type Reply = saved(AtRevision) | refused(Refusal)
+
+Reply is Json { tag = :member("reply") }
+
+pub data AtRevision { revision: Revision }
+
+data ReplyLine is Json { id: CallId, reply: Flat<Reply> }
+
+pub fn reply_line(id: CallId, take reply: Reply) -> Text {
+  json.encode(ReplyLine { id, reply: Flat(reply) }) + "\n"
+}
+
+// Why the server is closing the connection.
+pub type Closing = not_a_call | line_too_long | idle | server_full | shutting_down
+
+pub fn closing_line(reason: Closing) -> Text {
+  json.object().put("reply", "closing").put("reason", reason.name).finish() + "\n"
+}

@@ -1,0 +1,22 @@
+// Why a call ended without its answer.
+import ./plant { Name }
+
+pub data Refusal { reason: Reason, plants: List<Name>? = none, detail: Text? = none }
+
+pub type Reason =
+  | invalid          // The request is malformed, as `detail` explains.
+  | no_such_plant    // The plant in `plants` isn't in the pedigree.
+  | listed_twice     // The request lists the plant in `plants` more than once.
+  | conflict         // An upload gives the plant in `plants` another origin than it has.
+  | pedigree_full    // The pedigree would have too many plants.
+  | unavailable      // The server is short of memory or disk, and nothing was changed.
+  | outcome_unknown  // The disk failed, and the change may or may not have been saved.
+
+pub fn Refusal.about(reason: Reason, name: Name) -> Refusal { Refusal { reason, plants: [name] } }
+
+pub fn check_listed_once(names: [Name]) fails Refusal {
+  var seen = Set<Name>()
+  for name in names {
+    if not seen.add(name) { fail Refusal.about(:listed_twice, name) }
+  }
+}
