@@ -30,6 +30,14 @@ test "an upload that is refused adds none of its plants" {
   })
 }
 
+test "an upload may list its plants in any order, but can't have a cycle" {
+  with_server(() => {
+    expect ask("tool", upload(1, "C = A x B; B = clone A; A")) == saved(1, 1)
+    expect ask("tool", upload(2, "D = C x E; E = self D"))
+      == `{"reply":"refused","id":2,"reason":"own_ancestor","plants":["D","E"]}`
+  })
+}
+
 test "when two tools upload different origins for a plant at once, one is refused" {
   with_server(() => {
     uploads = [upload(1, "A"), upload(1, "A = self ?")]

@@ -24,6 +24,8 @@ pub data Plant is Json { name: Name, origin: format.Flat<Origin> }
 
 // The known plants that this one came from directly. A clone's source counts as one.
 pub fn Origin.forebears(self) -> List<Name> {
+  claim every name: Name { result.has(name) == @has_forebear(name) }
+
   match self {
     :founder => []
     :cross(cross) => known(cross.seed) + known(cross.pollen)
@@ -34,4 +36,10 @@ pub fn Origin.forebears(self) -> List<Name> {
 
 fn known(parent: Name?) -> List<Name> {
   if parent is some(name) { [name] } else { [] }
+}
+
+pub spec fn Origin.has_forebear(self, name: Name) -> Bool {
+  (self is :cross(cross) and (cross.seed == name or cross.pollen == name))
+    or (self is :selfed(selfed) and selfed.parent == name)
+    or (self is :clone(clone) and clone.source == name)
 }

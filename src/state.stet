@@ -2,6 +2,7 @@
 // refused, so nothing here has to undo its earlier edits.
 import server/saved_state
 import server/store
+import ./lineage
 import ./plant { Name, Origin, Plant }
 import ./refusal { Refusal }
 
@@ -30,17 +31,14 @@ pub fn State.new() -> State { State {} }
 // Adds plants to a pedigree, and creates it if it's new. A plant that is already there has to have
 // the same origin, so that sending an upload again is harmless.
 pub fn State.upload(edit self, pedigree: Name, plants: [Plant]) -> Revision fails Refusal {
-  refusal.check_listed_once(plants.map(plant => plant.name))
+  names = plants.map(plant => plant.name)
+  refusal.check_listed_once(names)
   var revision = @revisions.get(pedigree) else 0
   next_revision = revision + 1
   for Plant { name, origin } in plants {
     if @origin(pedigree, name) is some(recorded) {
       if recorded != origin.value { fail Refusal.about(:conflict, name) }
       continue
-    }
-
-    for forebear in origin.value.forebears() {
-      if not @plants.has((pedigree, forebear)) { fail Refusal.about(:no_such_plant, forebear) }
     }
 
     @plants.insert((pedigree, name), PlantRow { origin: origin.value })
@@ -51,6 +49,7 @@ pub fn State.upload(edit self, pedigree: Name, plants: [Plant]) -> Revision fail
     fail Refusal { reason: :pedigree_full }
   }
 
+  _ = lineage.trace(names, name => @origin(pedigree, name))
   @revisions.put(pedigree, revision)
   revision
 }

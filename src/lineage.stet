@@ -1,0 +1,104 @@
+// Traces some plants back to all that they descend from. Every change is checked by tracing it, and
+// every question begins with a trace.
+import ./plant { Name, Origin }
+import ./refusal { Refusal }
+
+// `rank` is how many plants were traced before this one.
+pub data Traced { origin: Origin, rank: Size }
+
+pub type Lineage { pub readonly plants: Map<Name, Traced> = Map() }
+  claim every _, plant in @plants { plant.rank < @plants.size }
+  // Each plant's forebears are here too, with lower ranks.
+  claim every _, plant in @plants {
+    every name: Name {
+      if plant.origin.has_forebear(name) {
+        @plants.get(name) is some(forebear) and forebear.rank < plant.rank
+      }
+    }
+  }
+
+// Fails if one of these plants or their ancestors isn't recorded, or is its own ancestor.
+pub fn trace(names: [Name], origin_of: pure fn(Name) -> Origin?) -> Lineage fails Refusal {
+  claim if succeeds {
+    every name in names { result.plants.has(name) }
+  }
+
+  claim if succeeds {
+    every name, plant in result.plants { origin_of(name) == plant.origin }
+  }
+
+  var lineage = Lineage {}
+  for at, name in names {
+    invariant every done in names[..at] { lineage.plants.has(done) }
+    invariant every each, plant in lineage.plants { origin_of(each) == plant.origin }
+
+    lineage.add_with_ancestors(name, origin_of)
+  }
+
+  lineage
+}
+
+// A depth-first search that keeps its own stack, since a pedigree can be very deep.
+fn Lineage.add_with_ancestors(edit self, start: Name, origin_of: pure fn(Name) -> Origin?)
+    fails Refusal {
+  proved require every name, plant in @plants { origin_of(name) == plant.origin }
+  claim every name, plant in @plants { origin_of(name) == plant.origin }
+  claim every name, _ in old @plants { @plants.has(name) }
+  claim if succeeds { @plants.has(start) }
+
+  var path = Set<Name>()  // Each is a forebear of the one before.
+  var name = start
+  while not @plants.has(start) {
+    invariant every each, plant in @plants { origin_of(each) == plant.origin }
+    invariant every each, _ in old @plants { @plants.has(each) }
+
+    origin = origin_of(name) else fail Refusal.about(:no_such_plant, name)
+    if origin.forebears().first_where(forebear => not @plants.has(forebear)) is some(next) {
+      path.add(name)
+      if path.has(next) { fail cycle_from(next, path.keys()) }
+      name = next
+    } else {
+      @add(name, origin)
+      if path.is_empty() { continue }
+      name = path.key_at(path.size - 1)
+      path.swap_remove(name)
+    }
+  }
+}
+
+fn Lineage.add(edit self, name: Name, origin: Origin) {
+  proved require every forebear: Name {
+    if origin.has_forebear(forebear) { @plants.has(forebear) }
+  }
+
+  if not @plants.has(name) { @plants[name] = Traced { origin, rank: @plants.size } }
+}
+
+fn cycle_from(first: Name, path: [Name]) -> Refusal {
+  start = path.find(first) else panic("the path has come back to this plant")
+  Refusal { reason: :own_ancestor, plants: copy path[start..] }
+}
+
+// No plant in a lineage is its own ancestor: a line of descent never ends where it began.
+pub proof fn no_plant_is_its_own_ancestor(lineage: Lineage, line: [Name]) {
+  require line.size >= 2, is_line_of_descent(lineage, line)
+  claim line[0] != line[line.size - 1]
+
+  ranks_fall(lineage, line, line.size - 1)
+}
+
+// Whether each of these plants is a forebear of the one before.
+pub spec fn is_line_of_descent(lineage: Lineage, line: [Name]) -> Bool {
+  every i in 1..line.size {
+    lineage.plants.get(line[i - 1]) is some(child) and child.origin.has_forebear(line[i])
+  }
+}
+
+proof fn ranks_fall(lineage: Lineage, line: [Name], steps: Int) {
+  require 1 <= steps < line.size, is_line_of_descent(lineage, line)
+  claim lineage.plants.get(line[0]) is some(first)
+    and lineage.plants.get(line[steps]) is some(last)
+    and last.rank < first.rank
+
+  if steps > 1 { ranks_fall(lineage, line, steps - 1) }
+}
