@@ -20,6 +20,10 @@ pub fn upload(id: Int, text: Str) -> Text {
   call(id, "upload").put("plants", plants(text)).finish()
 }
 
+pub fn correct(id: Int, text: Str) -> Text {
+  call(id, "correct").put("plants", plants(text)).finish()
+}
+
 pub fn saved(id: Int, revision: Int) -> Text {
   json.object().put("reply", "saved").put("id", id).put("revision", revision).finish()
 }

@@ -1,7 +1,7 @@
 // These tests run the real main on a simulated network, disk and clock.
 import tasks
 import server/scenarios { checkpoint, power_loss, send_sigterm, set_disk_fault, start, write_bytes }
-import ./client { ask, saved, send, upload }
+import ./client { ask, correct, saved, send, upload }
 
 with scenarios
 
@@ -53,6 +53,31 @@ test "an upload to a full disk is refused, and works once there's room" {
     expect ask("tool", upload(1, "A")) == `{"reply":"refused","id":1,"reason":"unavailable"}`
     set_disk_fault(:ok)
     expect ask("tool", upload(2, "A = ? x ?")) == saved(2, 1)
+  })
+}
+
+// ## Corrections
+
+test "two corrections that would only make a cycle together aren't both accepted" {
+  with_server(() => {
+    expect ask("owner", upload(1, "A; B")) == saved(1, 1)
+    corrections = [correct(1, "A = self B"), correct(1, "B = clone A")]
+    replies = simulate(only: [], () => tasks.map_index(2, i => ask("tool-{i}", corrections[i])))
+    expect replies.count(reply => reply == saved(1, 2)) == 1
+    expect replies.count(reply => reply.contains(`"reason":"own_ancestor"`)) == 1
+  })
+}
+
+test "whatever fails, a correction happens whole or not at all, and a confirmed one is kept" {
+  with_server(() => {
+    (before, after) = ("A; B = self A", "B; A = self B")
+    expect ask("writer", upload(1, before)) == saved(1, 1)
+    reply = simulate(() => ask("writer", correct(2, after)))
+
+    // An upload is accepted only if it matches what's recorded.
+    was_saved = ask("reader", upload(3, after)) == saved(3, 2)
+    was_dropped = ask("reader", upload(4, before)) == saved(4, 1)
+    expect was_saved or (was_dropped and reply != saved(2, 2))
   })
 }
 

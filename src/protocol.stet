@@ -14,7 +14,7 @@ pub type CallId = Int where 0 <= it <= max_exact_number
 
 // ## Requests
 
-pub type Request = upload(Change)
+pub type Request = upload(Change) | correct(Change)
 
 Request is Json { tag = :member("call") }
 

@@ -4,14 +4,15 @@ import ./plant { Name }
 pub data Refusal { reason: Reason, plants: List<Name>? = none, detail: Text? = none }
 
 pub type Reason =
-  | invalid          // The request is malformed, as `detail` explains.
-  | no_such_plant    // The plant in `plants` isn't in the pedigree.
-  | listed_twice     // The request lists the plant in `plants` more than once.
-  | conflict         // An upload gives the plant in `plants` another origin than it has.
-  | own_ancestor     // Each of `plants` would come from the next, and the last from the first.
-  | pedigree_full    // The pedigree would have too many plants.
-  | unavailable      // The server is short of memory or disk, and nothing was changed.
-  | outcome_unknown  // The disk failed, and the change may or may not have been saved.
+  | invalid           // The request is malformed, as `detail` explains.
+  | no_such_pedigree  // Nothing has been uploaded under that name.
+  | no_such_plant     // The plant in `plants` isn't in the pedigree.
+  | listed_twice      // The request lists the plant in `plants` more than once.
+  | conflict          // An upload gives the plant in `plants` another origin than it has.
+  | own_ancestor      // Each of `plants` would come from the next, and the last from the first.
+  | pedigree_full     // The pedigree would have too many plants.
+  | unavailable       // The server is short of memory or disk, and nothing was changed.
+  | outcome_unknown   // The disk failed, and the change may or may not have been saved.
 
 pub fn Refusal.about(reason: Reason, name: Name) -> Refusal { Refusal { reason, plants: [name] } }
 

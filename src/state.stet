@@ -2,7 +2,7 @@
 // refused, so nothing here has to undo its earlier edits.
 import server/saved_state
 import server/store
-import ./lineage
+import ./lineage { Lineage }
 import ./plant { Name, Origin, Plant }
 import ./refusal { Refusal }
 
@@ -28,30 +28,60 @@ pub const database = saved_state.Database<State>.new()
 
 pub fn State.new() -> State { State {} }
 
-// Adds plants to a pedigree, and creates it if it's new. A plant that is already there has to have
-// the same origin, so that sending an upload again is harmless.
-pub fn State.upload(edit self, pedigree: Name, plants: [Plant]) -> Revision fails Refusal {
-  names = plants.map(plant => plant.name)
-  refusal.check_listed_once(names)
-  var revision = @revisions.get(pedigree) else 0
-  next_revision = revision + 1
-  for Plant { name, origin } in plants {
-    if @origin(pedigree, name) is some(recorded) {
-      if recorded != origin.value { fail Refusal.about(:conflict, name) }
-      continue
-    }
+// ## Changing
 
-    @plants.insert((pedigree, name), PlantRow { origin: origin.value })
-    revision = next_revision
+// Adds plants to a pedigree, and creates it if it's new. A plant that is already there has to have
+// the same origin, so that sending an old upload again can't undo a correction.
+pub fn State.upload(edit self, pedigree: Name, plants: [Plant]) -> Revision fails Refusal {
+  for Plant { name, origin } in plants {
+    if @origin(pedigree, name) is some(recorded) and recorded != origin.value {
+      fail Refusal.about(:conflict, name)
+    }
+  }
+
+  if not @revisions.has(pedigree) { @revisions.insert(pedigree, 0) }
+  @record(pedigree, plants)
+}
+
+// Gives new origins to plants that are already in a pedigree.
+pub fn State.correct(edit self, pedigree: Name, plants: [Plant]) -> Revision fails Refusal {
+  _ = @revision(pedigree)
+  for plant in plants {
+    if not @plants.has((pedigree, plant.name)) { fail Refusal.about(:no_such_plant, plant.name) }
+  }
+
+  @record(pedigree, plants)
+}
+
+// Every change to a plant goes through here.
+fn State.record(edit self, pedigree: Name, plants: [Plant]) -> Revision fails Refusal {
+  refusal.check_listed_once(plants.map(plant => plant.name))
+  changed = plants.filter(plant => @origin(pedigree, plant.name) != plant.origin.value)
+  if changed.is_empty() { return @revision(pedigree) }
+
+  revision = @revision(pedigree) + 1
+  @revisions.put(pedigree, revision)
+  for Plant { name, origin } in changed {
+    @plants.put((pedigree, name), PlantRow { origin: origin.value })
   }
 
   if @plants.count_under(pedigree) > max_plants_in_pedigree {
     fail Refusal { reason: :pedigree_full }
   }
 
-  _ = lineage.trace(names, name => @origin(pedigree, name))
-  @revisions.put(pedigree, revision)
+  // There was no cycle before, so a new one would have to pass through a changed plant.
+  _ = @trace(pedigree, changed.map(plant => plant.name))
   revision
+}
+
+// ## Reading
+
+pub fn State.revision(self, pedigree: Name) -> Revision fails Refusal {
+  @revisions.get(pedigree) else fail Refusal { reason: :no_such_pedigree }
+}
+
+pub fn State.trace(self, pedigree: Name, names: [Name]) -> Lineage fails Refusal {
+  lineage.trace(names, name => @origin(pedigree, name))
 }
 
 fn State.origin(self, pedigree: Name, name: Name) -> Origin? {

@@ -30,6 +30,7 @@ pub fn handle_connection(edit connection: listener.Connection) {
 fn respond(line: [u8]) -> Reply fails Refusal {
   match protocol.parse_request(line) {
     :upload(change) => save(state => state.upload(change.pedigree, change.plants))
+    :correct(change) => save(state => state.correct(change.pedigree, change.plants))
   }
 }
 
