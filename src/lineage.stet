@@ -79,6 +79,24 @@ fn cycle_from(first: Name, path: [Name]) -> Refusal {
   Refusal { reason: :own_ancestor, plants: copy path[start..] }
 }
 
+// The plants by generation, counting back from the youngest. Each comes after its forebears, and
+// otherwise as late as it can, which keeps down the pairs of ancestors that a kinship depends on.
+pub fn Lineage.oldest_first(self) -> List<Name> {
+  var generations_back = List.filled(@plants.size, 0)  // by rank
+  for rank in reverse 0..@plants.size {
+    for name in @plants.value_at(rank).origin.forebears() {
+      forebear = @plants[name].rank
+      generations_back[forebear] = max(generations_back[forebear], generations_back[rank] + 1)
+    }
+  }
+
+  var ranks = List.filled_by(@plants.size, rank => rank)
+  ranks.sort_by_int(rank => -generations_back[rank])
+  ranks.map(rank => copy @plants.key_at(rank))
+}
+
+// ## Proofs
+
 // No plant in a lineage is its own ancestor: a line of descent never ends where it began.
 pub proof fn no_plant_is_its_own_ancestor(lineage: Lineage, line: [Name]) {
   require line.size >= 2, is_line_of_descent(lineage, line)

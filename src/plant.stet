@@ -22,6 +22,14 @@ pub data Clone { source: Name }
 
 pub data Plant is Json { name: Name, origin: format.Flat<Origin> }
 
+pub fn Origin.lacks_parent(self) -> Bool {
+  match self {
+    :founder | :clone(_) => false
+    :cross(cross) => cross.seed is none or cross.pollen is none
+    :selfed(selfed) => selfed.parent is none
+  }
+}
+
 // The known plants that this one came from directly. A clone's source counts as one.
 pub fn Origin.forebears(self) -> List<Name> {
   claim every name: Name { result.has(name) == @has_forebear(name) }

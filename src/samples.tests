@@ -1,5 +1,7 @@
 // A short way to write pedigrees in tests.
 import format { Flat }
+import ./ancestry { Ancestry }
+import ./lineage
 import ./plant { Clone, Cross, Name, Origin, Plant, Selfed }
 
 // Reads plants such as "A; B; C = A x B; D = self C; E = clone D; F = E x ?". A bare name is a
@@ -21,4 +23,9 @@ pub fn plants(text: Str) -> List<Plant> {
 
 fn parent(word: Str) -> Name? {
   if word == "?" { none } else { Name.of(word) }
+}
+
+pub fn ancestry_of(pedigree: Str, names: [Name]) -> Ancestry {
+  origins = Map.of(plants(pedigree), plant => (plant.name, plant.origin.value))
+  Ancestry.of(lineage.trace(names, name => origins.get(name)))
 }
