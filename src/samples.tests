@@ -1,5 +1,6 @@
 // A short way to write pedigrees in tests.
 import format { Flat }
+import random
 import ./ancestry { Ancestry }
 import ./lineage
 import ./plant { Clone, Cross, Name, Origin, Plant, Selfed }
@@ -28,4 +29,24 @@ fn parent(word: Str) -> Name? {
 pub fn ancestry_of(pedigree: Str, names: [Name]) -> Ancestry {
   origins = Map.of(plants(pedigree), plant => (plant.name, plant.origin.value))
   Ancestry.of(lineage.trace(names, name => origins.get(name)))
+}
+
+// The plants P0, P1 and so on, with every kind of origin. Each is listed after its forebears.
+pub fn random_pedigree(seed: u64, size: Size) -> Text {
+  var rng = random.new(seed)
+  List.filled_by(size, number => random_plant(edit rng, number)).join("; ")
+}
+
+pub fn random_plant(edit rng: random.Rng, number: Size) -> Text {
+  if number == 0 { return "P0" }
+  (first, second) = (rng.below(number), rng.below(number))
+  match rng.below(16) {
+    0 | 1 => "P{number}"
+    2 | 3 => "P{number} = self P{first}"
+    4 | 5 => "P{number} = clone P{first}"
+    6 => "P{number} = self ?"
+    7 => "P{number} = P{first} x ?"
+    8 => "P{number} = ? x P{second}"
+    else => "P{number} = P{first} x P{second}"
+  }
 }

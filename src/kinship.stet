@@ -1,0 +1,126 @@
+// Kinship: the chance that a gene copy drawn from each of two individuals is the same ancestral
+// copy.
+import ./ancestry { Ancestry, Individual, Parents, parents_come_first }
+import ./fraction { Fraction, Ratio }
+
+// The textbook definition, which the Calculator is proved to follow.
+pub spec fn defined_kinship(parents: [Parents], a: Individual?, b: Individual?) -> Ratio {
+  decreases 1 + max(a else -1, b else -1)
+
+  (some(x), some(y)) = (a, b) else return Ratio.whole(0)
+  (younger, older) = (max(x, y), min(x, y))
+  own = parents.get(younger) else return Ratio.whole(0)
+  if not own.are_before(younger) { return Ratio.whole(0) }  // An Ancestry rules this out.
+
+  if younger == older {
+    // Half of the time the same copy is drawn twice. Otherwise it's one from each parent.
+    Ratio.whole(1).mean(defined_kinship(parents, own.seed, own.pollen))
+  } else {
+    // The younger one's copy is as likely to have come from one parent as from the other.
+    defined_kinship(parents, own.seed, older).mean(defined_kinship(parents, own.pollen, older))
+  }
+}
+
+pub proof fn is_the_same_in_either_direction(parents: [Parents], a: Individual, b: Individual) {
+  claim defined_kinship(parents, a, b) == defined_kinship(parents, b, a)
+}
+
+pub proof fn is_a_chance(parents: [Parents], a: Individual?, b: Individual?) {
+  spec kinship = defined_kinship(parents, a, b)
+  claim 0 <= kinship.top <= kinship.bottom and kinship.bottom > 0
+}
+
+// A plant and its clone never look less related than 1/2.
+pub proof fn is_at_least_half_with_itself(ancestry: Ancestry, a: Individual) {
+  require a < ancestry.parents.size
+
+  spec kinship = defined_kinship(ancestry.parents, a, a)
+  claim 2 * kinship.top >= kinship.bottom
+
+  is_a_chance(ancestry.parents, ancestry.parents[a].seed, ancestry.parents[a].pollen)
+}
+
+// ## Calculating
+
+// How much work a calculation may still do before it has to let others run. A step is the work of
+// one mean of short fractions.
+pub data Budget { steps: Int }
+
+const bits_per_step = 256
+
+pub fn Budget.is_spent(self) -> Bool { @steps <= 0 }
+
+// Pays for work that takes `steps` if this fraction is short, and more if it's long.
+pub fn Budget.spend(edit self, steps: Int, fraction: Fraction) {
+  @steps -= steps * (1 + fraction.halvings / bits_per_step)
+}
+
+data Pair { younger: Individual, older: Individual } where older <= younger
+
+fn Pair.of(a: Individual, b: Individual) -> Pair { Pair { younger: max(a, b), older: min(a, b) } }
+
+// Works out kinships a little at a time, and remembers those of the ancestors for later questions.
+pub type Calculator {
+  pub readonly parents: List<Parents>,
+  known: Map<Pair, Fraction> = Map(),
+  needed: List<Pair> = [],  // Each is needed for the one before.
+}
+  claim parents_come_first(@parents)
+  claim every pair, kinship in @known {
+    kinship.is_exactly(defined_kinship(@parents, pair.younger, pair.older))
+  }
+
+pub fn Calculator.new(ancestry: Ancestry) -> Calculator {
+  claim result.parents == ancestry.parents
+
+  Calculator { parents: ancestry.parents }
+}
+
+// Returns none if the budget runs out first. Asking again carries on from there.
+pub fn Calculator.kinship(
+  edit self,
+  a: Individual,
+  b: Individual,
+  edit budget: Budget,
+) -> Fraction? {
+  claim if result is some(kinship) { kinship.is_exactly(defined_kinship(@parents, a, b)) }
+  claim if result is none { budget.is_spent() }
+  claim @parents == old @parents
+
+  while not budget.is_spent() {
+    pair = @needed.last() else Pair.of(a, b)
+    (first, second) = @halves(pair) catch missing {
+      @needed.push(missing)
+      budget.steps -= 1
+      continue
+    }
+
+    budget.spend(1, if first.halvings > second.halvings { first } else { second })
+    kinship = first.mean(second)
+
+    // The pair that was asked about isn't remembered, since a search asks about millions, once
+    // each.
+    if @needed.pop() is none { return kinship }
+    @known[pair] = kinship
+  }
+
+  none
+}
+
+// The two chances whose mean is this pair's kinship. Fails with a pair that's needed first.
+fn Calculator.halves(self, pair: Pair) -> (Fraction, Fraction) fails Pair {
+  Parents { seed, pollen } = @parents[pair.younger]
+  if pair.younger == pair.older {
+    (Fraction.whole(1), @recall(seed, pollen))
+  } else {
+    (@recall(seed, pair.older), @recall(pollen, pair.older))
+  }
+}
+
+fn Calculator.recall(self, a: Individual?, b: Individual?) -> Fraction fails Pair {
+  claim if succeeds { result.is_exactly(defined_kinship(@parents, a, b)) }
+
+  (some(x), some(y)) = (a, b) else return Fraction.whole(0)
+  pair = Pair.of(x, y)
+  @known.get(pair) else fail pair
+}
