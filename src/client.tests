@@ -24,6 +24,10 @@ pub fn correct(id: Int, text: Str) -> Text {
   call(id, "correct").put("plants", plants(text)).finish()
 }
 
+pub fn kinship(id: Int, a: Str, b: Str) -> Text {
+  call(id, "kinship").put("a", a).put("b", b).finish()
+}
+
 pub fn saved(id: Int, revision: Int) -> Text {
   json.object().put("reply", "saved").put("id", id).put("revision", revision).finish()
 }

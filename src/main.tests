@@ -1,7 +1,7 @@
 // These tests run the real main on a simulated network, disk and clock.
 import tasks
 import server/scenarios { checkpoint, power_loss, send_sigterm, set_disk_fault, start, write_bytes }
-import ./client { ask, correct, saved, send, upload }
+import ./client { ask, correct, kinship, saved, send, upload }
 
 with scenarios
 
@@ -78,6 +78,39 @@ test "whatever fails, a correction happens whole or not at all, and a confirmed 
     was_saved = ask("reader", upload(3, after)) == saved(3, 2)
     was_dropped = ask("reader", upload(4, before)) == saved(4, 1)
     expect was_saved or (was_dropped and reply != saved(2, 2))
+  })
+}
+
+// ## Kinship
+
+test "a kinship names the plants with unknown parents, until they're corrected" {
+  with_server(() => {
+    expect ask("owner", upload(1, "A; B; C = A x B; D = A x ?; E = self D")) == saved(1, 1)
+    expect ask("tool", kinship(2, "C", "E"))
+      == `{"reply":"kinship","id":2,"kinship":"1/8","unknown_parents":["D"],"revision":1}`
+    expect ask("owner", correct(3, "D = A x B")) == saved(3, 2)
+    expect ask("tool", kinship(4, "C", "E"))
+      == `{"reply":"kinship","id":4,"kinship":"1/4","unknown_parents":[],"revision":2}`
+  })
+}
+
+test "a refused correction leaves the answers as they were" {
+  with_server(() => {
+    expect ask("tool", upload(1, "A; B; C = A x B")) == saved(1, 1)
+    before = ask("tool", kinship(2, "A", "C"))
+    expect ask("tool", correct(3, "B = clone A; A = self C"))
+      == `{"reply":"refused","id":3,"reason":"own_ancestor","plants":["A","C"]}`
+    expect ask("tool", kinship(2, "A", "C")) == before
+  })
+}
+
+test "a question about a missing pedigree or plant is refused" {
+  with_server(() => {
+    expect ask("tool", kinship(1, "A", "Z"))
+      == `{"reply":"refused","id":1,"reason":"no_such_pedigree"}`
+    expect ask("tool", upload(2, "A")) == saved(2, 1)
+    expect ask("tool", kinship(3, "A", "Z"))
+      == `{"reply":"refused","id":3,"reason":"no_such_plant","plants":["Z"]}`
   })
 }
 

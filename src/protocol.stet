@@ -14,12 +14,13 @@ pub type CallId = Int where 0 <= it <= max_exact_number
 
 // ## Requests
 
-pub type Request = upload(Change) | correct(Change)
+pub type Request = upload(Change) | correct(Change) | kinship(KinshipQuestion)
 
 Request is Json { tag = :member("call") }
 
 pub type Plants = List<Plant> where 1 <= it.size <= max_plants_in_change
 pub data Change { pedigree: Name, plants: Plants }
+pub data KinshipQuestion { pedigree: Name, a: Name, b: Name }
 
 data Header is Json { id: CallId }
 data RequestLine is Json { id: CallId, request: Flat<Request> }
@@ -38,11 +39,12 @@ pub fn parse_request(line: [u8]) -> Request fails Refusal {
 
 // ## Replies
 
-pub type Reply = saved(AtRevision) | refused(Refusal)
+pub type Reply = saved(AtRevision) | kinship(KinshipAnswer) | refused(Refusal)
 
 Reply is Json { tag = :member("reply") }
 
 pub data AtRevision { revision: Revision }
+pub data KinshipAnswer { kinship: Text, unknown_parents: List<Name>, revision: Revision }
 
 data ReplyLine is Json { id: CallId, reply: Flat<Reply> }
 

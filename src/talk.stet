@@ -3,6 +3,7 @@ import error
 import net
 import server/listener
 import server/rules
+import ./calls
 import ./protocol { Reply }
 import ./refusal { Refusal }
 import ./state { database, Revision, State }
@@ -31,6 +32,7 @@ fn respond(line: [u8]) -> Reply fails Refusal {
   match protocol.parse_request(line) {
     :upload(change) => save(state => state.upload(change.pedigree, change.plants))
     :correct(change) => save(state => state.correct(change.pedigree, change.plants))
+    :kinship(question) => calls.answer_kinship(question)
   }
 }
 
