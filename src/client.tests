@@ -12,6 +12,15 @@ pub fn send(connection: Str, requests: [Text]) -> List<Text> {
 // Sends one request, and returns all that comes back.
 pub fn ask(connection: Str, request: Str) -> Text { send(connection, [request]).join("\n") }
 
+// Each reply's id and kind, and its reason if it has one, as in "1 saved" or "2 refused invalid".
+pub fn outline(replies: [Text]) -> List<Text> {
+  replies.map(line => {
+    reply = json.parse(line)
+    summary = "{reply.at("id").int()} {reply.at("reply").text()}"
+    if reply.at("reason").opt_text() is some(reason) { "{summary} {reason}" } else { summary }
+  })
+}
+
 fn call(id: Int, name: Str) -> json.Writer {
   json.object().put("id", id).put("call", name).put("pedigree", "rye")
 }
@@ -27,6 +36,8 @@ pub fn correct(id: Int, text: Str) -> Text {
 pub fn kinship(id: Int, a: Str, b: Str) -> Text {
   call(id, "kinship").put("a", a).put("b", b).finish()
 }
+
+pub fn cancel(id: Int) -> Text { json.object().put("id", id).put("call", "cancel").finish() }
 
 pub fn saved(id: Int, revision: Int) -> Text {
   json.object().put("reply", "saved").put("id", id).put("revision", revision).finish()

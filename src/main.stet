@@ -1,4 +1,4 @@
-// pedigree --port N [--data DIR]
+// pedigree --port N [--data DIR] [--call-memory MIB]
 //
 // Answers questions about kinship in breeding pedigrees. README.md describes the protocol.
 import cli
@@ -10,18 +10,22 @@ import server/saved_state
 import ./state { database }
 import ./talk
 
+type Mebibytes = Int where 1 <= it <= 1 << 20
+
 data Options is cli.Cli {
-  port: net.Port,   // where to listen, on this machine
-  data: cli.File?,  // the folder that holds the pedigrees (data by default)
+  port: net.Port,                 // where to listen, on this machine
+  data: cli.File?,                // the folder that holds the pedigrees (data by default)
+  call_memory: Mebibytes = 1024,  // the most memory that one call may use, in MiB
 }
 
 fn serve(options: Options) {
+  call_limits = tasks.Limits { memory: options.call_memory << 20 }
   has_listened = listener.serve(
     "127.0.0.1",
     options.port,
     talk.options,
     port => Console.line("listening on 127.0.0.1:{port}"),
-    connection => talk.handle_connection(edit connection),
+    connection => talk.handle_connection(edit connection, call_limits),
     talk.send_goodbye,
   )
   if not has_listened { tasks.quit(1) }

@@ -1,7 +1,9 @@
 // These tests run the real main on a simulated network, disk and clock.
+import sim
 import tasks
 import server/scenarios { checkpoint, power_loss, send_sigterm, set_disk_fault, start, write_bytes }
-import ./client { ask, correct, kinship, saved, send, upload }
+import ./client { ask, correct, kinship, outline, saved, send, upload }
+import ./samples { closed_population }
 
 with scenarios
 
@@ -114,7 +116,58 @@ test "a question about a missing pedigree or plant is refused" {
   })
 }
 
+// ## Many calls at once
+
+fn upload_population() {
+  expect ask("owner", upload(1, closed_population(30, 30))) == saved(1, 1)
+}
+
+fn slow_question(id: Int) -> Text { kinship(id, "G30.0", "G30.1") }
+
+fn quick_question(id: Int) -> Text { kinship(id, "G1.0", "G1.1") }
+
+test "a call sees the changes that were sent ahead of it" {
+  with_server(() => {
+    replies = send("tool", [upload(1, "A; B"), correct(2, "B = clone A"), kinship(3, "A", "B")])
+    expect outline(replies) == ["1 saved", "2 saved", "3 kinship"]
+    expect replies[2].contains(`"kinship":"1/2"`)
+  })
+}
+
+test "a quick question passes a slow one" {
+  with_server(() => {
+    upload_population()
+    expect outline(send("tool", [slow_question(1), quick_question(2)]))
+      == ["2 kinship", "1 kinship"]
+  })
+}
+
+test "a canceled call ends, and frees its id" {
+  with_server(() => {
+    upload_population()
+    expect send("tool", [slow_question(1), client.cancel(1)]) == [`{"reply":"canceled","id":1}`]
+    expect outline(send("tool", [client.cancel(1), quick_question(1)])) == ["1 kinship"]
+  })
+}
+
+test "a call that needs too much memory is refused, and the others carry on" {
+  sim.allow_panics(1)
+  scenarios.run(main, settings: ["--port", "8090", "--call-memory", "1"], () => {
+    expect ask("owner", upload(1, closed_population(100, 30))) == saved(1, 1)
+    expect outline(send("tool", [slow_question(1)])) == ["1 refused too_large"]
+    expect outline(send("tool", [quick_question(2)])) == ["2 kinship"]
+  })
+}
+
 // ## Connections
+
+test "using the id of an open call closes the connection" {
+  with_server(() => {
+    upload_population()
+    second = each(quick_question(1), `{"id":1,"call":"nonsense"}`)
+    expect send("tool", [slow_question(1), second]) == [`{"reply":"closing","reason":"id_in_use"}`]
+  })
+}
 
 test "a line that isn't a call closes the connection, and the lines after it aren't run" {
   with_server(() => {

@@ -14,13 +14,16 @@ pub type CallId = Int where 0 <= it <= max_exact_number
 
 // ## Requests
 
-pub type Request = upload(Change) | correct(Change) | kinship(KinshipQuestion)
+pub type Request = upload(Change) | correct(Change) | kinship(KinshipQuestion) | cancel
 
 Request is Json { tag = :member("call") }
 
 pub type Plants = List<Plant> where 1 <= it.size <= max_plants_in_change
 pub data Change { pedigree: Name, plants: Plants }
 pub data KinshipQuestion { pedigree: Name, a: Name, b: Name }
+
+// A request that stays open while later ones are read.
+pub type Question = kinship(KinshipQuestion)
 
 data Header is Json { id: CallId }
 data RequestLine is Json { id: CallId, request: Flat<Request> }
@@ -39,7 +42,7 @@ pub fn parse_request(line: [u8]) -> Request fails Refusal {
 
 // ## Replies
 
-pub type Reply = saved(AtRevision) | kinship(KinshipAnswer) | refused(Refusal)
+pub type Reply = saved(AtRevision) | kinship(KinshipAnswer) | canceled | refused(Refusal)
 
 Reply is Json { tag = :member("reply") }
 
@@ -53,7 +56,7 @@ pub fn reply_line(id: CallId, take reply: Reply) -> Text {
 }
 
 // Why the server is closing the connection.
-pub type Closing = not_a_call | line_too_long | idle | server_full | shutting_down
+pub type Closing = not_a_call | id_in_use | line_too_long | idle | server_full | shutting_down
 
 pub fn closing_line(reason: Closing) -> Text {
   json.object().put("reply", "closing").put("reason", reason.name).finish() + "\n"

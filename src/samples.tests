@@ -50,3 +50,18 @@ pub fn random_plant(edit rng: random.Rng, number: Size) -> Text {
     else => "P{number} = P{first} x P{second}"
   }
 }
+
+// Generations of `width` plants named G0.0, G0.1 and so on, each bred at random from the one
+// before.
+pub fn closed_population(width: Size, generations: Size) -> Text {
+  var rng = random.new(1), entries = List.filled_by(width, i => "G0.{i}")
+  for parents in 0..generations {
+    for i in 0..width {
+      entries.push(
+        "G{parents + 1}.{i} = G{parents}.{rng.below(width)} x G{parents}.{rng.below(width)}"
+      )
+    }
+  }
+
+  entries.join("; ")
+}

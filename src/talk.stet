@@ -1,11 +1,13 @@
 // Handles one connection. A change gets its reply only once it's on disk.
 import error
 import net
+import tasks
 import server/listener
 import server/rules
 import ./calls
-import ./protocol { Reply }
+import ./protocol { CallId }
 import ./refusal { Refusal }
+import ./session { Session }
 import ./state { database, Revision, State }
 
 pub const options: listener.Options = listener.Options {
@@ -16,27 +18,91 @@ pub const options: listener.Options = listener.Options {
   memory_per_connection: 4 * protocol.max_line_size,
 }
 
-pub fn handle_connection(edit connection: listener.Connection) {
+// The client broke the protocol, so its later lines mustn't run as calls.
+data Violation { reason: protocol.Closing }
+
+pub fn handle_connection(edit connection: listener.Connection, call_limits: tasks.Limits) {
+  with Session = session.new() {
+    tasks.cancel_when(() => converse(edit connection), () => calls.answer_all(call_limits))
+  }
+}
+
+fn converse(edit connection: listener.Connection) {
   loop {
-    connection.mark_idle()  // A shutdown doesn't wait for a connection that is between requests.
-    line = connection.read_line(protocol.max_line_size)
-
-    // The client may be speaking another protocol, so its later lines mustn't run as calls.
-    id = protocol.parse_id(line) else return connection.send(protocol.closing_line(:not_a_call))
-    reply = respond(line) catch refusal { Reply.refused(refusal) }
-    connection.send(protocol.reply_line(id, reply))
+    line = next_line(edit connection) catch :closed { return finish_open_calls(edit connection) }
+    handle_line(line) catch violation {
+      Session.post(protocol.closing_line(violation.reason))
+      return send_output(edit connection)
+    }
   }
 }
 
-fn respond(line: [u8]) -> Reply fails Refusal {
-  match protocol.parse_request(line) {
-    :upload(change) => save(state => state.upload(change.pedigree, change.plants))
-    :correct(change) => save(state => state.correct(change.pedigree, change.plants))
-    :kinship(question) => calls.answer_kinship(question)
+// Waits for the client's next line, and meanwhile sends replies as they're posted.
+fn next_line(edit connection: listener.Connection) -> List<u8> {
+  silent_since = Clock.monotonic()
+  loop {
+    send_output(edit connection)
+
+    // The listener counts from the last input, but a client that's waiting for a reply isn't idle.
+    silence = Clock.monotonic() - silent_since
+    connection.idle_timeout = if Session.has_open_calls() {
+      forever
+    } else {
+      silence + options.idle_timeout
+    }
+
+    return connection.read_line_or(
+      protocol.max_line_size,
+      Session.signals().output_posted,
+      () => Session.has_output(),
+    ) else continue
   }
 }
 
-fn save(apply: pure fn(edit State) -> Revision fails Refusal uses nothing) -> Reply fails Refusal {
+// A client may close its sending side, and still read the replies.
+fn finish_open_calls(edit connection: listener.Connection) {
+  while Session.has_open_calls() or Session.has_output() {
+    _ = connection.wait_for(Session.signals().output_posted, forever, () => Session.has_output())
+    send_output(edit connection)
+  }
+}
+
+fn send_output(edit connection: listener.Connection) {
+  // The client may be sending a large change, and not read until that has gone.
+  connection.send_while_reading(Session.take_output(), protocol.max_line_size)
+  connection.mark_idle()  // A shutdown doesn't wait for open calls, which can be asked again.
+}
+
+fn handle_line(line: [u8]) fails Violation {
+  id = protocol.parse_id(line) else fail Violation { reason: :not_a_call }
+  handle_request(id, protocol.parse_request(line)) catch Refusal(refusal) {
+    check_id_is_free(id)
+    Session.post(protocol.reply_line(id, :refused(refusal)))
+  }
+}
+
+// A change is saved before the next line is read, so every call sees the changes sent before it.
+fn handle_request(id: CallId, take request: protocol.Request) fails Refusal | Violation {
+  if request is not :cancel { check_id_is_free(id) }
+  match take request {
+    :upload(change) => save(id, state => state.upload(change.pedigree, change.plants))
+    :correct(change) => save(id, state => state.correct(change.pedigree, change.plants))
+    :kinship(question) => open(id, :kinship(question))
+    :cancel => Session.cancel(id)
+  }
+}
+
+// A refusal with this id would look like the end of the call that already has it.
+fn check_id_is_free(id: CallId) fails Violation {
+  if Session.is_open(id) { fail Violation { reason: :id_in_use } }
+}
+
+fn open(id: CallId, take question: protocol.Question) fails Refusal {
+  if not Session.open(session.Call { id, question }) { fail Refusal { reason: :too_many_calls } }
+}
+
+fn save(id: CallId, apply: pure fn(edit State) -> Revision fails Refusal uses nothing)
+    fails Refusal {
   revision = database.change(
     rules.no_caller(),
     (state, _) => apply(edit state),
@@ -45,7 +111,7 @@ fn save(apply: pure fn(edit State) -> Revision fails Refusal uses nothing) -> Re
     fail Refusal { reason: if failure.had_no_effect() { :unavailable } else { :outcome_unknown } }
   }
 
-  :saved(protocol.AtRevision { revision })
+  Session.post(protocol.reply_line(id, :saved(protocol.AtRevision { revision })))
 }
 
 pub fn send_goodbye(socket: net.Conn, reason: listener.EndReason) {

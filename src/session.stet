@@ -1,0 +1,95 @@
+// What a connection shares with the calls that are open on it. Only the connection's own task
+// writes to the socket, so every reply goes through the outbox here, and is sent in the order it's
+// posted.
+must only panic explicitly
+
+import tasks { Notify }
+import ./protocol { CallId, Question }
+
+pub const max_open_questions = 256
+
+pub shared port Session = SessionState {
+  open,
+  next_to_start,
+  cancel,
+  close,
+  is_open,
+  has_open_calls,
+  is_canceled,
+  post,
+  has_output,
+  take_output,
+  signals,
+}
+
+pub data Call { id: CallId, question: Question }
+
+pub data Signals {
+  call_opened: Notify,
+  call_changed: Notify,  // Each call waits on the key that its id derives from this.
+  output_posted: Notify,
+}
+
+data OpenCall { is_canceled: Bool = false }
+
+pub type SessionState {
+  calls: Map<CallId, OpenCall> = Map(),
+  unstarted: Deque<Call> = Deque(),
+  outbox: Text = "",
+  keys: Signals,
+}
+
+pub fn new() -> SessionState {
+  keys = Signals {
+    call_opened: Notify.new(),
+    call_changed: Notify.new(),
+    output_posted: Notify.new(),
+  }
+
+  SessionState { keys }
+}
+
+fn SessionState.signals(self) -> Signals { @keys }
+
+// ## Calls
+
+// Returns false if too many calls are open.
+fn SessionState.open(edit self, take call: Call) -> Bool {
+  if @calls.size >= max_open_questions { return false }
+  @calls[call.id] = OpenCall {}
+  @unstarted.push_back(call)
+  @keys.call_opened.wake_all()
+  true
+}
+
+fn SessionState.next_to_start(edit self) -> Call? { @unstarted.pop_front() }
+
+// The call may have ended while the request was on its way, so an unknown id isn't an error.
+fn SessionState.cancel(edit self, id: CallId) {
+  edit call = @calls.get(id) else return
+  call.is_canceled = true
+  @keys.call_changed.derive(id).wake_all()
+}
+
+// The id is free again by the time the client reads the last line.
+fn SessionState.close(edit self, id: CallId, last_line: Str) {
+  @calls.swap_remove(id)
+  @post(last_line)
+}
+
+fn SessionState.is_open(self, id: CallId) -> Bool { @calls.has(id) }
+
+fn SessionState.has_open_calls(self) -> Bool { not @calls.is_empty() }
+
+fn SessionState.is_canceled(self, id: CallId) -> Bool { @calls.get(id)?.is_canceled == true }
+
+// ## The outbox
+
+fn SessionState.post(edit self, lines: Str) {
+  @outbox.add(lines)
+  @keys.output_posted.wake_all()
+}
+
+fn SessionState.has_output(self) -> Bool { not @outbox.is_empty() }
+
+fn SessionState.take_output(edit self) -> Text { replace(edit @outbox, "") }

@@ -1,0 +1,21 @@
+// Shares the core among long calculations. They run in short turns, and only one in each lane is
+// ready to run at a time. So however many there are, anything else waits for only a turn or two.
+import tasks
+import server/slots
+import ./kinship { Budget }
+
+const steps_per_turn = 2_000  // well under a millisecond
+
+pub type Lane = questions
+
+// The call was canceled, or its connection has ended.
+pub data Canceled {}
+
+pub fn budget() -> Budget { Budget { steps: steps_per_turn } }
+
+// Waits in line, and returns how much the caller may do before it has to wait again.
+pub fn wait(lane: Lane) -> Budget fails Canceled {
+  woke = slots.run_when_free(lane.name, () => 1, forever, () => tasks.sleep(0s))
+  if woke != :woke { fail Canceled {} }
+  budget()
+}
