@@ -1,13 +1,16 @@
 // Answers the calls that ask about a pedigree, each in a task of its own.
-import cores
 import tasks
-import ./ancestry { Ancestry }
 import ./kinship { Calculator }
-import ./protocol { CallId, KinshipAnswer, KinshipQuestion, Reply }
+import ./protocol {
+  CallId, KinshipAnswer, KinshipQuestion, Pair, Reply, SearchProgress, SearchQuestion,
+}
 import ./refusal { Refusal }
+import ./search { Search }
 import ./session { Call, Session }
-import ./state { database }
+import ./snapshot { Snapshot }
 import ./turns { Canceled }
+
+const steps_to_write_pair = 10
 
 // Answers the session's calls as they're opened, until it's canceled.
 pub fn answer_all(limits: tasks.Limits) {
@@ -49,25 +52,52 @@ fn reply_to_stop(stop: tasks.StopReport) -> Reply {
 fn answer(call: Call) -> Reply {
   match call.question {
     :kinship(question) => answer_kinship(question)
+    :search(question) => stream_pairs(call.id, question)
   }
 }
 
 fn answer_kinship(question: KinshipQuestion) -> Reply {
-  state = database.state()
-  revision = state.revision(question.pedigree)
-  ancestry = cores.compute(() => {
-    Frozen.of(Ancestry.of(state.trace(question.pedigree, [question.a, question.b])))
-  }) else fail Canceled {}
-
+  snapshot = Snapshot.of(question.pedigree, [question.a, question.b])
+  ancestry = snapshot.ancestry
   (a, b) = (ancestry.plants[question.a].individual, ancestry.plants[question.b].individual)
   unknown_parents = ancestry.plants_with_unknown_parents()
   var calculator = Calculator(ancestry)
   var budget = turns.budget()  // Most questions need only this turn, which they don't wait for.
   loop {
     if calculator.kinship(a, b, edit budget) is some(kinship) {
-      return :kinship(KinshipAnswer { kinship: "{kinship}", unknown_parents, revision })
+      return :kinship(KinshipAnswer {
+        kinship: "{kinship}",
+        unknown_parents,
+        revision: snapshot.revision,
+      })
     }
 
-    budget = turns.wait(:questions)
+    budget = turns.wait(:kinships)
   }
+}
+
+fn stream_pairs(id: CallId, question: SearchQuestion) -> Reply {
+  names = question.candidates.map(candidate => candidate.name)
+  refusal.check_listed_once(names)
+  snapshot = Snapshot.of(question.pedigree, names)
+  var search = Search(snapshot.ancestry, question.candidates, question.below), pairs = 0
+  while not search.is_finished() {
+    if not Session.signals().output_taken.wait_until(() => Session.has_room()) { fail Canceled {} }
+    lines = find_pairs(id, edit search)
+    if not lines.is_empty() { Session.post(lines.join("")) }
+    pairs += lines.size
+  }
+
+  :done(SearchProgress { pairs, revision: snapshot.revision })
+}
+
+// Waits for a turn, and returns a line for each pair that's found in it.
+fn find_pairs(id: CallId, edit search: Search) -> List<Text> {
+  var budget = turns.wait(:searches), lines = List<Text>()
+  while search.next(edit budget) is some(suggestion) {
+    budget.spend(steps_to_write_pair, suggestion.kinship)
+    lines.push(protocol.reply_line(id, :pair(Pair.of(suggestion))))
+  }
+
+  lines
 }

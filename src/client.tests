@@ -1,7 +1,9 @@
 // A client for the tests that run the real main on a simulated network, disk and clock.
 import json
 import server/scenarios { write_bytes }
+import ./plant { Name }
 import ./samples { plants }
+import ./search as searches { Candidate, Points }
 
 // Sends requests on the named connection, which stays open, and returns the lines that come back.
 pub fn send(connection: Str, requests: [Text]) -> List<Text> {
@@ -35,6 +37,16 @@ pub fn correct(id: Int, text: Str) -> Text {
 
 pub fn kinship(id: Int, a: Str, b: Str) -> Text {
   call(id, "kinship").put("a", a).put("b", b).finish()
+}
+
+// The candidates are scored from the last one up, so the first is the best.
+pub fn search(id: Int, names: [Name], below: Str) -> Text {
+  candidates = List.filled_by(names.size, at => Candidate {
+    name: names[at],
+    score: Points(1) * (names.size - at),
+  })
+
+  call(id, "search").put("candidates", candidates).put("below", below).finish()
 }
 
 pub fn cancel(id: Int) -> Text { json.object().put("id", id).put("call", "cancel").finish() }

@@ -2,7 +2,8 @@
 import sim
 import tasks
 import server/scenarios { checkpoint, power_loss, send_sigterm, set_disk_fault, start, write_bytes }
-import ./client { ask, correct, kinship, outline, saved, send, upload }
+import ./client { ask, correct, kinship, outline, saved, search, send, upload }
+import ./plant { Name }
 import ./samples { closed_population }
 
 with scenarios
@@ -116,6 +117,36 @@ test "a question about a missing pedigree or plant is refused" {
   })
 }
 
+// ## Searches
+
+const nursery = "A; B; C; Sister = A x B; Brother = A x B; Open = A x ?; Tiller = clone Sister"
+
+test "a search streams its pairs, best first, and then says that it's done" {
+  with_server(() => {
+    expect ask("tool", upload(1, nursery)) == saved(1, 1)
+    expect send("tool", [search(2, ["Tiller", "Sister", "Brother", "Open"], "0.25")]) == [
+      `{"reply":"pair","id":2,"a":"Tiller","b":"Open","score":5.000000,"kinship":"1/8","has_unknown_parents":true}`,
+      `{"reply":"pair","id":2,"a":"Brother","b":"Open","score":3.000000,"kinship":"1/8","has_unknown_parents":true}`,
+      `{"reply":"done","id":2,"pairs":2,"revision":1}`,
+    ]
+  })
+}
+
+test "a search may have too few candidates for a pair, but not bad ones or a bad limit" {
+  with_server(() => {
+    expect ask("tool", upload(1, nursery)) == saved(1, 1)
+    for (request, reply) in [
+      (search(2, [], "1"), "2 done"),
+      (search(3, ["A"], "1"), "3 done"),
+      (search(4, ["A", "B", "A"], "1"), "4 refused listed_twice"),
+      (search(5, ["A", "Z"], "1"), "5 refused no_such_plant"),
+      (search(6, ["A", "B"], "12.5"), "6 refused invalid"),
+    ] {
+      expect outline(send("tool", [request])) == [reply]
+    }
+  })
+}
+
 // ## Many calls at once
 
 fn upload_population() {
@@ -125,6 +156,10 @@ fn upload_population() {
 fn slow_question(id: Int) -> Text { kinship(id, "G30.0", "G30.1") }
 
 fn quick_question(id: Int) -> Text { kinship(id, "G1.0", "G1.1") }
+
+fn slow_search(id: Int, below: Str) -> Text {
+  search(id, List<Name>.filled_by(30, i => "G30.{i}"), below)
+}
 
 test "a call sees the changes that were sent ahead of it" {
   with_server(() => {
@@ -139,6 +174,16 @@ test "a quick question passes a slow one" {
     upload_population()
     expect outline(send("tool", [slow_question(1), quick_question(2)]))
       == ["2 kinship", "1 kinship"]
+  })
+}
+
+test "a quick question passes as many searches as a connection may have" {
+  with_server(() => {
+    upload_population()
+    searches = List.filled_by(17, id => slow_search(id, "0"))
+    replies = outline(send("tool", searches + [quick_question(17)]))
+    expect replies[..2] == ["16 refused too_many_calls", "17 kinship"]
+    expect replies[2..].sorted() == List.filled_by(16, id => "{id} done").sorted()
   })
 }
 

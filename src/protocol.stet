@@ -1,12 +1,15 @@
 // The messages on the wire. Each is a JSON object on a line of its own, and README.md lists them.
 import format { Flat }
 import json { Json }
+import ./limit { Limit }
 import ./plant { Name, Plant }
 import ./refusal { Refusal }
+import ./search { Candidate, Points, Suggestion }
 import ./state { Revision }
 
 pub const max_line_size = 4 << 20
 const max_plants_in_change = 10_000
+const max_candidates = 10_000
 const max_exact_number = (1 << 53) - 1  // Many JSON readers round a larger one.
 
 // The client gives each call an id, and every reply to that call repeats it.
@@ -14,7 +17,12 @@ pub type CallId = Int where 0 <= it <= max_exact_number
 
 // ## Requests
 
-pub type Request = upload(Change) | correct(Change) | kinship(KinshipQuestion) | cancel
+pub type Request =
+  | upload(Change)
+  | correct(Change)
+  | kinship(KinshipQuestion)
+  | search(SearchQuestion)
+  | cancel
 
 Request is Json { tag = :member("call") }
 
@@ -22,8 +30,11 @@ pub type Plants = List<Plant> where 1 <= it.size <= max_plants_in_change
 pub data Change { pedigree: Name, plants: Plants }
 pub data KinshipQuestion { pedigree: Name, a: Name, b: Name }
 
+pub type Candidates = List<Candidate> where it.size <= max_candidates
+pub data SearchQuestion { pedigree: Name, candidates: Candidates, below: Limit }
+
 // A request that stays open while later ones are read.
-pub type Question = kinship(KinshipQuestion)
+pub type Question = kinship(KinshipQuestion) | search(SearchQuestion)
 
 data Header is Json { id: CallId }
 data RequestLine is Json { id: CallId, request: Flat<Request> }
@@ -42,12 +53,25 @@ pub fn parse_request(line: [u8]) -> Request fails Refusal {
 
 // ## Replies
 
-pub type Reply = saved(AtRevision) | kinship(KinshipAnswer) | canceled | refused(Refusal)
+pub type Reply =
+  | saved(AtRevision)
+  | kinship(KinshipAnswer)
+  | pair(Pair)
+  | done(SearchProgress)
+  | canceled
+  | refused(Refusal)
 
 Reply is Json { tag = :member("reply") }
 
 pub data AtRevision { revision: Revision }
 pub data KinshipAnswer { kinship: Text, unknown_parents: List<Name>, revision: Revision }
+pub data Pair { a: Name, b: Name, score: Points, kinship: Text, has_unknown_parents: Bool }
+pub data SearchProgress { pairs: Int, revision: Revision }
+
+pub fn Pair.of(take suggestion: Suggestion) -> Pair {
+  Suggestion { a, b, score, kinship, has_unknown_parents } = take suggestion
+  Pair { a, b, score, kinship: "{kinship}", has_unknown_parents }
+}
 
 data ReplyLine is Json { id: CallId, reply: Flat<Reply> }
 

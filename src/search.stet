@@ -1,5 +1,6 @@
 // Finds the pairs of candidates that aren't too closely related. Pairs are tried in order of their
 // scores, so the best can be sent before the rest have been looked at.
+import json { Json }
 import ./ancestry { Ancestry, Individual, Member }
 import ./fraction { Fraction }
 import ./kinship { Budget, Calculator, defined_kinship }
@@ -9,7 +10,7 @@ import ./plant { Name }
 pub type Points = Decimal(6)
 pub type Score = Points where -1_000_000_000 <= it <= 1_000_000_000  // Higher is better.
 
-pub data Candidate { name: Name, score: Score }
+pub data Candidate is Json { name: Name, score: Score }
 
 pub data Suggestion {
   a: Name,

@@ -6,7 +6,12 @@ must only panic explicitly
 import tasks { Notify }
 import ./protocol { CallId, Question }
 
-pub const max_open_questions = 256
+// Each kind has its own limit, so that searches can't crowd out questions about one pair.
+const max_open_kinships = 256
+const max_open_searches = 16
+
+// Searches wait while this much is unsent, so that other replies never queue behind much of theirs.
+const max_backlog = 16 << 10
 
 pub shared port Session = SessionState {
   open,
@@ -18,6 +23,7 @@ pub shared port Session = SessionState {
   is_canceled,
   post,
   has_output,
+  has_room,
   take_output,
   signals,
 }
@@ -28,9 +34,10 @@ pub data Signals {
   call_opened: Notify,
   call_changed: Notify,  // Each call waits on the key that its id derives from this.
   output_posted: Notify,
+  output_taken: Notify,
 }
 
-data OpenCall { is_canceled: Bool = false }
+data OpenCall { is_search: Bool, is_canceled: Bool = false }
 
 pub type SessionState {
   calls: Map<CallId, OpenCall> = Map(),
@@ -44,6 +51,7 @@ pub fn new() -> SessionState {
     call_opened: Notify.new(),
     call_changed: Notify.new(),
     output_posted: Notify.new(),
+    output_taken: Notify.new(),
   }
 
   SessionState { keys }
@@ -55,8 +63,11 @@ fn SessionState.signals(self) -> Signals { @keys }
 
 // Returns false if too many calls are open.
 fn SessionState.open(edit self, take call: Call) -> Bool {
-  if @calls.size >= max_open_questions { return false }
-  @calls[call.id] = OpenCall {}
+  is_search = call.question is :search(_)
+  max_open = if is_search { max_open_searches } else { max_open_kinships }
+  if @calls.count((_, other) => other.is_search == is_search) >= max_open { return false }
+
+  @calls[call.id] = OpenCall { is_search }
   @unstarted.push_back(call)
   @keys.call_opened.wake_all()
   true
@@ -92,4 +103,9 @@ fn SessionState.post(edit self, lines: Str) {
 
 fn SessionState.has_output(self) -> Bool { not @outbox.is_empty() }
 
-fn SessionState.take_output(edit self) -> Text { replace(edit @outbox, "") }
+fn SessionState.has_room(self) -> Bool { @outbox.size < max_backlog }
+
+fn SessionState.take_output(edit self) -> Text {
+  @keys.output_taken.wake_all()
+  replace(edit @outbox, "")
+}

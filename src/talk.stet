@@ -88,6 +88,7 @@ fn handle_request(id: CallId, take request: protocol.Request) fails Refusal | Vi
     :upload(change) => save(id, state => state.upload(change.pedigree, change.plants))
     :correct(change) => save(id, state => state.correct(change.pedigree, change.plants))
     :kinship(question) => open(id, :kinship(question))
+    :search(question) => open(id, :search(question))
     :cancel => Session.cancel(id)
   }
 }

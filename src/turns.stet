@@ -6,7 +6,7 @@ import ./kinship { Budget }
 
 const steps_per_turn = 2_000  // well under a millisecond
 
-pub type Lane = questions
+pub type Lane = kinships | searches
 
 // The call was canceled, or its connection has ended.
 pub data Canceled {}
