@@ -82,8 +82,10 @@ fn stream_pairs(id: CallId, question: SearchQuestion) -> Reply {
   snapshot = Snapshot.of(question.pedigree, names)
   var search = Search(snapshot.ancestry, question.candidates, question.below), pairs = 0
   while not search.is_finished() {
+    if not Session.wants_more(id, pairs) { pause(id, pairs, snapshot) }
     if not Session.signals().output_taken.wait_until(() => Session.has_room()) { fail Canceled {} }
-    lines = find_pairs(id, edit search)
+
+    lines = find_pairs(id, edit search, pairs)
     if not lines.is_empty() { Session.post(lines.join("")) }
     pairs += lines.size
   }
@@ -92,12 +94,26 @@ fn stream_pairs(id: CallId, question: SearchQuestion) -> Reply {
 }
 
 // Waits for a turn, and returns a line for each pair that's found in it.
-fn find_pairs(id: CallId, edit search: Search) -> List<Text> {
+fn find_pairs(id: CallId, edit search: Search, pairs_sent: Int) -> List<Text> {
   var budget = turns.wait(:searches), lines = List<Text>()
-  while search.next(edit budget) is some(suggestion) {
+  while Session.wants_more(id, pairs_sent + lines.size) {
+    suggestion = search.next(edit budget) else break
     budget.spend(steps_to_write_pair, suggestion.kinship)
     lines.push(protocol.reply_line(id, :pair(Pair.of(suggestion))))
   }
 
   lines
+}
+
+// Waits until the client asks for more. A search is canceled if its client no longer can.
+fn pause(id: CallId, pairs: Int, snapshot: Snapshot) {
+  Session.post(protocol.reply_line(id, :paused(SearchProgress {
+    pairs,
+    revision: snapshot.revision,
+  })))
+
+  while not Session.wants_more(id, pairs) {
+    if Session.has_input_ended() or tasks.is_canceled() { fail Canceled {} }
+    _ = Session.signals().call_changed.derive(id).wait()
+  }
 }

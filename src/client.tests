@@ -40,13 +40,17 @@ pub fn kinship(id: Int, a: Str, b: Str) -> Text {
 }
 
 // The candidates are scored from the last one up, so the first is the best.
-pub fn search(id: Int, names: [Name], below: Str) -> Text {
+pub fn search(id: Int, names: [Name], below: Str, count: Int? = none) -> Text {
   candidates = List.filled_by(names.size, at => Candidate {
     name: names[at],
     score: Points(1) * (names.size - at),
   })
 
-  call(id, "search").put("candidates", candidates).put("below", below).finish()
+  call(id, "search").put("candidates", candidates).put("below", below).put("count", count).finish()
+}
+
+pub fn more(id: Int, count: Int) -> Text {
+  json.object().put("id", id).put("call", "more").put("count", count).finish()
 }
 
 pub fn cancel(id: Int) -> Text { json.object().put("id", id).put("call", "cancel").finish() }

@@ -1,8 +1,10 @@
 // These tests run the real main on a simulated network, disk and clock.
 import sim
 import tasks
-import server/scenarios { checkpoint, power_loss, send_sigterm, set_disk_fault, start, write_bytes }
-import ./client { ask, correct, kinship, outline, saved, search, send, upload }
+import server/scenarios {
+  checkpoint, power_loss, send_sigterm, set_disk_fault, start, wait, write_bytes,
+}
+import ./client { ask, cancel, correct, kinship, more, outline, saved, search, send, upload }
 import ./plant { Name }
 import ./samples { closed_population }
 
@@ -147,6 +149,19 @@ test "a search may have too few candidates for a pair, but not bad ones or a bad
   })
 }
 
+test "a search with a count pauses there, and carries on when it's asked for more" {
+  with_server(() => {
+    expect ask("tool", upload(1, nursery)) == saved(1, 1)
+    whole = send("tool", [search(2, ["A", "B", "C", "Open"], "1")])
+    expect send("tool", [search(2, ["A", "B", "C", "Open"], "1", count: 2)])
+      == whole[..2] + [`{"reply":"paused","id":2,"pairs":2,"revision":1}`]
+    expect send("tool", [more(2, 1)])
+      == [whole[2], `{"reply":"paused","id":2,"pairs":3,"revision":1}`]
+    expect send("tool", [more(2, Int.max_value())]) == whole[3..]
+    expect send("tool", [more(2, 1)]).is_empty()
+  })
+}
+
 // ## Many calls at once
 
 fn upload_population() {
@@ -190,8 +205,8 @@ test "a quick question passes as many searches as a connection may have" {
 test "a canceled call ends, and frees its id" {
   with_server(() => {
     upload_population()
-    expect send("tool", [slow_question(1), client.cancel(1)]) == [`{"reply":"canceled","id":1}`]
-    expect outline(send("tool", [client.cancel(1), quick_question(1)])) == ["1 kinship"]
+    expect send("tool", [slow_question(1), cancel(1)]) == [`{"reply":"canceled","id":1}`]
+    expect outline(send("tool", [cancel(1), quick_question(1)])) == ["1 kinship"]
   })
 }
 
@@ -223,13 +238,28 @@ test "a line that isn't a call closes the connection, and the lines after it are
   })
 }
 
-test "a shutdown tells an idle client, and doesn't wait for it" {
+test "a connection is idle only from when its last call ends" {
   with_server(() => {
-    expect ask("tool", upload(1, "A")) == saved(1, 1)
+    expect ask("tool", upload(1, nursery)) == saved(1, 1)
+    expect outline(send("tool", [search(2, ["A", "B", "C"], "1", count: 1)]))
+      == ["2 pair", "2 paused"]
+    wait(30m, jumps: 5)
+    expect outline(send("tool", [cancel(2)])) == ["2 canceled"]
+    wait(11m, jumps: 5)
+    expect send("tool", []) == [`{"reply":"closing","reason":"idle"}`]
+  })
+}
+
+test "a shutdown tells its clients, and doesn't wait for their searches" {
+  with_server(() => {
+    expect ask("tool", upload(1, nursery)) == saved(1, 1)
+    expect send("searcher", [search(2, ["A", "B", "C"], "1", count: 1)]).size == 2
     since = checkpoint()
     send_sigterm()
     expect since.exit_codes() == [0]
     expect checkpoint().at - since.at < 1000
-    expect send("tool", []) == [`{"reply":"closing","reason":"shutting_down"}`]
+    for connection in ["tool", "searcher"] {
+      expect send(connection, []) == [`{"reply":"closing","reason":"shutting_down"}`]
+    }
   })
 }

@@ -22,6 +22,7 @@ pub type Request =
   | correct(Change)
   | kinship(KinshipQuestion)
   | search(SearchQuestion)
+  | more(More)
   | cancel
 
 Request is Json { tag = :member("call") }
@@ -31,7 +32,11 @@ pub data Change { pedigree: Name, plants: Plants }
 pub data KinshipQuestion { pedigree: Name, a: Name, b: Name }
 
 pub type Candidates = List<Candidate> where it.size <= max_candidates
-pub data SearchQuestion { pedigree: Name, candidates: Candidates, below: Limit }
+pub type PairCount = Int where it >= 1
+
+// With a `count`, the search pauses after that many pairs, until the client asks for more.
+pub data SearchQuestion { pedigree: Name, candidates: Candidates, below: Limit, count: PairCount? }
+pub data More { count: PairCount }
 
 // A request that stays open while later ones are read.
 pub type Question = kinship(KinshipQuestion) | search(SearchQuestion)
@@ -57,6 +62,7 @@ pub type Reply =
   | saved(AtRevision)
   | kinship(KinshipAnswer)
   | pair(Pair)
+  | paused(SearchProgress)
   | done(SearchProgress)
   | canceled
   | refused(Refusal)

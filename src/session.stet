@@ -4,7 +4,7 @@
 must only panic explicitly
 
 import tasks { Notify }
-import ./protocol { CallId, Question }
+import ./protocol { CallId, PairCount, Question }
 
 // Each kind has its own limit, so that searches can't crowd out questions about one pair.
 const max_open_kinships = 256
@@ -21,6 +21,10 @@ pub shared port Session = SessionState {
   is_open,
   has_open_calls,
   is_canceled,
+  ask_for_more,
+  wants_more,
+  end_input,
+  has_input_ended,
   post,
   has_output,
   has_room,
@@ -37,12 +41,17 @@ pub data Signals {
   output_taken: Notify,
 }
 
-data OpenCall { is_search: Bool, is_canceled: Bool = false }
+data OpenCall {
+  is_search: Bool,
+  pairs_wanted: Int?,  // in all, or none for as many as there are
+  is_canceled: Bool = false,
+}
 
 pub type SessionState {
   calls: Map<CallId, OpenCall> = Map(),
   unstarted: Deque<Call> = Deque(),
   outbox: Text = "",
+  is_reading: Bool = true,
   keys: Signals,
 }
 
@@ -67,7 +76,8 @@ fn SessionState.open(edit self, take call: Call) -> Bool {
   max_open = if is_search { max_open_searches } else { max_open_kinships }
   if @calls.count((_, other) => other.is_search == is_search) >= max_open { return false }
 
-  @calls[call.id] = OpenCall { is_search }
+  pairs_wanted: Int? = if call.question is :search(search) { search.count } else { none }
+  @calls[call.id] = OpenCall { is_search, pairs_wanted }
   @unstarted.push_back(call)
   @keys.call_opened.wake_all()
   true
@@ -93,6 +103,29 @@ fn SessionState.is_open(self, id: CallId) -> Bool { @calls.has(id) }
 fn SessionState.has_open_calls(self) -> Bool { not @calls.is_empty() }
 
 fn SessionState.is_canceled(self, id: CallId) -> Bool { @calls.get(id)?.is_canceled == true }
+
+// ## Pausing a search
+
+// As with `cancel`, an unknown id isn't an error.
+fn SessionState.ask_for_more(edit self, id: CallId, count: PairCount) {
+  edit call = @calls.get(id) else return
+  wanted = call.pairs_wanted else return
+  call.pairs_wanted = wanted.checked_add(count)  // A sum that overflows covers every pair.
+  @keys.call_changed.derive(id).wake_all()
+}
+
+fn SessionState.wants_more(self, id: CallId, pairs_sent: Int) -> Bool {
+  call = @calls.get(id) else panic("a search is open while it runs")
+  wanted = call.pairs_wanted else return true
+  pairs_sent < wanted
+}
+
+fn SessionState.end_input(edit self) {
+  @is_reading = false
+  for id, _ in @calls { @keys.call_changed.derive(id).wake_all() }
+}
+
+fn SessionState.has_input_ended(self) -> Bool { not @is_reading }
 
 // ## The outbox
 

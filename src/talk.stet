@@ -61,6 +61,7 @@ fn next_line(edit connection: listener.Connection) -> List<u8> {
 
 // A client may close its sending side, and still read the replies.
 fn finish_open_calls(edit connection: listener.Connection) {
+  Session.end_input()
   while Session.has_open_calls() or Session.has_output() {
     _ = connection.wait_for(Session.signals().output_posted, forever, () => Session.has_output())
     send_output(edit connection)
@@ -83,12 +84,13 @@ fn handle_line(line: [u8]) fails Violation {
 
 // A change is saved before the next line is read, so every call sees the changes sent before it.
 fn handle_request(id: CallId, take request: protocol.Request) fails Refusal | Violation {
-  if request is not :cancel { check_id_is_free(id) }
+  if request is not :more(_) | :cancel { check_id_is_free(id) }
   match take request {
     :upload(change) => save(id, state => state.upload(change.pedigree, change.plants))
     :correct(change) => save(id, state => state.correct(change.pedigree, change.plants))
     :kinship(question) => open(id, :kinship(question))
     :search(question) => open(id, :search(question))
+    :more(more) => Session.ask_for_more(id, more.count)
     :cancel => Session.cancel(id)
   }
 }
