@@ -7,7 +7,7 @@ import ./protocol {
 import ./refusal { Refusal }
 import ./search { Search }
 import ./session { Call, Session }
-import ./snapshot { Snapshot }
+import ./snapshot { Outdated, Snapshot }
 import ./turns { Canceled }
 
 const steps_to_write_pair = 10
@@ -23,16 +23,30 @@ pub fn answer_all(limits: tasks.Limits) {
 
 // However a call ends, even in a panic, it has exactly one last reply.
 fn last_reply(call: Call, limits: tasks.Limits) -> Reply {
-  tasks.cancel_when(
-    () => tasks.isolated(limits: limits, () => answer(call)),
-    () => wait_for_cancel(call.id),
-  ) catch failure {
-    match failure {
-      Refusal(refusal) => :refused(refusal)
-      Canceled(_) => :canceled
-      tasks.StopReport(stop) => reply_to_stop(stop)
+  loop {
+    return attempt(call, limits) catch failure {
+      match failure {
+        Refusal(refusal) => :refused(refusal)
+        Canceled(_) => :canceled
+        tasks.StopReport(stop) => reply_to_stop(stop)
+        Outdated(_) => {
+          post(call.id, :restarted)
+          continue
+        }
+      }
     }
   }
+}
+
+fn attempt(call: Call, limits: tasks.Limits) -> Reply {
+  var outcome = tasks.cancel_when(
+    () => tasks.isolated(limits: limits, () => work_out(call)),
+    () => wait_for_cancel(call.id),
+  )
+
+  // This can't move inside, since a correction may be saved while those tasks are ending.
+  outcome.snapshot.check_current()
+  outcome.reply
 }
 
 fn wait_for_cancel(id: CallId) {
@@ -49,43 +63,56 @@ fn reply_to_stop(stop: tasks.StopReport) -> Reply {
   :refused(Refusal { reason })
 }
 
-fn answer(call: Call) -> Reply {
+fn post(id: CallId, take reply: Reply) { Session.post(protocol.reply_line(id, reply)) }
+
+// ## The work
+
+data Outcome { reply: Reply, snapshot: Snapshot }
+
+fn work_out(call: Call) -> Outcome {
   match call.question {
-    :kinship(question) => answer_kinship(question)
-    :search(question) => stream_pairs(call.id, question)
+    :kinship(question) => {
+      var snapshot = Snapshot.of(question.pedigree, [question.a, question.b])
+      reply = answer_kinship(question, edit snapshot)
+      Outcome { reply, snapshot }
+    }
+    :search(question) => {
+      names = question.candidates.map(candidate => candidate.name)
+      refusal.check_listed_once(names)
+      var snapshot = Snapshot.of(question.pedigree, names)
+      reply = stream_pairs(call.id, question, edit snapshot)
+      Outcome { reply, snapshot }
+    }
   }
 }
 
-fn answer_kinship(question: KinshipQuestion) -> Reply {
-  snapshot = Snapshot.of(question.pedigree, [question.a, question.b])
+fn answer_kinship(question: KinshipQuestion, edit snapshot: Snapshot) -> Reply {
   ancestry = snapshot.ancestry
   (a, b) = (ancestry.plants[question.a].individual, ancestry.plants[question.b].individual)
-  unknown_parents = ancestry.plants_with_unknown_parents()
   var calculator = Calculator(ancestry)
   var budget = turns.budget()  // Most questions need only this turn, which they don't wait for.
   loop {
     if calculator.kinship(a, b, edit budget) is some(kinship) {
       return :kinship(KinshipAnswer {
         kinship: "{kinship}",
-        unknown_parents,
+        unknown_parents: ancestry.plants_with_unknown_parents(),
         revision: snapshot.revision,
       })
     }
 
     budget = turns.wait(:kinships)
+    snapshot.check_current()
   }
 }
 
-fn stream_pairs(id: CallId, question: SearchQuestion) -> Reply {
-  names = question.candidates.map(candidate => candidate.name)
-  refusal.check_listed_once(names)
-  snapshot = Snapshot.of(question.pedigree, names)
+fn stream_pairs(id: CallId, question: SearchQuestion, edit snapshot: Snapshot) -> Reply {
   var search = Search(snapshot.ancestry, question.candidates, question.below), pairs = 0
   while not search.is_finished() {
-    if not Session.wants_more(id, pairs) { pause(id, pairs, snapshot) }
+    if not Session.wants_more(id, pairs) { pause(id, pairs, edit snapshot) }
     if not Session.signals().output_taken.wait_until(() => Session.has_room()) { fail Canceled {} }
 
     lines = find_pairs(id, edit search, pairs)
+    snapshot.check_current()
     if not lines.is_empty() { Session.post(lines.join("")) }
     pairs += lines.size
   }
@@ -106,14 +133,11 @@ fn find_pairs(id: CallId, edit search: Search, pairs_sent: Int) -> List<Text> {
 }
 
 // Waits until the client asks for more. A search is canceled if its client no longer can.
-fn pause(id: CallId, pairs: Int, snapshot: Snapshot) {
-  Session.post(protocol.reply_line(id, :paused(SearchProgress {
-    pairs,
-    revision: snapshot.revision,
-  })))
-
+fn pause(id: CallId, pairs: Int, edit snapshot: Snapshot) {
+  post(id, :paused(SearchProgress { pairs, revision: snapshot.revision }))
   while not Session.wants_more(id, pairs) {
     if Session.has_input_ended() or tasks.is_canceled() { fail Canceled {} }
-    _ = Session.signals().call_changed.derive(id).wait()
+    snapshot.wait_for_change_or(Session.signals().call_changed.derive(id))
+    snapshot.check_current()
   }
 }

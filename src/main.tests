@@ -1,4 +1,5 @@
 // These tests run the real main on a simulated network, disk and clock.
+import random
 import sim
 import tasks
 import server/scenarios {
@@ -6,7 +7,7 @@ import server/scenarios {
 }
 import ./client { ask, cancel, correct, kinship, more, outline, saved, search, send, upload }
 import ./plant { Name }
-import ./samples { closed_population }
+import ./samples { closed_population, random_pedigree, random_plant }
 
 with scenarios
 
@@ -216,6 +217,121 @@ test "a call that needs too much memory is refused, and the others carry on" {
     expect ask("owner", upload(1, closed_population(100, 30))) == saved(1, 1)
     expect outline(send("tool", [slow_question(1)])) == ["1 refused too_large"]
     expect outline(send("tool", [quick_question(2)])) == ["2 kinship"]
+  })
+}
+
+// ## Restarts
+
+const two_families = """
+  A; B; C; Mother = A x B; Cutting = clone Mother; X = Cutting x C; Y = self C; Z = self A;
+  D; E; F; Aunt = A x ?; Child = X x ?
+  """
+
+// Leaves search 2 paused after the best pair of X, Y and Z, and search 3 after that of D, E and F.
+fn open_two_searches() {
+  expect ask("owner", upload(1, two_families)) == saved(1, 1)
+  expect send("tool", [search(2, ["X", "Y", "Z"], "1/3", count: 1)])[0].contains(`"a":"X","b":"Y"`)
+  expect outline(send("tool", [search(3, ["D", "E", "F"], "1/3", count: 1)]))
+    == ["3 pair", "3 paused"]
+}
+
+test "correcting a candidate, a clone or an ancestor restarts only the search that rests on it" {
+  with_server(() => {
+    open_two_searches()
+    correction = each("X = self C", "Cutting = clone C", "Mother = C x B", "B = clone C")
+    expect ask("owner", correct(4, correction)) == saved(4, 2)
+
+    replies = send("tool", [])
+    expect outline(replies) == ["2 restarted", "2 pair", "2 paused"]
+    expect replies[1].contains(`"a":"X","b":"Z"`)
+    expect replies[2] == `{"reply":"paused","id":2,"pairs":1,"revision":2}`
+
+    rest = send("tool", [more(3, 2)])
+    expect outline(rest) == ["3 pair", "3 pair", "3 done"]
+    expect rest[2] == `{"reply":"done","id":3,"pairs":3,"revision":2}`
+  })
+}
+
+test "no other change restarts a search" {
+  with_server(() => {
+    open_two_searches()
+    for (request, reply) in [
+      (correct(4, "Aunt = A x B; Child = X x Y"), "4 saved"),
+      (upload(5, "New = X x D"), "5 saved"),
+      (correct(6, "Mother = A x B"), "6 saved"),
+      (correct(7, "A = self X"), "7 refused own_ancestor"),
+      (upload(8, "A; C").replace("rye", "ryegrass"), "8 saved"),
+      (correct(9, "A = self C").replace("rye", "ryegrass"), "9 saved"),
+    ] {
+      expect outline(send("tool", [request])) == [reply]
+    }
+
+    expect outline(send("tool", [more(2, 2)])) == ["2 pair", "2 pair", "2 done"]
+  })
+}
+
+// What a client has left of one call's replies, once it has dropped all before the last restart.
+fn after_last_restart(replies: [Text], id: Int) -> List<Text> {
+  var kept = List<Text>()
+  for at, summary in outline(replies) {
+    if summary == "{id} restarted" {
+      kept.clear()
+    } else if summary.starts_with("{id} ") {
+      kept.push(replies[at])
+    }
+  }
+
+  kept
+}
+
+test "a search that is waiting for a slow reader restarts, and holds up nobody else" {
+  with_server(() => {
+    founders = List<Name>.filled_by(70, i => "F{i}")
+    expect ask("owner", upload(1, founders.join("; "))) == saved(1, 1)
+    first_bytes = write_bytes("slow", "{search(2, founders, "1/4")}\n", 0s).bytes()
+    wait(1s)
+    expect ask("owner", correct(3, "F1 = self F0")) == saved(3, 2)
+    expect ask("owner", kinship(4, "F0", "F1")).contains(`"kinship":"1/2"`)
+
+    expect first_bytes.is_empty()
+    replies = send("slow", [])
+    expect replies[0].contains(`"a":"F0","b":"F1"`)
+    expect after_last_restart(replies, 2) == send("owner", [search(2, founders, "1/4")])
+  })
+}
+
+test "a search that races with corrections from several tools ends up as a new one would" {
+  with_server(() => {
+    var rng = random.new(each(1, 2, 3))
+    candidates = List<Name>.filled_by(8, i => "P{12 + i}")
+    corrections = [5, 9, 13].map(number => correct(3, random_plant(edit rng, number)))
+    expect ask("owner", upload(1, random_pedigree(1, 20))) == saved(1, 1)
+    request = search(2, candidates, "1/2", count: 6)
+    (replies, _) = simulate(
+      only: [],
+      () => tasks.all(
+        () => send("tool", [request]),
+        () => tasks.map_index(3, i => ask("corrector-{i}", corrections[i])),
+      ),
+    )
+
+    kept = after_last_restart(replies + send("tool", []), 2)
+    expect kept.size == 7
+    expect kept[..6] == send("owner", [request])[..6]
+  })
+}
+
+test "an answer that arrives after a correction's confirmation has the new parentage" {
+  with_server(() => {
+    expect ask("owner", upload(1, "A; B")) == saved(1, 1)
+    replies =
+      simulate(only: [], () => send("tool", [kinship(2, "A", "B"), correct(3, "B = clone A")]))
+    expect replies == [
+      `{"reply":"kinship","id":2,"kinship":"0/1","unknown_parents":[],"revision":1}`,
+      saved(3, 2),
+    ]
+      or after_last_restart(replies, 2)
+        == [`{"reply":"kinship","id":2,"kinship":"1/2","unknown_parents":[],"revision":2}`]
   })
 }
 

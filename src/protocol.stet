@@ -63,6 +63,7 @@ pub type Reply =
   | kinship(KinshipAnswer)
   | pair(Pair)
   | paused(SearchProgress)
+  | restarted
   | done(SearchProgress)
   | canceled
   | refused(Refusal)

@@ -11,17 +11,37 @@ const max_plants_in_pedigree = 200_000
 // Counts the changes to one pedigree.
 pub type Revision = Int
 
-data PlantRow { origin: Origin }
+type PlantKey = (Name, Name)  // the pedigree, and then the plant
+
+data PlantRow { origin: Origin, corrected_at: Revision? = none }
+
+data PlantIndexes { corrections: store.Index<(Name, Revision)> }
+
+PlantIndexes is store.Indexes<PlantKey, PlantRow> {
+  fn add_keys(edit self, key: PlantKey, row: PlantRow) {
+    (pedigree, _) = key
+    if row.corrected_at is some(revision) { @corrections.add((pedigree, revision)) }
+  }
+}
 
 pub type State {
   revisions: store.Table<Name, Revision> = store.Table(),
-  plants: store.Table<(Name, Name), PlantRow> = store.Table(),  // by pedigree, then by plant
+  plants: store.Table<PlantKey, PlantRow, store.InMemory, PlantIndexes> = store.Table(),
 }
 
 pub State is store.Tables
 
 pub State is saved_state.Stored {
-  fn rules(_before: State, _after: State, edit _tx: saved_state.Tx) {}
+  // Open calls rely on this rule to find out that they're affected.
+  fn rules(before: State, after: State, edit tx: saved_state.Tx) {
+    are_marked = after.plants.all_changes(before.plants, ((pedigree, _), old_row, new_row) => {
+      if old_row is none { return true }
+      revision = new_row?.corrected_at else return false
+      after.revisions.get(pedigree) == revision and before.revisions.get(pedigree) == revision - 1
+    })
+
+    tx.guard_rule("a recorded plant changes only by a correction at the next revision", are_marked)
+  }
 }
 
 pub const database = saved_state.Database<State>.new()
@@ -62,7 +82,8 @@ fn State.record(edit self, pedigree: Name, plants: [Plant]) -> Revision fails Re
   revision = @revision(pedigree) + 1
   @revisions.put(pedigree, revision)
   for Plant { name, origin } in changed {
-    @plants.put((pedigree, name), PlantRow { origin: origin.value })
+    corrected_at: Revision? = if @plants.has((pedigree, name)) { revision } else { none }
+    @plants.put((pedigree, name), PlantRow { origin: origin.value, corrected_at })
   }
 
   if @plants.count_under(pedigree) > max_plants_in_pedigree {
@@ -80,8 +101,27 @@ pub fn State.revision(self, pedigree: Name) -> Revision fails Refusal {
   @revisions.get(pedigree) else fail Refusal { reason: :no_such_pedigree }
 }
 
+pub fn State.is_past(self, pedigree: Name, revision: Revision) -> Bool {
+  @revisions.get(pedigree) is some(latest) and latest > revision
+}
+
 pub fn State.trace(self, pedigree: Name, names: [Name]) -> Lineage fails Refusal {
   lineage.trace(names, name => @origin(pedigree, name))
+}
+
+// Whether any of the plants that `matters` picks has been corrected after this revision.
+pub fn State.has_corrected(
+  self,
+  pedigree: Name,
+  since: Revision,
+  matters: fn(Name) -> Bool,
+) -> Bool {
+  for row in @plants.all_by(it => it.corrections).under(pedigree).after((pedigree, since)) {
+    (_, name) = row.key()
+    if matters(name) { return true }
+  }
+
+  false
 }
 
 fn State.origin(self, pedigree: Name, name: Name) -> Origin? {

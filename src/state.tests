@@ -71,3 +71,21 @@ test "a correction is refused exactly when it would make a cycle" (
     }
   }
 }
+
+test "a correction is found only in its own pedigree, and only by those who came before it" {
+  var state = state_with("A; B")
+  _ = state.upload("ryegrass", plants("A; B"))
+  expect state.correct("ryegrass", plants("B = self A")) == 2
+  expect state.has_corrected("ryegrass", 1, name => name == "B")
+  expect not state.has_corrected("ryegrass", 1, name => name == "A")
+  expect not state.has_corrected("ryegrass", 2, _ => true)
+  expect not state.has_corrected("rye", 0, _ => true)
+}
+
+test "the store refuses an edit that open calls wouldn't notice" {
+  before = state_with("A; B = self A")
+  var after = copy before, tx = saved_state.fake_tx("", Moment.epoch())
+  after.plants.put(("rye", "B"), PlantRow { origin: :founder, corrected_at: each(none, 1, 2) })
+  saved_state.run_rules(before, after, edit tx)
+  expect tx.broken_rule is not none
+}
