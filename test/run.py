@@ -1,0 +1,176 @@
+#!/usr/bin/env python3
+"""Runs the built server, for what a simulation can't show: real sockets, real time and the largest
+sizes. The test runner sets PROGRAM and PORT."""
+import contextlib
+import functools
+import itertools
+import json
+import os
+import random
+import socket
+import subprocess
+from fractions import Fraction
+
+PORT = int(os.environ["PORT"])
+MAX_PLANTS_IN_CHANGE = 10_000
+MAX_PLANTS_IN_PEDIGREE = 200_000
+MAX_CANDIDATES = 10_000
+MAX_LINE_SIZE = 4 << 20
+
+
+@contextlib.contextmanager
+def running_server():
+    server = subprocess.Popen([os.environ["PROGRAM"], "--port", str(PORT)], stdout=subprocess.PIPE)
+    try:
+        assert server.stdout.readline().startswith(b"listening")
+        yield server
+    finally:
+        server.kill()
+        server.wait()
+
+
+class Client:
+    def __init__(self):
+        self.socket = socket.create_connection(("127.0.0.1", PORT), timeout=120)
+        self.lines = self.socket.makefile("rb")
+
+    def send(self, id, call, **fields):
+        self.socket.sendall(json.dumps({"id": id, "call": call, **fields}).encode() + b"\n")
+
+    def receive(self):
+        return json.loads(self.lines.readline())
+
+    def ask(self, call, **fields):
+        self.send(0, call, **fields)
+        return self.receive()
+
+    def receive_through(self, kind):
+        replies = [self.receive()]
+        while replies[-1]["reply"] != kind:
+            assert replies[-1]["reply"] != "refused", replies[-1]
+            replies.append(self.receive())
+        return replies
+
+    def upload(self, pedigree, plants):
+        for start in range(0, len(plants), MAX_PLANTS_IN_CHANGE):
+            batch = plants[start : start + MAX_PLANTS_IN_CHANGE]
+            assert self.ask("upload", pedigree=pedigree, plants=batch)["reply"] == "saved"
+
+
+def founder(name):
+    return {"name": str(name), "origin": "founder"}
+
+
+def cross(name, seed, pollen):
+    return {"name": str(name), "origin": "cross", "seed": str(seed), "pollen": str(pollen)}
+
+
+def population(generation_sizes):
+    """Plants named by their positions, each bred at random from the generation before."""
+    rng, plants, parents = random.Random(1), [], []
+    for size in generation_sizes:
+        names = range(len(plants), len(plants) + size)
+        plants += [cross(n, *rng.choices(parents, k=2)) if parents else founder(n) for n in names]
+        parents = names
+    return plants
+
+
+def scored(plants):
+    return [{"name": plant["name"], "score": -rank} for rank, plant in enumerate(plants)]
+
+
+RYE = population([60] * 40 + [MAX_CANDIDATES])
+
+
+@functools.cache
+def rye_kinship(a, b):
+    a, b = max(a, b), min(a, b)
+    if RYE[a]["origin"] == "founder":
+        return Fraction(a == b, 2)
+    seed, pollen = int(RYE[a]["seed"]), int(RYE[a]["pollen"])
+    if a == b:
+        return (1 + rye_kinship(seed, pollen)) / 2
+    return (rye_kinship(seed, b) + rye_kinship(pollen, b)) / 2
+
+
+def a_deep_search_agrees_with_python_and_outlasts_a_half_close():
+    client, plants = Client(), RYE[-100:]
+    pairs = itertools.combinations([plant["name"] for plant in plants], 2)
+    kinships = {(a, b): rye_kinship(int(a), int(b)) for a, b in pairs}
+    median = sorted(kinships.values())[len(kinships) // 2]
+    client.send(1, "search", pedigree="rye", candidates=scored(plants), below=str(median))
+    client.socket.shutdown(socket.SHUT_WR)
+
+    found = client.receive_through("done")[:-1]
+    expected = [(a, b, str(kinship)) for (a, b), kinship in kinships.items() if kinship < median]
+    assert sorted((pair["a"], pair["b"], pair["kinship"]) for pair in found) == sorted(expected)
+    assert client.lines.read() == b""
+
+
+def a_half_close_cancels_a_paused_search():
+    client = Client()
+    client.send(1, "search", pedigree="rye", candidates=scored(RYE[:3]), below="1", count=1)
+    client.socket.shutdown(socket.SHUT_WR)
+    assert [json.loads(line)["reply"] for line in client.lines] == ["pair", "paused", "canceled"]
+
+
+def questions_and_a_cancel_pass_the_largest_search():
+    for below in ["1", "0"]:  # One sends 50 million pairs, and the other rejects as many.
+        client, candidates = Client(), scored(RYE[-MAX_CANDIDATES:])
+        client.send(1, "search", pedigree="rye", candidates=candidates, below=below)
+        for _ in range(5):
+            client.send(2, "kinship", pedigree="rye", a="100", b="101")
+            assert all(reply["reply"] == "pair" for reply in client.receive_through("kinship")[:-1])
+        client.send(1, "cancel")
+        assert all(reply["reply"] == "pair" for reply in client.receive_through("canceled")[:-1])
+
+
+def the_largest_pedigree_is_answered_and_corrected():
+    # One line of descent, in which every thousandth plant is selfed and the rest are clones.
+    client, last = Client(), str(MAX_PLANTS_IN_PEDIGREE - 1)
+    line = [founder(0)] + [
+        {"name": str(n), "origin": "clone", "source": str(n - 1)}
+        if n % 1000
+        else {"name": str(n), "origin": "selfed", "parent": str(n - 1)}
+        for n in range(1, MAX_PLANTS_IN_PEDIGREE)
+    ]
+    client.upload("line", line)
+
+    answer = client.ask("kinship", pedigree="line", a=last, b=last)
+    assert Fraction(answer["kinship"]) == 1 - Fraction(1, 2**200)
+    cycle = client.ask("correct", pedigree="line", plants=[cross(0, last, last)])
+    assert (cycle["reason"], len(cycle["plants"])) == ("own_ancestor", MAX_PLANTS_IN_PEDIGREE)
+    assert client.ask("upload", pedigree="line", plants=[founder("x")])["reason"] == "pedigree_full"
+
+
+def a_correction_restarts_a_slow_kinship():
+    client, plants = Client(), population([300] * 30)
+    client.upload("wide", plants)
+    client.send(1, "kinship", pedigree="wide", a="8998", b="8999")
+    client.send(2, "correct", pedigree="wide", plants=[founder(8999)])
+    replies = client.receive_through("kinship")
+    assert sorted(reply["reply"] for reply in replies) == ["kinship", "restarted", "saved"]
+    assert (replies[-1]["kinship"], replies[-1]["revision"]) == ("0/1", 2)
+
+
+def a_line_may_be_as_long_as_the_limit_and_no_longer():
+    client, request = Client(), b'{"id":1,"call":"kinship","pedigree":"rye","a":"0","b":"0"}'
+    client.socket.sendall(request.ljust(MAX_LINE_SIZE) + b"\n")
+    assert client.receive()["kinship"] == "1/2"
+    client.socket.sendall(request.ljust(MAX_LINE_SIZE + 1) + b"\n")
+    assert client.receive() == {"reply": "closing", "reason": "line_too_long"}
+
+
+# The server is killed after this upload, so the rest also shows that it was kept.
+with running_server():
+    Client().upload("rye", RYE)
+
+with running_server() as server:
+    a_deep_search_agrees_with_python_and_outlasts_a_half_close()
+    a_half_close_cancels_a_paused_search()
+    questions_and_a_cancel_pass_the_largest_search()
+    the_largest_pedigree_is_answered_and_corrected()
+    a_correction_restarts_a_slow_kinship()
+    a_line_may_be_as_long_as_the_limit_and_no_longer()
+    server.terminate()
+    assert server.wait(30) == 0
