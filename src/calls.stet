@@ -1,4 +1,5 @@
 // Answers the calls that ask about a pedigree, each in a task of its own.
+import semaphore { Semaphore }
 import tasks
 import ./kinship { Calculator }
 import ./protocol {
@@ -12,13 +13,21 @@ import ./turns { Canceled }
 
 const steps_to_write_pair = 10
 
+// A connection's other kinship questions wait in line. If hundreds of large ones ran together, they
+// would use up the memory, and none would finish.
+const max_running_kinships = 8
+
+shared port RunningKinships = Semaphore
+
 // Answers the session's calls as they're opened, until it's canceled.
 pub fn answer_all(limits: tasks.Limits) {
-  tasks.workers(
-    max_tasks: tasks.unlimited,  // The session limits how many are open.
-    () => Session.signals().call_opened.wait_for_item(() => Session.next_to_start()),
-    call => Session.close(call.id, protocol.reply_line(call.id, last_reply(call, limits))),
-  )
+  with RunningKinships = Semaphore.new(max_running_kinships) {
+    tasks.workers(
+      max_tasks: tasks.unlimited,  // The session limits how many are open.
+      () => Session.signals().call_opened.wait_for_item(() => Session.next_to_start()),
+      call => Session.close(call.id, protocol.reply_line(call.id, last_reply(call, limits))),
+    )
+  }
 }
 
 // However a call ends, even in a panic, it has exactly one last reply.
@@ -27,7 +36,7 @@ fn last_reply(call: Call, limits: tasks.Limits) -> Reply {
     return attempt(call, limits) catch failure {
       match failure {
         Refusal(refusal) => :refused(refusal)
-        Canceled(_) => :canceled
+        Canceled(_) | tasks.CancelReason(_) => :canceled
         tasks.StopReport(stop) => reply_to_stop(stop)
         Outdated(_) => {
           post(call.id, :restarted)
@@ -65,17 +74,23 @@ fn reply_to_stop(stop: tasks.StopReport) -> Reply {
 
 fn post(id: CallId, take reply: Reply) { Session.post(protocol.reply_line(id, reply)) }
 
+// Keeps replies from piling up for a client that doesn't read them.
+fn wait_for_room() fails Canceled {
+  if not Session.signals().output_taken.wait_until(() => Session.has_room()) { fail Canceled {} }
+}
+
 // ## The work
 
 data Outcome { reply: Reply, snapshot: Snapshot }
 
 fn work_out(call: Call) -> Outcome {
   match call.question {
-    :kinship(question) => {
+    :kinship(question) => semaphore.with_permit(RunningKinships, () => {
+      wait_for_room()
       var snapshot = Snapshot.of(question.pedigree, [question.a, question.b])
       reply = answer_kinship(question, edit snapshot)
       Outcome { reply, snapshot }
-    }
+    })
     :search(question) => {
       names = question.candidates.map(candidate => candidate.name)
       refusal.check_listed_once(names)
@@ -109,8 +124,7 @@ fn stream_pairs(id: CallId, question: SearchQuestion, edit snapshot: Snapshot) -
   var search = Search(snapshot.ancestry, question.candidates, question.below), pairs = 0
   while not search.is_finished() {
     if not Session.wants_more(id, pairs) { pause(id, pairs, edit snapshot) }
-    if not Session.signals().output_taken.wait_until(() => Session.has_room()) { fail Canceled {} }
-
+    wait_for_room()
     lines = find_pairs(id, edit search, pairs)
     snapshot.check_current()
     if not lines.is_empty() { Session.post(lines.join("")) }

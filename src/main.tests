@@ -203,6 +203,16 @@ test "a quick question passes as many searches as a connection may have" {
   })
 }
 
+test "kinship questions that wait in line are answered in turn, or can be canceled there" {
+  with_server(() => {
+    upload_population()
+    questions = List.filled_by(12, id => slow_question(id))
+    replies = outline(send("tool", questions + [cancel(11)]))
+    expect replies[0] == "11 canceled"
+    expect replies[1..].sorted() == List.filled_by(11, id => "{id} kinship").sorted()
+  })
+}
+
 test "a canceled call ends, and frees its id" {
   with_server(() => {
     upload_population()

@@ -10,7 +10,7 @@ import ./protocol { CallId, PairCount, Question }
 const max_open_kinships = 256
 const max_open_searches = 16
 
-// Searches wait while this much is unsent, so that other replies never queue behind much of theirs.
+// Calls wait while this much is unsent, so that a reply never queues behind much of a search's.
 const max_backlog = 16 << 10
 
 pub shared port Session = SessionState {
