@@ -389,3 +389,18 @@ test "a shutdown tells its clients, and doesn't wait for their searches" {
     }
   })
 }
+
+test "a shutdown waits for a change that has begun" {
+  with_server(() => {
+    expect ask("tool", upload(1, "A; B")) == saved(1, 1)
+    set_disk_fault(:slow(500ms))
+    (replies, _) = tasks.all(
+      () => send("tool", [correct(2, "B = self A")]),
+      () => {
+        wait(100ms)
+        send_sigterm()
+      },
+    )
+    expect replies == [saved(2, 2), `{"reply":"closing","reason":"shutting_down"}`]
+  })
+}

@@ -12,7 +12,7 @@ pub type Reason =
   | own_ancestor      // Each of `plants` would come from the next, and the last from the first.
   | pedigree_full     // The pedigree would have too many plants.
   | too_many_calls    // The connection has too many calls of this kind open.
-  | too_large         // The answer needs more memory than one call may use.
+  | too_large         // The answer needs more memory than the server can give one call.
   | internal_error    // The server has a bug, which it has logged.
   | unavailable       // The server is short of memory or disk, and nothing was changed.
   | outcome_unknown   // The disk failed, and the change may or may not have been saved.
