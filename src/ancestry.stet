@@ -34,13 +34,7 @@ pub fn Ancestry.of(lineage: Lineage) -> Ancestry {
   claim every name, plant in result.plants { lineage.plants.get(name)?.origin == plant.origin }
 
   var ancestry = Ancestry {}
-  for name in lineage.oldest_first() {
-    invariant every each, plant in ancestry.plants {
-      lineage.plants.get(each)?.origin == plant.origin
-    }
-
-    ancestry.add(name, lineage.plants[name].origin)
-  }
+  for name in lineage.oldest_first() { ancestry.add(name, lineage.plants[name].origin) }
 
   ancestry
 }

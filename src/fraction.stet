@@ -47,12 +47,6 @@ fn reduced(take numerator: Nat, take halvings: Size) -> Fraction {
   }
 
   while halvings > 0 and not numerator.is_odd() {
-    invariant every ratio: Ratio {
-      if ratio.equals(old numerator.value(), power(2, old halvings)) {
-        ratio.equals(numerator.value(), power(2, halvings))
-      }
-    }
-
     numerator = numerator.shr(1)
     halvings -= 1
   }

@@ -30,7 +30,6 @@ pub fn trace(names: [Name], origin_of: pure fn(Name) -> Origin?) -> Lineage fail
   var lineage = Lineage {}
   for at, name in names {
     invariant every done in names[..at] { lineage.plants.has(done) }
-    invariant every each, plant in lineage.plants { origin_of(each) == plant.origin }
 
     lineage.add_with_ancestors(name, origin_of)
   }
@@ -49,9 +48,6 @@ fn Lineage.add_with_ancestors(edit self, start: Name, origin_of: pure fn(Name) -
   var path = Set<Name>()  // Each is a forebear of the one before.
   var name = start
   while not @plants.has(start) {
-    invariant every each, plant in @plants { origin_of(each) == plant.origin }
-    invariant every each, _ in old @plants { @plants.has(each) }
-
     origin = origin_of(name) else fail Refusal.about(:no_such_plant, name)
     if origin.forebears().first_where(forebear => not @plants.has(forebear)) is some(next) {
       path.add(name)

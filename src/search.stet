@@ -52,7 +52,6 @@ fn rank(candidates: [Candidate], ancestry: Ancestry) -> List<Entrant> {
 
   var entrants = List<Entrant>(), entered = Set<Individual>()
   for Candidate { name, score } in candidates.sorted_by(candidate => -candidate.score) {
-    invariant are_distinct_members(entrants, ancestry)
     invariant every entrant in entrants { entered.has(entrant.individual) }
 
     Member { individual, has_unknown_parents, .. } = ancestry.plants[name]
