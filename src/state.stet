@@ -46,8 +46,6 @@ pub State is saved_state.Stored {
 
 pub const database = saved_state.Database<State>.new()
 
-pub fn State.new() -> State { State {} }
-
 // ## Changing
 
 // Adds plants to a pedigree, and creates it if it's new. A plant that is already there has to have

@@ -1,7 +1,7 @@
 import ./samples { plants }
 
 fn state_with(pedigree: Str) -> State {
-  var state = State.new()
+  var state = State {}
   expect state.upload("rye", plants(pedigree)) == 1
   state
 }
