@@ -13,3 +13,18 @@
 5. An answer that rests on an unknown parent says so.
 6. Once a correction is confirmed, it's kept, and no answer is worked out from the old parentage. Only the calls that it affects start again.
 7. A quick question doesn't wait for a long search to finish.
+
+## Other rules
+- Names are compared byte for byte, so "Ace" and "ace" are different plants.
+- A parent that's named has to be in the pedigree or in the same upload. A misspelled one is refused, and isn't taken as unknown.
+- Two unknown parents are never the same plant, except that a selfed plant's one parent gave both of its gene copies.
+- An upload may repeat a recorded plant, but only with the same origin, so an old upload can't undo a correction.
+- A change that alters nothing keeps the revision, and restarts nothing. If two tools correct one plant, the later correction stands.
+- A correction affects a call if the plant is in that call's ancestry, even if the answer comes out the same.
+- Plants and pedigrees are never renamed or removed.
+- Clones enter a search once, under the name with the best score. A plant is never paired with itself or its clone.
+- Candidates with equal scores keep the order of the request. Pairs with equal totals go in the order of their better plants.
+- A call sees every change that was sent ahead of it on its connection, and may see later ones.
+- `more` and `cancel` for a call that isn't open are ignored. Any other line with an open call's id, even a malformed one, closes the connection.
+- A client that closes its sending side still gets its replies, but a search that pauses is then canceled.
+- A shutdown finishes a change that has begun, and drops the open questions.
