@@ -12,7 +12,7 @@
 4. A search offers every pair below my limit, once and best first, and no pair at or above it.
 5. An answer that rests on an unknown parent says so.
 6. Once a correction is confirmed, it's kept, and no answer is worked out from the old parentage. Only the calls that it affects start again.
-7. A quick question doesn't wait for a long search to finish.
+7. A quick question doesn't wait for a long search to finish, or for slow questions.
 
 ## Other rules
 - Names are compared byte for byte, so "Ace" and "ace" are different plants.
@@ -24,6 +24,7 @@
 - Plants and pedigrees are never renamed or removed.
 - Clones enter a search once, under the name with the best score. A plant is never paired with itself or its clone.
 - Candidates with equal scores keep the order of the request. Pairs with equal totals go in the order of their better plants.
+- A kinship question is quick if it involves at most 1,000 plants, ancestors included, and a few milliseconds of arithmetic. Any other waits in line with its connection's slow questions.
 - A call sees every change that was sent ahead of it on its connection, and may see later ones.
 - `more` and `cancel` for a call that isn't open are ignored. Any other line with an open call's id, even a malformed one, closes the connection.
 - A client that closes its sending side still gets its replies, but a search that pauses is then canceled.

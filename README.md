@@ -73,7 +73,7 @@ A search with no `count` streams as fast as you read, so a quick answer arrives 
 | A score | ±1,000,000,000, with six decimal places |
 | Plants | 10,000 in a change, and 200,000 in a pedigree |
 | Candidates | 10,000 |
-| Open calls on a connection | 16 searches, and 256 kinship questions, of which 8 run at a time |
+| Open calls on a connection | 16 searches, and 256 kinship questions, of which 8 slow ones run at a time |
 | Silence with no call open | 10 minutes |
 | Memory for one call | 1,024 MiB, or what `--call-memory` says |
 

@@ -13,7 +13,9 @@ import ./turns { Canceled }
 
 const steps_to_write_pair = 10
 
-// A connection's other kinship questions wait in line. If hundreds of large ones ran together, they
+const max_turns_if_quick = 8
+
+// A connection's other slow kinship questions wait in line. If hundreds of them ran together, they
 // would use up the memory, and none would finish.
 const max_running_kinships = 8
 
@@ -85,12 +87,7 @@ data Outcome { reply: Reply, snapshot: Snapshot }
 
 fn work_out(call: Call) -> Outcome {
   match call.question {
-    :kinship(question) => semaphore.with_permit(RunningKinships, () => {
-      wait_for_room()
-      var snapshot = Snapshot.of(question.pedigree, [question.a, question.b])
-      reply = answer_kinship(question, edit snapshot)
-      Outcome { reply, snapshot }
-    })
+    :kinship(question) => answer_kinship(question)
     :search(question) => {
       names = question.candidates.map(candidate => candidate.name)
       refusal.check_listed_once(names)
@@ -101,23 +98,43 @@ fn work_out(call: Call) -> Outcome {
   }
 }
 
-fn answer_kinship(question: KinshipQuestion, edit snapshot: Snapshot) -> Reply {
+// Each question first gets a short try, so that only the slow ones wait in line. They start afresh
+// there, and hold no memory while they wait.
+fn answer_kinship(question: KinshipQuestion) -> Outcome {
+  wait_for_room()
+  if Snapshot.if_small(question.pedigree, [question.a, question.b]) is some(snapshot)
+      and calculate(question, snapshot, max_turns_if_quick) is some(outcome) {
+    return outcome
+  }
+
+  semaphore.with_permit(RunningKinships, () => {
+    wait_for_room()
+    snapshot = Snapshot.of(question.pedigree, [question.a, question.b])
+    calculate(question, snapshot, Int.max_value()) else panic("nothing takes that many turns")
+  })
+}
+
+// Returns none if it would take more than `max_turns`.
+fn calculate(question: KinshipQuestion, take snapshot: Snapshot, max_turns: Int) -> Outcome? {
   ancestry = snapshot.ancestry
   (a, b) = (ancestry.plants[question.a].individual, ancestry.plants[question.b].individual)
   var calculator = Calculator(ancestry)
-  var budget = turns.budget()  // Most questions need only this turn, which they don't wait for.
-  loop {
+  for turn in 0..max_turns {
+    // Most questions need only the first turn, which they don't wait for.
+    var budget = if turn == 0 { turns.budget() } else { turns.wait(:kinships) }
+    snapshot.check_current()
     if calculator.kinship(a, b, edit budget) is some(kinship) {
-      return :kinship(KinshipAnswer {
+      answer = KinshipAnswer {
         kinship: "{kinship}",
         unknown_parents: ancestry.plants_with_unknown_parents(),
         revision: snapshot.revision,
-      })
-    }
+      }
 
-    budget = turns.wait(:kinships)
-    snapshot.check_current()
+      return Outcome { reply: :kinship(answer), snapshot }
+    }
   }
+
+  none
 }
 
 fn stream_pairs(id: CallId, question: SearchQuestion, edit snapshot: Snapshot) -> Reply {

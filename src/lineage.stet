@@ -17,8 +17,13 @@ pub type Lineage { pub readonly plants: Map<Name, Traced> = Map() }
     }
   }
 
-// Fails if one of these plants or their ancestors isn't recorded, or is its own ancestor.
-pub fn trace(names: [Name], origin_of: pure fn(Name) -> Origin?) -> Lineage fails Refusal {
+// Fails if one of these plants or their ancestors isn't recorded, or is its own ancestor. It gives
+// up with `too_large` as soon as it has met more than `max_plants`.
+pub fn trace(
+  names: [Name],
+  origin_of: pure fn(Name) -> Origin?,
+  max_plants: Size? = none,
+) -> Lineage fails Refusal {
   claim if succeeds {
     every name in names { result.plants.has(name) }
   }
@@ -31,15 +36,19 @@ pub fn trace(names: [Name], origin_of: pure fn(Name) -> Origin?) -> Lineage fail
   for at, name in names {
     invariant every done in names[..at] { lineage.plants.has(done) }
 
-    lineage.add_with_ancestors(name, origin_of)
+    lineage.add_with_ancestors(name, origin_of, max_plants)
   }
 
   lineage
 }
 
 // A depth-first search that keeps its own stack, since a pedigree can be very deep.
-fn Lineage.add_with_ancestors(edit self, start: Name, origin_of: pure fn(Name) -> Origin?)
-    fails Refusal {
+fn Lineage.add_with_ancestors(
+  edit self,
+  start: Name,
+  origin_of: pure fn(Name) -> Origin?,
+  max_plants: Size?,
+) fails Refusal {
   proved require every name, plant in @plants { origin_of(name) == plant.origin }
   claim every name, plant in @plants { origin_of(name) == plant.origin }
   claim every name, _ in old @plants { @plants.has(name) }
@@ -48,6 +57,10 @@ fn Lineage.add_with_ancestors(edit self, start: Name, origin_of: pure fn(Name) -
   var path = Set<Name>()  // Each is a forebear of the one before.
   var name = start
   while not @plants.has(start) {
+    if max_plants is some(most) and @plants.size + path.size >= most {
+      fail Refusal { reason: :too_large }
+    }
+
     origin = origin_of(name) else fail Refusal.about(:no_such_plant, name)
     if origin.forebears().first_where(forebear => not @plants.has(forebear)) is some(next) {
       path.add(name)

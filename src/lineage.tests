@@ -36,6 +36,17 @@ test "a forebear that isn't recorded is named" {
   }
 }
 
+test "a trace may have as many plants as its limit, and no more" {
+  origins =
+    Map.of(plants("A; B; C = A x B; D = self C; E"), plant => (plant.name, plant.origin.value))
+  expect trace(["D", "A"], name => origins.get(name), 4).plants.size == 4
+  expect trace(["D", "E"], name => origins.get(name), 4) fails Refusal { reason: :too_large, .. }
+  expect trace(["D"], name => origins.get(name), each(0..4)) fails Refusal {
+    reason: :too_large,
+    ..,
+  }
+}
+
 test "a very deep pedigree doesn't overflow the stack" {
   lineage = trace(["100000"], name => {
     generation = try name.to_int()

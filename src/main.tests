@@ -100,6 +100,17 @@ test "a kinship names the plants with unknown parents, until they're corrected" 
   })
 }
 
+test "a question is answered whether its plants are few enough to trace at once or not" {
+  with_server(() => {
+    line = "C1; " + List.filled_by(1_000, n => "C{n + 2} = clone C{n + 1}").join("; ")
+    expect ask("tool", upload(1, line)) == saved(1, 1)
+    for name in ["C1000", "C1001"] {
+      expect ask("tool", kinship(2, "C1", name))
+        == `{"reply":"kinship","id":2,"kinship":"1/2","unknown_parents":[],"revision":1}`
+    }
+  })
+}
+
 test "a refused correction leaves the answers as they were" {
   with_server(() => {
     expect ask("tool", upload(1, "A; B; C = A x B")) == saved(1, 1)
@@ -200,6 +211,17 @@ test "a quick question passes as many searches as a connection may have" {
     replies = outline(send("tool", searches + [quick_question(17)]))
     expect replies[..2] == ["16 refused too_many_calls", "17 kinship"]
     expect replies[2..].sorted() == List.filled_by(16, id => "{id} done").sorted()
+  })
+}
+
+test "a quick question passes slow ones that are waiting in line" {
+  with_server(() => {
+    upload_population()
+    questions = List.filled_by(12, id => slow_question(id))
+    quick = each(quick_question(12), kinship(12, "G7.0", "G7.1"))  // one turn, or a few
+    replies = outline(send("tool", questions + [quick]))
+    expect replies[0] == "12 kinship"
+    expect replies[1..].sorted() == List.filled_by(12, id => "{id} kinship").sorted()
   })
 }
 

@@ -8,6 +8,8 @@ import ./refusal { Refusal }
 import ./state { database, Revision }
 import ./turns { Canceled }
 
+const max_plants_if_small = 1_000  // about a millisecond's work
+
 pub type Snapshot {
   pedigree: Name,
   pub readonly ancestry: Frozen<Ancestry>,
@@ -24,6 +26,20 @@ pub fn Snapshot.of(pedigree: Name, names: [Name]) -> Snapshot fails Refusal | Ca
   ancestry = cores.compute(() => Frozen.of(Ancestry.of(state.trace(pedigree, names))))
     else fail Canceled {}
   Snapshot { pedigree, ancestry, revision }
+}
+
+// Takes the same snapshot without waiting for a helper thread, or returns none if it would be
+// large.
+pub fn Snapshot.if_small(pedigree: Name, names: [Name]) -> Snapshot? fails Refusal {
+  state = database.state()
+  revision = state.revision(pedigree)
+  lineage = state.trace(
+    pedigree, names, max_plants_if_small,
+  ) catch Refusal { reason: :too_large, .. } {
+    return none
+  }
+
+  Snapshot { pedigree, ancestry: Frozen.of(Ancestry.of(lineage)), revision }
 }
 
 // Call this before each reply that rests on the snapshot, with no wait between the two.

@@ -103,8 +103,9 @@ pub fn State.is_past(self, pedigree: Name, revision: Revision) -> Bool {
   @revisions.get(pedigree) is some(latest) and latest > revision
 }
 
-pub fn State.trace(self, pedigree: Name, names: [Name]) -> Lineage fails Refusal {
-  lineage.trace(names, name => @origin(pedigree, name))
+pub fn State.trace(self, pedigree: Name, names: [Name], max_plants: Size? = none) -> Lineage
+    fails Refusal {
+  lineage.trace(names, name => @origin(pedigree, name), max_plants)
 }
 
 // Whether any of the plants that `matters` picks has been corrected after this revision.

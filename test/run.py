@@ -16,6 +16,9 @@ MAX_PLANTS_IN_CHANGE = 10_000
 MAX_PLANTS_IN_PEDIGREE = 200_000
 MAX_CANDIDATES = 10_000
 MAX_LINE_SIZE = 4 << 20
+MAX_OPEN_KINSHIPS = 256
+MAX_RUNNING_KINSHIPS = 8
+LAST_REPLIES = {"kinship", "done", "canceled", "refused"}
 
 
 @contextlib.contextmanager
@@ -50,6 +53,23 @@ class Client:
             assert replies[-1]["reply"] != "refused", replies[-1]
             replies.append(self.receive())
         return replies
+
+    def cancel_after_reply_to(self, id, others):
+        """Waits for a kinship, ends the other calls, and counts those that had yet to reply."""
+        silent, still_open = set(others), set(others)
+        while (reply := self.receive())["id"] != id:
+            assert reply["reply"] != "refused", reply
+            silent.discard(reply["id"])
+            if reply["reply"] in LAST_REPLIES:
+                still_open.remove(reply["id"])
+        assert reply["reply"] == "kinship", reply
+
+        for other in still_open:
+            self.send(other, "cancel")
+        while still_open:
+            if (reply := self.receive())["reply"] in LAST_REPLIES:
+                still_open.remove(reply["id"])
+        return len(silent)
 
     def upload(self, pedigree, plants):
         for start in range(0, len(plants), MAX_PLANTS_IN_CHANGE):
@@ -125,6 +145,16 @@ def questions_and_a_cancel_pass_the_largest_search():
         assert all(reply["reply"] == "pair" for reply in client.receive_through("canceled")[:-1])
 
 
+def a_quick_question_passes_as_many_slow_ones_as_may_be_open():
+    client, slow = Client(), range(1, MAX_OPEN_KINSHIPS)
+    client.upload("slow", population([130] * 30))
+    for id in slow:
+        client.send(id, "kinship", pedigree="slow", a="3898", b="3899")
+    client.send(0, "kinship", pedigree="slow", a="0", b="1")
+    passed = client.cancel_after_reply_to(0, slow)
+    assert passed > len(slow) - MAX_RUNNING_KINSHIPS, passed
+
+
 def the_largest_pedigree_is_answered_and_corrected():
     # One line of descent, in which every thousandth plant is selfed and the rest are clones.
     client, last = Client(), str(MAX_PLANTS_IN_PEDIGREE - 1)
@@ -169,6 +199,7 @@ with running_server() as server:
     a_deep_search_agrees_with_python_and_outlasts_a_half_close()
     a_half_close_cancels_a_paused_search()
     questions_and_a_cancel_pass_the_largest_search()
+    a_quick_question_passes_as_many_slow_ones_as_may_be_open()
     the_largest_pedigree_is_answered_and_corrected()
     a_correction_restarts_a_slow_kinship()
     a_line_may_be_as_long_as_the_limit_and_no_longer()
