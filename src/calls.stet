@@ -91,7 +91,8 @@ fn work_out(call: Call) -> Outcome {
     :search(question) => {
       names = question.candidates.map(candidate => candidate.name)
       refusal.check_listed_once(names)
-      var snapshot = Snapshot.of(question.pedigree, names)
+      var snapshot = Snapshot.if_small(question.pedigree, names)
+        else turns.leaving_a_helper(() => Snapshot.of(question.pedigree, names))
       reply = stream_pairs(call.id, question, edit snapshot)
       Outcome { reply, snapshot }
     }

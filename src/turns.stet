@@ -1,5 +1,6 @@
 // Shares the core among long calculations. They run in short turns, and only one in each lane is
 // ready to run at a time. So however many there are, anything else waits for only a turn or two.
+import cores
 import tasks
 import server/slots
 import ./kinship { Budget }
@@ -18,4 +19,11 @@ pub fn wait(lane: Lane) -> Budget fails Canceled {
   woke = slots.run_when_free(lane.name, () => 1, forever, () => tasks.sleep(0s))
   if woke != :woke { fail Canceled {} }
   budget()
+}
+
+// Runs work that takes a helper thread, once that would still leave one free. The searches trace
+// their plants this way, so that a kinship question's trace doesn't wait behind all of theirs.
+pub fn leaving_a_helper<R, E>(work: fn() -> R fails E) -> R fails E | Canceled {
+  slots.run_when_free("helpers", () => max(cores.count() - 1, 1), forever, work)
+    else fail Canceled {}
 }

@@ -16,6 +16,7 @@ MAX_PLANTS_IN_CHANGE = 10_000
 MAX_PLANTS_IN_PEDIGREE = 200_000
 MAX_CANDIDATES = 10_000
 MAX_LINE_SIZE = 4 << 20
+MAX_OPEN_SEARCHES = 16
 MAX_OPEN_KINSHIPS = 256
 MAX_RUNNING_KINSHIPS = 8
 LAST_REPLIES = {"kinship", "done", "canceled", "refused"}
@@ -32,13 +33,17 @@ def running_server():
         server.wait()
 
 
+def request_line(id, call, **fields):
+    return json.dumps({"id": id, "call": call, **fields}).encode() + b"\n"
+
+
 class Client:
     def __init__(self):
         self.socket = socket.create_connection(("127.0.0.1", PORT), timeout=120)
         self.lines = self.socket.makefile("rb")
 
     def send(self, id, call, **fields):
-        self.socket.sendall(json.dumps({"id": id, "call": call, **fields}).encode() + b"\n")
+        self.socket.sendall(request_line(id, call, **fields))
 
     def receive(self):
         return json.loads(self.lines.readline())
@@ -83,6 +88,14 @@ def founder(name):
 
 def cross(name, seed, pollen):
     return {"name": str(name), "origin": "cross", "seed": str(seed), "pollen": str(pollen)}
+
+
+def selfed(name, parent):
+    return {"name": str(name), "origin": "selfed", "parent": str(parent)}
+
+
+def clone(name, source):
+    return {"name": str(name), "origin": "clone", "source": str(source)}
 
 
 def population(generation_sizes):
@@ -155,14 +168,27 @@ def a_quick_question_passes_as_many_slow_ones_as_may_be_open():
     assert passed > len(slow) - MAX_RUNNING_KINSHIPS, passed
 
 
+def quick_questions_pass_searches_that_are_still_being_traced():
+    # Each search traces 10,000 selfed lines, which is nearly all of the pedigree.
+    client, searches = Client(), range(1, MAX_OPEN_SEARCHES + 1)
+    plants = population([60, MAX_CANDIDATES])
+    plants += [selfed(n, n - MAX_CANDIDATES) for n in range(len(plants), 190_060)]
+    client.upload("lines", plants + [clone(n, n - 1) for n in range(190_060, 192_060)])
+    search = {"pedigree": "lines", "candidates": scored(plants[-MAX_CANDIDATES:]), "below": "1"}
+    requests = b"".join(request_line(id, "search", count=1, **search) for id in searches)
+
+    for plant in ["1", "192059"]:  # a founder, and one that has to be traced on a helper thread
+        client.socket.sendall(requests)
+        client.send(0, "kinship", pedigree="lines", a="0", b=plant)
+        passed = client.cancel_after_reply_to(0, searches)
+        assert passed >= 10, passed  # A busy machine may finish a few traces while the lines are read.
+
+
 def the_largest_pedigree_is_answered_and_corrected():
     # One line of descent, in which every thousandth plant is selfed and the rest are clones.
     client, last = Client(), str(MAX_PLANTS_IN_PEDIGREE - 1)
     line = [founder(0)] + [
-        {"name": str(n), "origin": "clone", "source": str(n - 1)}
-        if n % 1000
-        else {"name": str(n), "origin": "selfed", "parent": str(n - 1)}
-        for n in range(1, MAX_PLANTS_IN_PEDIGREE)
+        clone(n, n - 1) if n % 1000 else selfed(n, n - 1) for n in range(1, MAX_PLANTS_IN_PEDIGREE)
     ]
     client.upload("line", line)
 
@@ -200,6 +226,7 @@ with running_server() as server:
     a_half_close_cancels_a_paused_search()
     questions_and_a_cancel_pass_the_largest_search()
     a_quick_question_passes_as_many_slow_ones_as_may_be_open()
+    quick_questions_pass_searches_that_are_still_being_traced()
     the_largest_pedigree_is_answered_and_corrected()
     a_correction_restarts_a_slow_kinship()
     a_line_may_be_as_long_as_the_limit_and_no_longer()
