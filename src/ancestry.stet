@@ -32,6 +32,7 @@ pub type Ancestry {
 
 pub fn Ancestry.of(lineage: Lineage) -> Ancestry {
   claim every name, plant in result.plants { lineage.plants.get(name)?.origin == plant.origin }
+  claim every name, _ in lineage.plants { result.plants.has(name) }
 
   var ancestry = Ancestry {}
   for name in lineage.oldest_first() { ancestry.add(name, lineage.plants[name].origin) }

@@ -32,9 +32,13 @@ pub fn trace(
     every name, plant in result.plants { origin_of(name) == plant.origin }
   }
 
+  claim if succeeds { result.has_only_ancestors_of(names) }
+  claim if fails Refusal(refusal) { is_justified(refusal, origin_of, max_plants) }
+
   var lineage = Lineage {}
   for at, name in names {
     invariant every done in names[..at] { lineage.plants.has(done) }
+    invariant lineage.has_only_ancestors_of(names)
 
     lineage.add_with_ancestors(name, origin_of, max_plants)
   }
@@ -52,11 +56,37 @@ fn Lineage.add_with_ancestors(
   proved require every name, plant in @plants { origin_of(name) == plant.origin }
   claim every name, plant in @plants { origin_of(name) == plant.origin }
   claim every name, _ in old @plants { @plants.has(name) }
+  claim if fails Refusal(refusal) { is_justified(refusal, origin_of, max_plants) }
   claim if succeeds { @plants.has(start) }
+  claim if succeeds {
+    every name, _ in @plants {
+      (old @plants).has(name) or name == start or @has_child_of(name)
+    }
+  }
 
   var path = Set<Name>()  // Each is a forebear of the one before.
   var name = start
   while not @plants.has(start) {
+    invariant every known, plant in @plants { origin_of(known) == plant.origin }
+    invariant every known, _ in old @plants { @plants.has(known) }
+    invariant not path.has(name)
+    invariant if path.is_empty() {
+      name == start
+    } else {
+      path.key_at(0) == start
+        and not @plants.has(start)
+        and comes_from(path.key_at(path.size - 1), name, origin_of)
+    }
+
+    invariant every i in 1..path.size { comes_from(path.key_at(i - 1), path.key_at(i), origin_of) }
+    invariant every known, _ in @plants {
+      (old @plants).has(known)
+        or known == start
+        or @has_child_of(known)
+        or comes_from(name, known, origin_of)
+        or any waiting in path { comes_from(waiting, known, origin_of) }
+    }
+
     if max_plants is some(most) and @plants.size + path.size >= most {
       fail Refusal { reason: :too_large }
     }
@@ -91,6 +121,8 @@ fn cycle_from(first: Name, path: [Name]) -> Refusal {
 // The plants by generation, counting back from the youngest. Each comes after its forebears, and
 // otherwise as late as it can, which keeps down the pairs of ancestors that a kinship depends on.
 pub fn Lineage.oldest_first(self) -> List<Name> {
+  claim every name, _ in @plants { result.has(name) }
+
   var generations_back = List.filled(@plants.size, 0)  // by rank
   for rank in reverse 0..@plants.size {
     for name in @plants.value_at(rank).origin.forebears() {
@@ -102,6 +134,38 @@ pub fn Lineage.oldest_first(self) -> List<Name> {
   var ranks = List.filled_by(@plants.size, rank => rank)
   ranks.sort_by_int(rank => -generations_back[rank])
   ranks.map(rank => copy @plants.key_at(rank))
+}
+
+// ## Terms for the claims
+
+// Each plant is one of these, or is here as another's forebear. `nothing_else_is_traced` shows that
+// following those children always leads to one of `names`.
+pub spec fn Lineage.has_only_ancestors_of(self, names: [Name]) -> Bool {
+  every name, _ in @plants { names.has(name) or @has_child_of(name) }
+}
+
+pub spec fn Lineage.has_child_of(self, name: Name) -> Bool {
+  any _, child in @plants { child.origin.has_forebear(name) }
+}
+
+// The plant that a refusal names is really missing, or its plants really make a cycle.
+pub spec fn is_justified(
+  refusal: Refusal,
+  origin_of: pure fn(Name) -> Origin?,
+  max_plants: Size?,
+) -> Bool {
+  plants = refusal.plants else return refusal.reason is :too_large and max_plants is not none
+  match refusal.reason {
+    :no_such_plant => plants.size == 1 and origin_of(plants[0]) is none
+    :own_ancestor => plants.size >= 1
+      and comes_from(plants[plants.size - 1], plants[0], origin_of)
+      and every i in 1..plants.size { comes_from(plants[i - 1], plants[i], origin_of) }
+    else => false
+  }
+}
+
+pub spec fn comes_from(child: Name, forebear: Name, origin_of: pure fn(Name) -> Origin?) -> Bool {
+  origin_of(child) is some(origin) and origin.has_forebear(forebear)
 }
 
 // ## Proofs
@@ -128,4 +192,31 @@ proof fn ranks_fall(lineage: Lineage, line: [Name], steps: Int) {
     and last.rank < first.rank
 
   if steps > 1 { ranks_fall(lineage, line, steps - 1) }
+}
+
+// Every plant that was traced is one of `names`, or has a line of descent from one of them.
+pub proof fn nothing_else_is_traced(lineage: Lineage, names: [Name], name: Name) {
+  require lineage.has_only_ancestors_of(names), lineage.plants.has(name)
+
+  spec line = line_back_to(lineage, names, name)
+  claim line.size >= 1 and names.has(line[0]) and line[line.size - 1] == name
+  claim is_line_of_descent(lineage, line)
+
+  decreases lineage.plants.size - lineage.plants[name].rank
+
+  if not names.has(name) and child_of(lineage, name) is some(child) {
+    nothing_else_is_traced(lineage, names, child)
+  }
+}
+
+spec fn line_back_to(lineage: Lineage, names: [Name], name: Name) -> [Name] {
+  decreases lineage.plants.size - (lineage.plants.get(name)?.rank else 0)
+
+  if names.has(name) { return [name] }
+  child = child_of(lineage, name) else return []
+  line_back_to(lineage, names, child) + [name]
+}
+
+spec fn child_of(lineage: Lineage, name: Name) -> Name? {
+  lineage.plants.entry_list().first_where(entry => entry.value.origin.has_forebear(name))?.key
 }
