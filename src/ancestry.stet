@@ -105,7 +105,8 @@ pub spec fn Parents.are_before(self, child: Int) -> Bool {
   (if @seed is some(seed) { seed < child }) and (if @pollen is some(pollen) { pollen < child })
 }
 
-// A clone is the same individual as its source. Any other plant has the parents that it names.
+// A clone is the same individual as its source. Any other plant has the parents that it names. A
+// selfed plant's unknown parent is numbered just before it, and is none of the recorded plants.
 pub spec fn follows_origin(plant: Member, plants: Map<Name, Member>, parents: [Parents]) -> Bool {
   Parents { seed, pollen } = parents.get(plant.individual) else return false
   match plant.origin {
@@ -114,7 +115,9 @@ pub spec fn follows_origin(plant: Member, plants: Map<Name, Member>, parents: [P
       stands_for(seed, cross.seed, plants) and stands_for(pollen, cross.pollen, plants)
     :selfed(selfed) if selfed.parent is none => seed == pollen
       and seed is some(parent)
+      and parent == plant.individual - 1
       and parents.get(parent) == Parents {}
+      and every _, other in plants { other.individual != parent }
     :selfed(selfed) => seed == pollen and stands_for(seed, selfed.parent, plants)
     :clone(clone) => stands_for(plant.individual, clone.source, plants)
   }
@@ -139,4 +142,18 @@ pub spec fn is_flagged_correctly(plant: Member, plants: Map<Name, Member>) -> Bo
 
 spec fn is_fully_known(name: Name?, plants: Map<Name, Member>) -> Bool {
   name is some(known) and plants.get(known) is some(plant) and not plant.has_unknown_parents
+}
+
+// ## Proofs
+
+// A selfed plant's unknown parent isn't a recorded plant, or the parent of any other individual.
+pub proof fn an_unknown_parent_is_a_stranger(ancestry: Ancestry, name: Name, other_name: Name) {
+  require ancestry.plants.has(name), ancestry.plants.has(other_name)
+  require ancestry.plants[name].origin is :selfed(selfed) and selfed.parent is none
+  require ancestry.plants[other_name].origin is not :clone(_), other_name != name
+
+  spec stranger = ancestry.parents[ancestry.plants[name].individual].seed
+  spec other = ancestry.plants[other_name].individual
+  claim stranger is not none and stranger != other
+  claim stranger != ancestry.parents[other].seed and stranger != ancestry.parents[other].pollen
 }

@@ -39,6 +39,7 @@ test "relatives have their textbook kinships, in either direction" {
     ("Open1", "Open2", "1/8"),  // Two unknown parents aren't the same plant.
     ("Orphan", "Orphan", "3/4"),
     ("Orphan", "Orphan2", "0/1"),
+    ("Orphan", "A", "0/1"),  // Nor is an unknown parent one of the founders.
   ] {
     expect calculated(family, a, b) == expected
     expect calculated(family, b, a) == expected
