@@ -5,6 +5,7 @@ import ./fraction { Fraction, Ratio }
 
 // The textbook definition, which the Calculator is proved to follow.
 pub spec fn defined_kinship(parents: [Parents], a: Individual?, b: Individual?) -> Ratio {
+  claim result.bottom > 0
   decreases 1 + max(a else -1, b else -1)
 
   (some(x), some(y)) = (a, b) else return Ratio.whole(0)

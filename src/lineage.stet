@@ -8,6 +8,9 @@ pub data Traced { origin: Origin, rank: Size }
 
 pub type Lineage { pub readonly plants: Map<Name, Traced> = Map() }
   claim every _, plant in @plants { plant.rank < @plants.size }
+  claim every name, plant in @plants {
+    every other_name, other in @plants { name == other_name or plant.rank != other.rank }
+  }
   // Each plant's forebears are here too, with lower ranks.
   claim every _, plant in @plants {
     every name: Name {
