@@ -31,8 +31,7 @@ pub type Ancestry {
   }
 
 pub fn Ancestry.of(lineage: Lineage) -> Ancestry {
-  claim every name, plant in result.plants { lineage.plants.get(name)?.origin == plant.origin }
-  claim every name, _ in lineage.plants { result.plants.has(name) }
+  claim result.is_of(lineage)
 
   var ancestry = Ancestry {}
   for name in lineage.oldest_first() { ancestry.add(name, lineage.plants[name].origin) }
@@ -97,6 +96,12 @@ pub fn Ancestry.plants_with_unknown_parents(self) -> List<Name> {
 
 // ## Terms for the claims
 
+// It has every plant of the lineage and no others, with the same origins.
+pub spec fn Ancestry.is_of(self, lineage: Lineage) -> Bool {
+  (every name, plant in @plants { lineage.plants.get(name)?.origin == plant.origin })
+    and every name, _ in lineage.plants { @plants.has(name) }
+}
+
 pub spec fn parents_come_first(parents: [Parents]) -> Bool {
   every child in 0..parents.size { parents[child].are_before(child) }
 }
@@ -156,4 +161,15 @@ pub proof fn an_unknown_parent_is_a_stranger(ancestry: Ancestry, name: Name, oth
   spec other = ancestry.plants[other_name].individual
   claim stranger is not none and stranger != other
   claim stranger != ancestry.parents[other].seed and stranger != ancestry.parents[other].pollen
+}
+
+// A search's flag and a kinship's list of plants mean the same by an unknown parent.
+pub proof fn a_flag_has_a_cause(ancestry: Ancestry, name: Name) {
+  require ancestry.plants.has(name)
+
+  spec plant = ancestry.plants[name]
+  claim plant.has_unknown_parents
+    == (plant.origin.lacks_parent() or any other_name, other in ancestry.plants {
+      plant.origin.has_forebear(other_name) and other.has_unknown_parents
+    })
 }

@@ -1,6 +1,8 @@
 // Answers the calls that ask about a pedigree, each in a task of its own.
 import semaphore { Semaphore }
 import tasks
+import server/saved_state
+import ./answer
 import ./kinship { Calculator }
 import ./protocol {
   CallId, KinshipAnswer, KinshipQuestion, Pair, Reply, SearchProgress, SearchQuestion,
@@ -9,6 +11,7 @@ import ./refusal { Refusal }
 import ./search { Search }
 import ./session { Call, Session }
 import ./snapshot { Outdated, Snapshot }
+import ./state { State }
 import ./turns { Canceled }
 
 const steps_to_write_pair = 10
@@ -34,6 +37,10 @@ pub fn answer_all(limits: tasks.Limits) {
 
 // However a call ends, even in a panic, it has exactly one last reply.
 fn last_reply(call: Call, limits: tasks.Limits) -> Reply {
+  claim if result is :kinship(_) {
+    last attempt(call, _) returned reply and identical(reply, result)
+  }
+
   loop {
     return attempt(call, limits) catch failure {
       match failure {
@@ -50,6 +57,12 @@ fn last_reply(call: Call, limits: tasks.Limits) -> Reply {
 }
 
 fn attempt(call: Call, limits: tasks.Limits) -> Reply {
+  claim if succeeds {
+    any work_out(asked) returned outcome {
+      identical(asked, call) and identical(outcome.reply, result)
+    }
+  }
+
   var outcome = tasks.cancel_when(
     () => tasks.isolated(limits: limits, () => work_out(call)),
     () => wait_for_cancel(call.id),
@@ -86,6 +99,14 @@ fn wait_for_room() fails Canceled {
 data Outcome { reply: Reply, snapshot: Snapshot }
 
 fn work_out(call: Call) -> Outcome {
+  // A kinship is right for the two plants that this call named, as they were saved during it.
+  claim if succeeds and result.reply is :kinship(given) {
+    call.question is :kinship(question)
+      and any saved_state.Database<State>.state(_) returned state {
+        answer.is_right(given, question, state)
+      }
+  }
+
   match call.question {
     :kinship(question) => answer_kinship(question)
     :search(question) => {
@@ -102,6 +123,12 @@ fn work_out(call: Call) -> Outcome {
 // Each question first gets a short try, so that only the slow ones wait in line. They start afresh
 // there, and hold no memory while they wait.
 fn answer_kinship(question: KinshipQuestion) -> Outcome {
+  claim if succeeds {
+    result.reply is :kinship(given) and any saved_state.Database<State>.state(_) returned state {
+      answer.is_right(given, question, state)
+    }
+  }
+
   wait_for_room()
   if Snapshot.if_small(question.pedigree, [question.a, question.b]) is some(snapshot)
       and calculate(question, snapshot, max_turns_if_quick) is some(outcome) {
@@ -117,6 +144,13 @@ fn answer_kinship(question: KinshipQuestion) -> Outcome {
 
 // Returns none if it would take more than `max_turns`.
 fn calculate(question: KinshipQuestion, take snapshot: Snapshot, max_turns: Int) -> Outcome? {
+  proved require snapshot.is_for(question.pedigree, [question.a, question.b])
+  claim if succeeds and result is some(outcome) {
+    outcome.reply is :kinship(given) and every state: State {
+      if (old snapshot).matches(state) { answer.is_right(given, question, state) }
+    }
+  }
+
   ancestry = snapshot.ancestry
   (a, b) = (ancestry.plants[question.a].individual, ancestry.plants[question.b].individual)
   var calculator = Calculator(ancestry)
@@ -125,13 +159,7 @@ fn calculate(question: KinshipQuestion, take snapshot: Snapshot, max_turns: Int)
     var budget = if turn == 0 { turns.budget() } else { turns.wait(:kinships) }
     snapshot.check_current()
     if calculator.kinship(a, b, edit budget) is some(kinship) {
-      answer = KinshipAnswer {
-        kinship: "{kinship}",
-        unknown_parents: ancestry.plants_with_unknown_parents(),
-        revision: snapshot.revision,
-      }
-
-      return Outcome { reply: :kinship(answer), snapshot }
+      return Outcome { reply: :kinship(answer.of(question, snapshot, kinship)), snapshot }
     }
   }
 

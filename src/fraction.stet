@@ -9,7 +9,11 @@ pub type Fraction { pub readonly numerator: Nat, pub readonly halvings: Size }
 
 pub Fraction is Shown {
   // Such as "3/8", "0/1" or "1/1".
-  fn text(self) -> Text { "{@numerator}/{Nat.from_u64(1).shl(@halvings)}" }
+  fn text(self) -> Text {
+    claim result == @written()
+
+    "{@numerator.decimal()}/{Nat.from_u64(1).shl(@halvings).decimal()}"
+  }
 }
 
 pub fn Fraction.whole(number: u64) -> Fraction {
@@ -70,4 +74,43 @@ pub spec fn Ratio.equals(self, top: Int, bottom: Int) -> Bool {
 
 pub spec fn Fraction.is_exactly(self, ratio: Ratio) -> Bool {
   ratio.equals(@numerator.value(), power(2, @halvings))
+}
+
+pub spec fn Fraction.written(self) -> [u8] {
+  decimal(@numerator.value()) + "/" + decimal(power(2, @halvings))
+}
+
+// Whether the text is this number in lowest terms.
+pub spec fn Ratio.is_written_as(self, text: [u8]) -> Bool {
+  any fraction: Fraction { fraction.is_exactly(self) and text == fraction.written() }
+}
+
+// ## Proofs
+
+// Equal kinships can be compared as text.
+pub proof fn is_written_only_one_way(ratio: Ratio, text: [u8], other_text: [u8]) {
+  require ratio.is_written_as(text), ratio.is_written_as(other_text)
+  claim text == other_text
+
+  prove every a: Fraction {
+    every b: Fraction {
+      if a.is_exactly(ratio) and b.is_exactly(ratio) { a.written() == b.written() }
+    }
+  } by {
+    prove a.numerator.value() * power(2, b.halvings) == b.numerator.value() * power(2, a.halvings)
+      or not (a.is_exactly(ratio) and b.is_exactly(ratio))
+    lowest_terms_agree(a.numerator.value(), a.halvings, b.numerator.value(), b.halvings)
+  }
+}
+
+proof fn lowest_terms_agree(a: Int, a_halvings: Int, b: Int, b_halvings: Int) {
+  require a_halvings >= 0, b_halvings >= 0, a >= 0, b >= 0
+  require a_halvings == 0 or a % 2 == 1, b_halvings == 0 or b % 2 == 1
+  claim if a * power(2, b_halvings) == b * power(2, a_halvings) {
+    a == b and a_halvings == b_halvings
+  }
+
+  decreases a_halvings
+
+  if a_halvings > 0 and b_halvings > 0 { lowest_terms_agree(a, a_halvings - 1, b, b_halvings - 1) }
 }

@@ -27,15 +27,11 @@ pub fn trace(
   origin_of: pure fn(Name) -> Origin?,
   max_plants: Size? = none,
 ) -> Lineage fails Refusal {
-  claim if succeeds {
-    every name in names { result.plants.has(name) }
-  }
-
+  claim if succeeds { result.is_traced_from(names) }
   claim if succeeds {
     every name, plant in result.plants { origin_of(name) == plant.origin }
   }
 
-  claim if succeeds { result.has_only_ancestors_of(names) }
   claim if fails Refusal(refusal) { is_justified(refusal, origin_of, max_plants) }
 
   var lineage = Lineage {}
@@ -141,6 +137,11 @@ pub fn Lineage.oldest_first(self) -> List<Name> {
 
 // ## Terms for the claims
 
+// It has these plants and their ancestors, and no others.
+pub spec fn Lineage.is_traced_from(self, names: [Name]) -> Bool {
+  (every name in names { @plants.has(name) }) and @has_only_ancestors_of(names)
+}
+
 // Each plant is one of these, or is here as another's forebear. `nothing_else_is_traced` shows that
 // following those children always leads to one of `names`.
 pub spec fn Lineage.has_only_ancestors_of(self, names: [Name]) -> Bool {
@@ -222,4 +223,17 @@ spec fn line_back_to(lineage: Lineage, names: [Name], name: Name) -> [Name] {
 
 spec fn child_of(lineage: Lineage, name: Name) -> Name? {
   lineage.plants.entry_list().first_where(entry => entry.value.origin.has_forebear(name))?.key
+}
+
+// Tracing some plants gives no more than any other lineage has of them, if the records agree.
+pub proof fn is_in_every_lineage(traced: Lineage, other: Lineage, names: [Name], name: Name) {
+  require traced.has_only_ancestors_of(names), every asked in names { other.plants.has(asked) }
+  require every common, plant in traced.plants {
+    if other.plants.get(common) is some(same) { same.origin == plant.origin }
+  }
+
+  claim if traced.plants.has(name) { other.plants.has(name) }
+  decreases traced.plants.size - (traced.plants.get(name)?.rank else 0)
+
+  if child_of(traced, name) is some(child) { is_in_every_lineage(traced, other, names, child) }
 }

@@ -6,8 +6,9 @@ import server/scenarios {
   checkpoint, power_loss, send_sigterm, set_disk_fault, start, wait, write_bytes,
 }
 import ./client { ask, cancel, correct, kinship, more, outline, saved, search, send, upload }
+import ./genes { counted_kinship }
 import ./plant { Name }
-import ./samples { closed_population, random_pedigree, random_plant }
+import ./samples { closed_population, plants, random_pedigree, random_plant }
 
 with scenarios
 
@@ -97,6 +98,24 @@ test "a kinship names the plants with unknown parents, until they're corrected" 
     expect ask("owner", correct(3, "D = A x B")) == saved(3, 2)
     expect ask("tool", kinship(4, "C", "E"))
       == `{"reply":"kinship","id":4,"kinship":"1/4","unknown_parents":[],"revision":2}`
+  })
+}
+
+test "after any correction, a client gets the kinship that counting gene copies gives" (seed: u64) {
+  with_server(() => {
+    var rng = random.new(seed)
+    var entries = List.filled_by(6, number => random_plant(edit rng, number))
+    expect ask("owner", upload(1, entries.reversed().join("; "))) == saved(1, 1)
+    for _ in 0..3 {
+      (a, b, corrected) = ("P{rng.below(6)}", "P{3 + rng.below(3)}", rng.below(6))
+      entries[corrected] = random_plant(edit rng, corrected)
+      expect outline(send("owner", [correct(2, entries[corrected])])) == ["2 saved"]
+
+      (matches, ways) = counted_kinship(plants(entries.join("; ")), a, b)
+      forward = ask("tool", kinship(3, a, b))
+      expect forward.contains(`"kinship":"` + "{matches}/{ways}" + `"`)
+      expect ask("tool", kinship(3, b, a)) == forward
+    }
   })
 }
 

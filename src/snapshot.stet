@@ -2,44 +2,66 @@
 // corrected plant is in its snapshot.
 import cores
 import tasks
+import server/saved_state
 import ./ancestry { Ancestry }
+import ./lineage { Lineage }
 import ./plant { Name }
 import ./refusal { Refusal }
-import ./state { database, Revision }
+import ./state { database, Revision, State }
 import ./turns { Canceled }
 
 const max_plants_if_small = 1_000  // about a millisecond's work
 
 pub type Snapshot {
-  pedigree: Name,
+  pub readonly pedigree: Name,
+  pub readonly lineage: ProofOnly<Lineage>,
   pub readonly ancestry: Frozen<Ancestry>,
   pub readonly revision: Revision,  // the latest that the ancestry is known to match
 }
+  claim @ancestry.is_of(@lineage)
 
 // A plant in the snapshot has been corrected.
 pub data Outdated {}
 
 // Takes these plants and their ancestors, as they're saved now.
 pub fn Snapshot.of(pedigree: Name, names: [Name]) -> Snapshot fails Refusal | Canceled {
+  claim if succeeds { result.is_for(pedigree, names) }
+  claim if succeeds {
+    last saved_state.Database<State>.state(_) returned state and result.matches(state)
+  }
+
   state = database.state()
-  revision = state.revision(pedigree)
-  ancestry = cores.compute(() => Frozen.of(Ancestry.of(state.trace(pedigree, names))))
-    else fail Canceled {}
-  Snapshot { pedigree, ancestry, revision }
+  cores.compute(() => Snapshot.from(state, pedigree, names, none)) else fail Canceled {}
 }
 
 // Takes the same snapshot without waiting for a helper thread, or returns none if it would be
 // large.
 pub fn Snapshot.if_small(pedigree: Name, names: [Name]) -> Snapshot? fails Refusal {
+  claim if succeeds and result is some(snapshot) { snapshot.is_for(pedigree, names) }
+  claim if succeeds and result is some(snapshot) {
+    last saved_state.Database<State>.state(_) returned state and snapshot.matches(state)
+  }
+
   state = database.state()
-  revision = state.revision(pedigree)
-  lineage = state.trace(
-    pedigree, names, max_plants_if_small,
+  Snapshot.from(
+    state, pedigree, names, max_plants_if_small,
   ) catch Refusal { reason: :too_large, .. } {
     return none
   }
+}
 
-  Snapshot { pedigree, ancestry: Frozen.of(Ancestry.of(lineage)), revision }
+fn Snapshot.from(state: State, pedigree: Name, names: [Name], max_plants: Size?) -> Snapshot
+    fails Refusal {
+  claim if succeeds { result.is_for(pedigree, names) and result.matches(state) }
+
+  revision = state.revision(pedigree)
+  lineage = state.trace(pedigree, names, max_plants)
+  Snapshot {
+    pedigree,
+    lineage: proof_only(lineage),
+    ancestry: Frozen.of(Ancestry.of(lineage)),
+    revision,
+  }
 }
 
 // Call this before each reply that rests on the snapshot, with no wait between the two.
@@ -64,3 +86,13 @@ pub fn Snapshot.wait_for_change_or(self, key: tasks.Notify) {
     _ = change.key.wait_until(() => change.is_due())
   })
 }
+
+// ## Terms for the claims
+
+// It has these plants and their ancestors, and no others.
+pub spec fn Snapshot.is_for(self, pedigree: Name, names: [Name]) -> Bool {
+  @pedigree == pedigree and @lineage.is_traced_from(names)
+}
+
+// Each of its plants has the origin that's saved in this state.
+pub spec fn Snapshot.matches(self, state: State) -> Bool { state.has_recorded(@pedigree, @lineage) }

@@ -105,6 +105,10 @@ pub fn State.is_past(self, pedigree: Name, revision: Revision) -> Bool {
 
 pub fn State.trace(self, pedigree: Name, names: [Name], max_plants: Size? = none) -> Lineage
     fails Refusal {
+  claim if succeeds {
+    @has_recorded(pedigree, result) and result.is_traced_from(names)
+  }
+
   lineage.trace(names, name => @origin(pedigree, name), max_plants)
 }
 
@@ -124,5 +128,17 @@ pub fn State.has_corrected(
 }
 
 fn State.origin(self, pedigree: Name, name: Name) -> Origin? {
+  claim result == @saved_origin(pedigree, name)
+
   @plants.get((pedigree, name))?.origin
+}
+
+// ## Terms for the claims
+
+pub spec fn State.saved_origin(self, pedigree: Name, name: Name) -> Origin? {
+  @plants.row((pedigree, name))?.origin
+}
+
+pub spec fn State.has_recorded(self, pedigree: Name, lineage: Lineage) -> Bool {
+  every name, plant in lineage.plants { @saved_origin(pedigree, name) == plant.origin }
 }
