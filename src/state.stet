@@ -1,5 +1,7 @@
 // The saved pedigrees. A change edits a draft of the State, which is discarded if the change is
 // refused, so nothing here has to undo its earlier edits.
+part proofs/state
+
 import server/saved_state
 import server/store
 import ./lineage { Lineage }
@@ -41,6 +43,11 @@ pub State is saved_state.Stored {
     })
 
     tx.guard_rule("a recorded plant changes only by a correction at the next revision", are_marked)
+
+    // This never runs. It has to be proved of every change, including any that's added later.
+    if not tx.skips_proof {
+      proved require if before.is_sound() { after.is_sound() }
+    }
   }
 }
 
@@ -73,6 +80,8 @@ pub fn State.correct(edit self, pedigree: Name, plants: [Plant]) -> Revision fai
 
 // Every change to a plant goes through here.
 fn State.record(edit self, pedigree: Name, plants: [Plant]) -> Revision fails Refusal {
+  claim if succeeds and (old self).is_sound() { @is_sound() }
+
   refusal.check_listed_once(plants.map(plant => plant.name))
   changed = plants.filter(plant => @origin(pedigree, plant.name) != plant.origin.value)
   if changed.is_empty() { return @revision(pedigree) }
@@ -80,6 +89,11 @@ fn State.record(edit self, pedigree: Name, plants: [Plant]) -> Revision fails Re
   revision = @revision(pedigree) + 1
   @revisions.put(pedigree, revision)
   for Plant { name, origin } in changed {
+    invariant every key: PlantKey {
+      @plants.row(key) == (old self).plants.row(key)
+        or (key.0 == pedigree and any plant in changed { plant.name == key.1 })
+    }
+
     corrected_at: Revision? = if @plants.has((pedigree, name)) { revision } else { none }
     @plants.put((pedigree, name), PlantRow { origin: origin.value, corrected_at })
   }
@@ -89,7 +103,8 @@ fn State.record(edit self, pedigree: Name, plants: [Plant]) -> Revision fails Re
   }
 
   // There was no cycle before, so a new one would have to pass through a changed plant.
-  _ = @trace(pedigree, changed.map(plant => plant.name))
+  traced = @trace(pedigree, changed.map(plant => plant.name))
+  proof tracing_the_changes_is_enough(old self, self, pedigree, traced)
   revision
 }
 
@@ -142,3 +157,27 @@ pub spec fn State.saved_origin(self, pedigree: Name, name: Name) -> Origin? {
 pub spec fn State.has_recorded(self, pedigree: Name, lineage: Lineage) -> Bool {
   every name, plant in lineage.plants { @saved_origin(pedigree, name) == plant.origin }
 }
+
+// Every parent that a record names is in its pedigree, and no plant is its own ancestor.
+pub spec fn State.is_sound(self) -> Bool {
+  every pedigree: Name {
+    (every child: Name {
+      every forebear: Name {
+        if @comes_from(pedigree, child, forebear) { @saved_origin(pedigree, forebear) is not none }
+      }
+    }) and every line: List<Name> { not @is_cycle(pedigree, line) }
+  }
+}
+
+// Each of these plants comes from the next, and the line ends where it began.
+pub spec fn State.is_cycle(self, pedigree: Name, line: [Name]) -> Bool {
+  line.size >= 2
+    and line[0] == line[line.size - 1]
+    and every i in 1..line.size { @comes_from(pedigree, line[i - 1], line[i]) }
+}
+
+pub spec fn State.comes_from(self, pedigree: Name, child: Name, forebear: Name) -> Bool {
+  @saved_origin(pedigree, child) is some(origin) and origin.has_forebear(forebear)
+}
+
+pub proof fn a_new_state_is_sound() { claim State {}.is_sound() }
