@@ -20,6 +20,10 @@ pub type Reason =
 pub fn Refusal.about(reason: Reason, name: Name) -> Refusal { Refusal { reason, plants: [name] } }
 
 pub fn check_listed_once(names: [Name]) fails Refusal {
+  claim succeeds == every i in 0..names.size {
+    every earlier in 0..i { names[earlier] != names[i] }
+  }
+
   var seen = Set<Name>()
   for name in names {
     if not seen.add(name) { fail Refusal.about(:listed_twice, name) }

@@ -27,7 +27,7 @@ pub data Outdated {}
 pub fn Snapshot.of(pedigree: Name, names: [Name]) -> Snapshot fails Refusal | Canceled {
   claim if succeeds { result.is_for(pedigree, names) }
   claim if succeeds {
-    last saved_state.Database<State>.state(_) returned state and result.matches(state)
+    last saved_state.Database<State>.state(_) returned state and result.is_at(state)
   }
 
   state = database.state()
@@ -39,7 +39,7 @@ pub fn Snapshot.of(pedigree: Name, names: [Name]) -> Snapshot fails Refusal | Ca
 pub fn Snapshot.if_small(pedigree: Name, names: [Name]) -> Snapshot? fails Refusal {
   claim if succeeds and result is some(snapshot) { snapshot.is_for(pedigree, names) }
   claim if succeeds and result is some(snapshot) {
-    last saved_state.Database<State>.state(_) returned state and snapshot.matches(state)
+    last saved_state.Database<State>.state(_) returned state and snapshot.is_at(state)
   }
 
   state = database.state()
@@ -52,7 +52,7 @@ pub fn Snapshot.if_small(pedigree: Name, names: [Name]) -> Snapshot? fails Refus
 
 fn Snapshot.from(state: State, pedigree: Name, names: [Name], max_plants: Size?) -> Snapshot
     fails Refusal {
-  claim if succeeds { result.is_for(pedigree, names) and result.matches(state) }
+  claim if succeeds { result.is_for(pedigree, names) and result.is_at(state) }
 
   revision = state.revision(pedigree)
   lineage = state.trace(pedigree, names, max_plants)
@@ -65,8 +65,18 @@ fn Snapshot.from(state: State, pedigree: Name, names: [Name], max_plants: Size?)
 }
 
 // Call this before each reply that rests on the snapshot, with no wait between the two.
-pub fn Snapshot.check_current(edit self) fails Outdated | Refusal {
-  state = database.state()
+pub fn Snapshot.check_current(edit self) fails Outdated | Refusal { @catch_up(database.state()) }
+
+fn Snapshot.catch_up(edit self, state: State) fails Outdated | Refusal {
+  // No correction to one of its plants is missed, and no other change makes it outdated.
+  claim every earlier: State {
+    if succeeds and (old self).is_at(earlier) and state.follows(earlier) { @is_at(state) }
+  }
+
+  claim if fails Outdated(_) {
+    any name, _ in @lineage.plants { state.is_corrected_after(@pedigree, name, @revision) }
+  }
+
   revision = state.revision(@pedigree)
   if revision == @revision { return }
   if state.has_corrected(@pedigree, @revision, name => @ancestry.plants.has(name)) {
@@ -96,3 +106,7 @@ pub spec fn Snapshot.is_for(self, pedigree: Name, names: [Name]) -> Bool {
 
 // Each of its plants has the origin that's saved in this state.
 pub spec fn Snapshot.matches(self, state: State) -> Bool { state.has_recorded(@pedigree, @lineage) }
+
+pub spec fn Snapshot.is_at(self, state: State) -> Bool {
+  @matches(state) and @revision == state.saved_revision(@pedigree)
+}

@@ -44,9 +44,10 @@ pub State is saved_state.Stored {
 
     tx.guard_rule("a recorded plant changes only by a correction at the next revision", are_marked)
 
-    // This never runs. It has to be proved of every change, including any that's added later.
+    // These never run. They have to be proved of every change, including any that's added later.
     if not tx.skips_proof {
       proved require if before.is_sound() { after.is_sound() }
+      proved require after.follows(before)
     }
   }
 }
@@ -58,6 +59,8 @@ pub const database = saved_state.Database<State>.new()
 // Adds plants to a pedigree, and creates it if it's new. A plant that is already there has to have
 // the same origin, so that sending an old upload again can't undo a correction.
 pub fn State.upload(edit self, pedigree: Name, plants: [Plant]) -> Revision fails Refusal {
+  claim if succeeds { @differs_by(old self, pedigree, plants) }
+
   for Plant { name, origin } in plants {
     if @origin(pedigree, name) is some(recorded) and recorded != origin.value {
       fail Refusal.about(:conflict, name)
@@ -70,6 +73,8 @@ pub fn State.upload(edit self, pedigree: Name, plants: [Plant]) -> Revision fail
 
 // Gives new origins to plants that are already in a pedigree.
 pub fn State.correct(edit self, pedigree: Name, plants: [Plant]) -> Revision fails Refusal {
+  claim if succeeds { @differs_by(old self, pedigree, plants) }
+
   _ = @revision(pedigree)
   for plant in plants {
     if not @plants.has((pedigree, plant.name)) { fail Refusal.about(:no_such_plant, plant.name) }
@@ -81,6 +86,8 @@ pub fn State.correct(edit self, pedigree: Name, plants: [Plant]) -> Revision fai
 // Every change to a plant goes through here.
 fn State.record(edit self, pedigree: Name, plants: [Plant]) -> Revision fails Refusal {
   claim if succeeds and (old self).is_sound() { @is_sound() }
+  claim if succeeds { @follows(old self) }
+  claim if succeeds { @differs_by(old self, pedigree, plants) }
 
   refusal.check_listed_once(plants.map(plant => plant.name))
   changed = plants.filter(plant => @origin(pedigree, plant.name) != plant.origin.value)
@@ -88,7 +95,27 @@ fn State.record(edit self, pedigree: Name, plants: [Plant]) -> Revision fails Re
 
   revision = @revision(pedigree) + 1
   @revisions.put(pedigree, revision)
-  for Plant { name, origin } in changed {
+  prove every i in 0..plants.size {
+    every j in 0..i { plants[i].name != plants[j].name }
+  }
+
+  prove every a in plants {
+    every b in plants {
+      if a.name == b.name { a.origin.value == b.origin.value }
+    }
+  }
+
+  prove every a in changed {
+    every b in changed {
+      if a.name == b.name { a.origin.value == b.origin.value }
+    }
+  }
+
+  for at, Plant { name, origin } in changed {
+    invariant every done in changed[..at] {
+      @saved_origin(pedigree, done.name) == done.origin.value
+    }
+
     invariant every key: PlantKey {
       @plants.row(key) == (old self).plants.row(key)
         or (key.0 == pedigree and any plant in changed { plant.name == key.1 })
@@ -134,7 +161,15 @@ pub fn State.has_corrected(
   since: Revision,
   matters: fn(Name) -> Bool,
 ) -> Bool {
-  for row in @plants.all_by(it => it.corrections).under(pedigree).after((pedigree, since)) {
+  claim if result {
+    any name: Name { @is_corrected_after(pedigree, name, since) and matters(name) }
+  }
+
+  claim every name: Name {
+    if @is_corrected_after(pedigree, name, since) and matters(name) { result }
+  }
+
+  for row in @plants.all_by(it => it.corrections).after((pedigree, since)).through(pedigree) {
     (_, name) = row.key()
     if matters(name) { return true }
   }
@@ -180,4 +215,46 @@ pub spec fn State.comes_from(self, pedigree: Name, child: Name, forebear: Name) 
   @saved_origin(pedigree, child) is some(origin) and origin.has_forebear(forebear)
 }
 
+// Whether this state could come after that one: no plant is lost, and each that differs is marked
+// as corrected in between.
+pub spec fn State.follows(self, earlier: State) -> Bool {
+  every pedigree: Name {
+    @saved_revision(pedigree) >= earlier.saved_revision(pedigree) and every name: Name {
+      if earlier.plants.row((pedigree, name)) is some(row)
+          and @plants.row((pedigree, name)) != row {
+        @is_corrected_after(pedigree, name, earlier.saved_revision(pedigree))
+          and @saved_revision(pedigree) > earlier.saved_revision(pedigree)
+      }
+    }
+  }
+}
+
+// These plants have these origins, and every other row is as it was. So is the row of one that
+// already had its origin, which therefore restarts nothing.
+pub spec fn State.differs_by(self, earlier: State, pedigree: Name, plants: [Plant]) -> Bool {
+  (every plant in plants { @saved_origin(pedigree, plant.name) == plant.origin.value })
+    and every key: PlantKey {
+      @plants.row(key) == earlier.plants.row(key) or any plant in plants {
+        key == (pedigree, plant.name)
+          and earlier.saved_origin(pedigree, plant.name) != plant.origin.value
+      }
+    }
+}
+
+pub spec fn State.saved_revision(self, pedigree: Name) -> Revision {
+  @revisions.row(pedigree) else 0
+}
+
+pub spec fn State.is_corrected_after(self, pedigree: Name, name: Name, since: Revision) -> Bool {
+  @plants.row((pedigree, name))?.corrected_at is some(revision) and revision > since
+}
+
+// ## Proofs
+
 pub proof fn a_new_state_is_sound() { claim State {}.is_sound() }
+
+// So a call can catch up with any number of changes at once.
+pub proof fn every_later_state_follows(first: State, second: State, third: State) {
+  require second.follows(first), third.follows(second)
+  claim third.follows(first)
+}
