@@ -1,9 +1,10 @@
 // A client for the tests that run the real main on a simulated network, disk and clock.
 import json
 import server/scenarios { write_bytes }
+import ./pairings { Points }
 import ./plant { Name }
 import ./samples { plants }
-import ./search as searches { Candidate, Points }
+import ./search as searches { Candidate }
 
 // Sends requests on the named connection, which stays open, and returns the lines that come back.
 pub fn send(connection: Str, requests: [Text]) -> List<Text> {

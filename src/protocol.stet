@@ -2,9 +2,10 @@
 import format { Flat }
 import json { Json }
 import ./limit { Limit }
+import ./pairings { Points }
 import ./plant { Name, Plant }
 import ./refusal { Refusal }
-import ./search { Candidate, Points, Suggestion }
+import ./search { Candidate, Suggestion }
 import ./state { Revision }
 
 pub const max_line_size = 4 << 20

@@ -5,10 +5,8 @@ import ./ancestry { Ancestry, Individual, Member }
 import ./fraction { Fraction }
 import ./kinship { Budget, Calculator, defined_kinship }
 import ./limit { Limit }
+import ./pairings { Pairing, Pairings, Points, Score }
 import ./plant { Name }
-
-pub type Points = Decimal(6)
-pub type Score = Points where -1_000_000_000 <= it <= 1_000_000_000  // Higher is better.
 
 pub data Candidate is Json { name: Name, score: Score }
 
@@ -22,14 +20,11 @@ pub data Suggestion {
 
 data Entrant { name: Name, score: Score, individual: Individual, has_unknown_parents: Bool }
 
-// Two positions among the entrants, and the sum of their scores.
-data Pairing { first: Size, second: Size, score: Points } where first < second
-
 pub type Search {
   pub readonly ancestry: Frozen<Ancestry>,
   pub readonly limit: Limit,
-  entrants: List<Entrant>,          // best first
-  untried: Heap<Pairing> = Heap(),  // each entrant, with the best later one that it has yet to meet
+  entrants: List<Entrant>,  // best first
+  untried: Pairings,
   calculator: Calculator,
 }
   claim @calculator.parents == @ancestry.parents
@@ -40,18 +35,24 @@ pub fn Search.new(ancestry: Frozen<Ancestry>, candidates: [Candidate], limit: Li
   claim identical(result.ancestry, ancestry) and result.limit == limit
 
   entrants = rank(candidates, ancestry)
-  var search = Search { ancestry, limit, entrants, calculator: Calculator(ancestry) }
-  for first in 0..search.entrants.size { search.queue(first, first + 1) }
-
-  search
+  untried = Pairings(entrants.map(entrant => entrant.score))
+  Search { ancestry, limit, entrants, untried, calculator: Calculator(ancestry) }
 }
 
 // Clones are one individual, which enters once, under the name that scores best.
 fn rank(candidates: [Candidate], ancestry: Ancestry) -> List<Entrant> {
   claim are_distinct_members(result, ancestry)
+  claim every later in 0..result.size {
+    every earlier in 0..later { result[earlier].score >= result[later].score }
+  }
 
   var entrants = List<Entrant>(), entered = Set<Individual>()
-  for Candidate { name, score } in candidates.sorted_by(candidate => -candidate.score) {
+  best_first = candidates.sorted_by(candidate => -candidate.score)
+  for at, Candidate { name, score } in best_first {
+    invariant every entrant in entrants {
+      every later in best_first[at..] { entrant.score >= later.score }
+    }
+
     invariant every entrant in entrants { entered.has(entrant.individual) }
 
     Member { individual, has_unknown_parents, .. } = ancestry.plants[name]
@@ -63,7 +64,7 @@ fn rank(candidates: [Candidate], ancestry: Ancestry) -> List<Entrant> {
   entrants
 }
 
-pub fn Search.is_finished(self) -> Bool { @untried.is_empty() }
+pub fn Search.is_finished(self) -> Bool { @untried.best() is none }
 
 // Returns the best pair that's left, or none if the search or the budget ends first.
 pub fn Search.next(edit self, edit budget: Budget) -> Suggestion? {
@@ -72,27 +73,16 @@ pub fn Search.next(edit self, edit budget: Budget) -> Suggestion? {
   claim identical(@ancestry, old @ancestry) and @limit == old @limit
 
   loop {
-    Pairing { first, second, score } = try @untried.peek()
+    Pairing { first, second, score } = try @untried.best()
     a = @entrants[first]
     b = @entrants[second]
     kinship = try @calculator.kinship(a.individual, b.individual, edit budget)
-    @untried.pop(Pairing.is_before)
-    @queue(first, second + 1)
+    @untried.remove_best()
     if @limit.allows(kinship) {
       has_unknown_parents = a.has_unknown_parents or b.has_unknown_parents
       return Suggestion { a: a.name, b: b.name, score, kinship, has_unknown_parents }
     }
   }
-}
-
-fn Search.queue(edit self, first: Size, second: Size) {
-  if second >= @entrants.size { return }
-  score = @entrants[first].score + @entrants[second].score
-  @untried.push(Pairing { first, second, score }, Pairing.is_before)
-}
-
-fn Pairing.is_before(self, other: Pairing) -> Bool {
-  if @score == other.score { @first < other.first } else { @score > other.score }
 }
 
 // ## Terms for the claims
