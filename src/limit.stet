@@ -1,6 +1,6 @@
 // How closely related a pair may be. Unlike a kinship, a limit can be any fraction, such as 1/10.
-import big { Nat, power }
-import ./fraction { Fraction }
+import big { Nat }
+import ./fraction { Fraction, Ratio }
 
 // A limit over 1 is refused, since it's probably a percentage, and would let every pair through.
 pub type Limit { pub readonly numerator: Nat, pub readonly denominator: Nat }
@@ -32,11 +32,13 @@ fn read_decimal(text: Str) -> (Nat, Nat)? {
 }
 
 pub fn Limit.allows(self, kinship: Fraction) -> Bool {
-  claim result == @is_above(kinship)
+  claim every ratio: Ratio {
+    if kinship.is_exactly(ratio) { result == @is_above(ratio) }
+  }
 
   kinship.numerator.mul(@denominator).compare(@numerator.shl(kinship.halvings)) < 0
 }
 
-pub spec fn Limit.is_above(self, kinship: Fraction) -> Bool {
-  @numerator.value() * power(2, kinship.halvings) > kinship.numerator.value() * @denominator.value()
+pub spec fn Limit.is_above(self, kinship: Ratio) -> Bool {
+  @numerator.value() * kinship.bottom > kinship.top * @denominator.value()
 }
