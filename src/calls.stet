@@ -8,7 +8,7 @@ import ./protocol {
   CallId, KinshipAnswer, KinshipQuestion, Pair, Reply, SearchProgress, SearchQuestion,
 }
 import ./refusal { Refusal }
-import ./search { Search }
+import ./search { Brief, Search, Suggestion }
 import ./session { Call, Session }
 import ./snapshot { Outdated, Snapshot }
 import ./state { State }
@@ -109,14 +109,7 @@ fn work_out(call: Call) -> Outcome {
 
   match call.question {
     :kinship(question) => answer_kinship(question)
-    :search(question) => {
-      names = question.candidates.map(candidate => candidate.name)
-      refusal.check_listed_once(names)
-      var snapshot = Snapshot.if_small(question.pedigree, names)
-        else turns.leaving_a_helper(() => Snapshot.of(question.pedigree, names))
-      reply = stream_pairs(call.id, question, edit snapshot)
-      Outcome { reply, snapshot }
-    }
+    :search(question) => answer_search(call.id, question)
   }
 }
 
@@ -166,30 +159,85 @@ fn calculate(question: KinshipQuestion, take snapshot: Snapshot, max_turns: Int)
   none
 }
 
-fn stream_pairs(id: CallId, question: SearchQuestion, edit snapshot: Snapshot) -> Reply {
-  var search = Search(snapshot.ancestry, question.candidates, question.below), pairs = 0
-  while not search.is_finished() {
-    if not Session.wants_more(id, pairs) { pause(id, pairs, edit snapshot) }
-    wait_for_room()
-    lines = find_pairs(id, edit search, pairs)
-    snapshot.check_current()
-    if not lines.is_empty() { Session.post(lines.join("")) }
-    pairs += lines.size
+fn answer_search(id: CallId, question: SearchQuestion) -> Outcome {
+  // The search is the one that was asked for, among the plants as they were saved.
+  claim before stream_pairs(to, search, snapshot) {
+    to == id
+      and identical(search.brief, Brief {
+        ancestry: snapshot.ancestry,
+        candidates: question.candidates,
+        limit: question.below,
+      })
+      and snapshot.is_for(question.pedigree, question.candidates.map(candidate => candidate.name))
+      and any saved_state.Database<State>.state(_) returned state { snapshot.is_at(state) }
   }
 
-  :done(SearchProgress { pairs, revision: snapshot.revision })
+  claim if succeeds { stream_pairs.calls.size == 1 and result.reply is :done(_) }
+
+  names = question.candidates.map(candidate => candidate.name)
+  refusal.check_listed_once(names)
+  var snapshot = Snapshot.if_small(question.pedigree, names)
+    else turns.leaving_a_helper(() => Snapshot.of(question.pedigree, names))
+  var search = Search(snapshot.ancestry, question.candidates, question.below)
+  pairs = stream_pairs(id, edit search, edit snapshot)
+  Outcome { reply: :done(SearchProgress { pairs, revision: snapshot.revision }), snapshot }
 }
 
-// Waits for a turn, and returns a line for each pair that's found in it.
-fn find_pairs(id: CallId, edit search: Search, pairs_sent: Int) -> List<Text> {
-  var budget = turns.wait(:searches), lines = List<Text>()
-  while Session.wants_more(id, pairs_sent + lines.size) {
-    suggestion = search.next(edit budget) else break
-    budget.spend(steps_to_write_pair, suggestion.kinship)
-    lines.push(protocol.reply_line(id, :pair(Pair.of(suggestion))))
+// Sends all of the search's pairs, and returns how many there were.
+fn stream_pairs(id: CallId, edit search: Search, edit snapshot: Snapshot) -> Int {
+  proved require search.offered.is_empty()
+  claim if succeeds {
+    (old search).brief.is_answered_by(search.offered) and result == search.offered.size
   }
 
-  lines
+  // Each turn's pairs are posted to this call, once, and only after a check for corrections.
+  claim if succeeds { post_pairs.calls.size == find_pairs.calls.size }
+  claim before post_pairs(to, posted) {
+    to == id
+      and post_pairs.calls.size + 1 == find_pairs.calls.size
+      and last find_pairs(_, _, _) returned found
+      and identical(found, posted)
+  }
+
+  claim before post_pairs(_, _) {
+    after find_pairs(_, _, _) returned _ { Snapshot.check_current returned _ }
+  }
+
+  var pairs = 0
+  while not search.is_finished() {
+    invariant pairs == search.offered.size and identical(search.brief, (old search).brief)
+
+    if not Session.wants_more(id, pairs) { pause(id, pairs, edit snapshot) }
+    wait_for_room()
+    found = find_pairs(id, edit search, pairs)
+    snapshot.check_current()
+    post_pairs(id, found)
+    pairs += found.size
+  }
+
+  pairs
+}
+
+// Waits for a turn, and returns the pairs that are found in it.
+fn find_pairs(id: CallId, edit search: Search, pairs_sent: Int) -> List<Suggestion> {
+  claim if succeeds { search.offered == old search.offered + result }
+  claim identical(search.brief, old search.brief)
+
+  var budget = turns.wait(:searches), found = List<Suggestion>()
+  while Session.wants_more(id, pairs_sent + found.size) {
+    suggestion = search.next(edit budget) else break
+    budget.spend(steps_to_write_pair, suggestion.kinship)
+    found.push(suggestion)
+  }
+
+  found
+}
+
+fn post_pairs(id: CallId, found: [Suggestion]) {
+  if found.is_empty() { return }
+  Session.post(
+    found.map(suggestion => protocol.reply_line(id, :pair(Pair.of(suggestion)))).join("")
+  )
 }
 
 // Waits until the client asks for more. A search is canceled if its client no longer can.

@@ -76,9 +76,9 @@ pub data KinshipAnswer { kinship: Text, unknown_parents: List<Name>, revision: R
 pub data Pair { a: Name, b: Name, score: Points, kinship: Text, has_unknown_parents: Bool }
 pub data SearchProgress { pairs: Int, revision: Revision }
 
-pub fn Pair.of(take suggestion: Suggestion) -> Pair {
-  Suggestion { a, b, score, kinship, has_unknown_parents } = take suggestion
-  Pair { a, b, score, kinship: "{kinship}", has_unknown_parents }
+pub fn Pair.of(suggestion: Suggestion) -> Pair {
+  Suggestion { a, b, score, kinship, has_unknown_parents } = suggestion
+  Pair { a, b, score, kinship: kinship.text(), has_unknown_parents }
 }
 
 data ReplyLine is Json { id: CallId, reply: Flat<Reply> }
