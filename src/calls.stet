@@ -30,23 +30,28 @@ pub fn answer_all(limits: tasks.Limits) {
     tasks.workers(
       max_tasks: tasks.unlimited,  // The session limits how many are open.
       () => Session.signals().call_opened.wait_for_item(() => Session.next_to_start()),
-      call => Session.close(call.id, protocol.reply_line(call.id, last_reply(call, limits))),
+      call => run(call, limits),
     )
   }
 }
 
 // However a call ends, even in a panic, it has exactly one last reply.
-fn last_reply(call: Call, limits: tasks.Limits) -> Reply {
-  claim if result is :kinship(_) {
-    last attempt(call, _) returned reply and identical(reply, result)
+fn run(call: Call, limits: tasks.Limits) {
+  claim Session.close.calls.size == 1
+  claim never uses Session.close except [finish, give_up]
+  claim before finish(id, outcome) {
+    id == call.id
+      and last attempt(asked, _) returned made
+      and identical(asked, call)
+      and identical(made, outcome)
   }
 
   loop {
-    return attempt(call, limits) catch failure {
+    return finish(call.id, attempt(call, limits)) catch failure {
       match failure {
-        Refusal(refusal) => :refused(refusal)
-        Canceled(_) | tasks.CancelReason(_) => :canceled
-        tasks.StopReport(stop) => reply_to_stop(stop)
+        Refusal(refusal) => give_up(call.id, :refused(refusal))
+        Canceled(_) | tasks.CancelReason(_) => give_up(call.id, :canceled)
+        tasks.StopReport(stop) => give_up(call.id, reply_to_stop(stop))
         Outdated(_) => {
           post(call.id, :restarted)
           continue
@@ -56,21 +61,35 @@ fn last_reply(call: Call, limits: tasks.Limits) -> Reply {
   }
 }
 
-fn attempt(call: Call, limits: tasks.Limits) -> Reply {
+fn attempt(call: Call, limits: tasks.Limits) -> Outcome {
   claim if succeeds {
-    any work_out(asked) returned outcome {
-      identical(asked, call) and identical(outcome.reply, result)
-    }
+    any work_out(asked) returned outcome { identical(asked, call) and identical(outcome, result) }
   }
 
-  var outcome = tasks.cancel_when(
+  tasks.cancel_when(
     () => tasks.isolated(limits: limits, () => work_out(call)),
     () => wait_for_cancel(call.id),
   )
+}
 
-  // This can't move inside, since a correction may be saved while those tasks are ending.
+// This check can't move into the attempt, since a correction may be saved while its tasks are
+// ending.
+fn finish(id: CallId, take outcome: Outcome) fails Outdated | Refusal {
+  claim never uses tasks except [saved_state.Store.state, Session.close]  // So it never waits.
+  claim before Session.close(closed, line) {
+    closed == id
+      and line == protocol.reply_line(id, (old outcome).reply)
+      and Snapshot.check_current returned _
+  }
+
   outcome.snapshot.check_current()
-  outcome.reply
+  Session.close(id, protocol.reply_line(id, outcome.reply))
+}
+
+fn give_up(id: CallId, take reply: Reply) {
+  proved require reply is :refused(_) | :canceled
+
+  Session.close(id, protocol.reply_line(id, reply))
 }
 
 fn wait_for_cancel(id: CallId) {
@@ -190,17 +209,13 @@ fn stream_pairs(id: CallId, edit search: Search, edit snapshot: Snapshot) -> Int
     (old search).brief.is_answered_by(search.offered) and result == search.offered.size
   }
 
-  // Each turn's pairs are posted to this call, once, and only after a check for corrections.
+  // Each turn's pairs are posted to this call, once.
   claim if succeeds { post_pairs.calls.size == find_pairs.calls.size }
-  claim before post_pairs(to, posted) {
+  claim before post_pairs(to, posted, _) {
     to == id
       and post_pairs.calls.size + 1 == find_pairs.calls.size
       and last find_pairs(_, _, _) returned found
       and identical(found, posted)
-  }
-
-  claim before post_pairs(_, _) {
-    after find_pairs(_, _, _) returned _ { Snapshot.check_current returned _ }
   }
 
   var pairs = 0
@@ -210,8 +225,7 @@ fn stream_pairs(id: CallId, edit search: Search, edit snapshot: Snapshot) -> Int
     if not Session.wants_more(id, pairs) { pause(id, pairs, edit snapshot) }
     wait_for_room()
     found = find_pairs(id, edit search, pairs)
-    snapshot.check_current()
-    post_pairs(id, found)
+    post_pairs(id, found, edit snapshot)
     pairs += found.size
   }
 
@@ -233,7 +247,11 @@ fn find_pairs(id: CallId, edit search: Search, pairs_sent: Int) -> List<Suggesti
   found
 }
 
-fn post_pairs(id: CallId, found: [Suggestion]) {
+fn post_pairs(id: CallId, found: [Suggestion], edit snapshot: Snapshot) fails Outdated | Refusal {
+  claim never uses tasks except [saved_state.Store.state, Session.post]  // So it never waits.
+  claim before Session.post(_) { Snapshot.check_current returned _ }
+
+  snapshot.check_current()
   if found.is_empty() { return }
   Session.post(
     found.map(suggestion => protocol.reply_line(id, :pair(Pair.of(suggestion)))).join("")
