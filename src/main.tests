@@ -244,6 +244,26 @@ test "a quick question passes slow ones that are waiting in line" {
   })
 }
 
+test "eight slow questions run at a time, and no more" {
+  with_server(() => {
+    upload_population()
+    less_slow = kinship(9, "G20.0", "G20.1")
+    for (ahead, passes) in [(7, true), (8, false)] {
+      questions = List.filled_by(ahead, id => slow_question(id))
+      expect (outline(send("tool", questions + [less_slow]))[0] == "9 kinship") == passes
+    }
+  })
+}
+
+test "searches together get no more of the core than a slow question does" {
+  with_server(() => {
+    upload_population()
+    candidates = List<Name>.filled_by(30, i => "G15.{i}")  // Each is less work than the question.
+    searches = List.filled_by(8, id => search(id, candidates, "0"))
+    expect outline(send("tool", searches + [slow_question(8)]))[0] == "8 kinship"
+  })
+}
+
 test "kinship questions that wait in line are answered in turn, or can be canceled there" {
   with_server(() => {
     upload_population()

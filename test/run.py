@@ -209,6 +209,17 @@ def a_correction_restarts_a_slow_kinship():
     assert (replies[-1]["kinship"], replies[-1]["revision"]) == ("0/1", 2)
 
 
+def a_restart_is_prompt_and_spares_an_unaffected_kinship():
+    # Call 3 is about half the work, so it would end first if call 1 only noticed at its own end.
+    client = Client()
+    client.send(1, "kinship", pedigree="wide", a="8996", b="8997")
+    client.send(3, "kinship", pedigree="wide", a="5998", b="5999")
+    client.send(2, "correct", pedigree="wide", plants=[founder(8997)])
+    replies = [(reply["id"], reply["reply"]) for reply in (client.receive() for _ in range(4))]
+    assert sorted(replies) == [(1, "kinship"), (1, "restarted"), (2, "saved"), (3, "kinship")]
+    assert abs(replies.index((1, "restarted")) - replies.index((2, "saved"))) == 1, replies
+
+
 def a_line_may_be_as_long_as_the_limit_and_no_longer():
     client, request = Client(), b'{"id":1,"call":"kinship","pedigree":"rye","a":"0","b":"0"}'
     client.socket.sendall(request.ljust(MAX_LINE_SIZE) + b"\n")
@@ -229,6 +240,7 @@ with running_server() as server:
     quick_questions_pass_searches_that_are_still_being_traced()
     the_largest_pedigree_is_answered_and_corrected()
     a_correction_restarts_a_slow_kinship()
+    a_restart_is_prompt_and_spares_an_unaffected_kinship()
     a_line_may_be_as_long_as_the_limit_and_no_longer()
     server.terminate()
     assert server.wait(30) == 0
