@@ -220,8 +220,6 @@ fn stream_pairs(id: CallId, edit search: Search, edit snapshot: Snapshot) -> Int
 
   var pairs = 0
   while not search.is_finished() {
-    invariant pairs == search.offered.size and identical(search.brief, (old search).brief)
-
     if not Session.wants_more(id, pairs) { pause(id, pairs, edit snapshot) }
     wait_for_room()
     found = find_pairs(id, edit search, pairs)

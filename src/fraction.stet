@@ -97,8 +97,6 @@ pub proof fn is_written_only_one_way(ratio: Ratio, text: [u8], other_text: [u8])
       if a.is_exactly(ratio) and b.is_exactly(ratio) { a.written() == b.written() }
     }
   } by {
-    prove a.numerator.value() * power(2, b.halvings) == b.numerator.value() * power(2, a.halvings)
-      or not (a.is_exactly(ratio) and b.is_exactly(ratio))
     lowest_terms_agree(a.numerator.value(), a.halvings, b.numerator.value(), b.halvings)
   }
 }

@@ -25,8 +25,6 @@ pub fn Pairings.new(take scores: List<Score>) -> Pairings {
   var next = Heap<Pairing>()
   spec var partners = List<Size>()
   for first in 0..scores.size {
-    invariant is_heap(next.items(), Pairing.is_before)
-    invariant partners.size == first and every i in 0..first { partners[i] == i + 1 }
     invariant lists_partners(next.items(), partners, scores)
 
     queue(edit next, scores, first, first + 1)
@@ -50,7 +48,7 @@ pub fn Pairings.best(self) -> Pairing? {
     }
   }
 
-  proof heap_root_is_minimum(@next.items(), Pairing.is_before)
+  proof heap_root_is_minimum(@next.items(), Pairing.is_before)  // No listed pair is better.
   @next.peek()
 }
 

@@ -94,7 +94,6 @@ fn rank(candidates: [Candidate], ancestry: Ancestry) -> List<Entrant> {
 pub fn Search.is_finished(self) -> Bool {
   claim if result { @brief.is_answered_by(@offered) }
 
-  proof offers_the_best_first(self)
   proof misses_nothing(self)
   @untried.best() is none
 }

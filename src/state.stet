@@ -99,18 +99,6 @@ fn State.record(edit self, pedigree: Name, plants: [Plant]) -> Revision fails Re
     every j in 0..i { plants[i].name != plants[j].name }
   }
 
-  prove every a in plants {
-    every b in plants {
-      if a.name == b.name { a.origin.value == b.origin.value }
-    }
-  }
-
-  prove every a in changed {
-    every b in changed {
-      if a.name == b.name { a.origin.value == b.origin.value }
-    }
-  }
-
   for at, Plant { name, origin } in changed {
     invariant every done in changed[..at] {
       @saved_origin(pedigree, done.name) == done.origin.value

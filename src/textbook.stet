@@ -88,7 +88,6 @@ pub proof fn order_makes_no_difference(
   claim kinship.is_exactly(kinship_in(lineage, a, b))
 
   both_ways_agree(ancestry, lineage, a, b)
-  exact_for_both(kinship, numbered_kinship(ancestry, a, b), kinship_in(lineage, a, b))
 }
 
 // An unknown parent counts as being in both.

@@ -75,12 +75,6 @@ proof fn has_their_scores(
   require suggestion.a == a.name, suggestion.b == b.name, suggestion.score == a.score + b.score
 
   claim brief.is_scored_correctly(suggestion)
-
-  spec (x, y) =
-    (Candidate { name: a.name, score: a.score }, Candidate { name: b.name, score: b.score })
-  prove brief.candidates.has(x) and brief.candidates.has(y)
-  prove brief.is_best_of_its_clones(x)
-  prove brief.is_best_of_its_clones(y)
 }
 
 // Wherever a search pauses, it has skipped no better pair.
@@ -97,7 +91,6 @@ pub proof fn offers_the_best_first(search: Search) {
 proof fn misses_nothing(search: Search) {
   claim if search.untried.best() is none { search.brief.is_answered_by(search.offered) }
 
-  offers_the_best_first(search)
   prove every x in search.brief.candidates {
     every y in search.brief.candidates { is_offered_or_to_come(search, x, y) }
   } by {
@@ -123,8 +116,6 @@ proof fn find_entrants(search: Search, x: Candidate, y: Candidate) {
       and brief.wants(x.name, y.name) {
     spec (first, second) = (min(i, j), max(i, j))
     prove first < second
-    prove numbered_kinship(brief.ancestry, entrants[first].name, entrants[second].name)
-      == numbered_kinship(brief.ancestry, x.name, y.name)
     prove brief.wants(entrants[first].name, entrants[second].name)
     prove search.untried.has(first, second) or brief.is_among(search.offered, x.name, y.name)
   }

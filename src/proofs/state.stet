@@ -35,6 +35,8 @@ proof fn a_cycle_is_never_traced(state: State, pedigree: Name, traced: Lineage, 
 
   if line.find_where(name => traced.plants.has(name)) is some(at) {
     forebears_are_traced(state, pedigree, traced, line, at, line.size - 1)
+
+    // The last plant is the first, so the rest follow from it.
     forebears_are_traced(state, pedigree, traced, line, 0, line.size - 1)
     lineage.no_plant_is_its_own_ancestor(traced, line)
   }

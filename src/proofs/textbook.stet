@@ -16,13 +16,11 @@ proof fn both_ways_agree(ancestry: Ancestry, lineage: Lineage, a: Name?, b: Name
     spec (seed, pollen) = (seed_of(origin), pollen_of(origin))
     if place(lineage, a) < place(lineage, b) {
       both_ways_agree(ancestry, lineage, b, a)
-      either_direction(ancestry, a, b)
     } else if origin is :clone(clone) {
       both_ways_agree(ancestry, lineage, clone.source, y)
     } else if x == y {
       both_ways_agree(ancestry, lineage, seed, pollen)
       with_itself(ancestry, x)
-      same_as_itself(Ratio.whole(1))
       means_agree(
         Ratio.whole(1),
         numbered_kinship(ancestry, seed, pollen),
@@ -34,17 +32,8 @@ proof fn both_ways_agree(ancestry: Ancestry, lineage: Lineage, a: Name?, b: Name
       both_ways_agree(ancestry, lineage, pollen, y)
       later_listed_splits(ancestry, lineage, x, y)
       spec (by_seed, by_pollen) = (kinship_in(lineage, seed, y), kinship_in(lineage, pollen, y))
-      means_agree(
-        numbered_kinship(ancestry, seed, y),
-        numbered_kinship(ancestry, pollen, y),
-        by_seed,
-        by_pollen,
-      )
       chain(numbered, by_parents(ancestry, x, y), by_seed.mean(by_pollen))
-      if origin is not :cross(_) {
-        mean_with_itself(by_seed)
-        chain(numbered, by_seed.mean(by_pollen), by_seed)
-      }
+      if origin is not :cross(_) { mean_with_itself(by_seed) }
     }
   }
 }
@@ -84,12 +73,15 @@ proof fn later_listed_splits(ancestry: Ancestry, lineage: Lineage, x: Name, y: N
     } else {
       later_listed_splits(ancestry, lineage, x, seed_of(others))
       later_listed_splits(ancestry, lineage, x, pollen_of(others))
+
+      // The other has the higher number, so it splits against x and against x's parents.
       higher_numbered_splits(ancestry, other, x)
       higher_numbered_splits(ancestry, other, seed_of(own))
       higher_numbered_splits(ancestry, other, pollen_of(own))
       either_goes_first(ancestry, x, other)
     }
   } else {
+    // Both orders go back from x.
     higher_numbered_splits(ancestry, x, y)
   }
 }
@@ -98,15 +90,9 @@ proof fn higher_numbered_splits(ancestry: Ancestry, x: Name, y: Name?) {
   require ancestry.plants.has(x), ancestry.plants[x].origin is not :clone(_)
   require if individual(ancestry, y) is some(other) { other < ancestry.plants[x].individual }
   claim same(numbered_kinship(ancestry, x, y), by_parents(ancestry, x, y))
-
-  same_as_itself(numbered_kinship(ancestry, x, y))
-  zeros_agree(numbered_kinship(ancestry, x, y), by_parents(ancestry, x, y))
-  if ancestry.plants[x].origin is :selfed(selfed) and selfed.parent is none and y is not none {
-    spec stranger = ancestry.parents[ancestry.plants[x].individual].seed
-    prove defined_kinship(ancestry.parents, stranger, individual(ancestry, y)).top == 0
-  }
 }
 
+// If x splits against y's parents, and y against x and its parents, then x splits against y.
 proof fn either_goes_first(ancestry: Ancestry, x: Name, y: Name) {
   require ancestry.plants.has(x), ancestry.plants.has(y)
 
@@ -135,6 +121,8 @@ proof fn either_goes_first(ancestry: Ancestry, x: Name, y: Name) {
     by_parents(ancestry, x, y_seed).mean(by_parents(ancestry, x, y_pollen)),
     by_parents(ancestry, y, x_seed).mean(by_parents(ancestry, y, x_pollen)),
   )
+
+  // Each order comes down to the same four pairs of parents, in another grouping.
   means_agree(
     numbered_kinship(ancestry, x, y_seed),
     numbered_kinship(ancestry, x, y_pollen),
@@ -155,7 +143,6 @@ proof fn either_goes_first(ancestry: Ancestry, x: Name, y: Name) {
   )
   prove by_x == by_y
   chain(numbered_kinship(ancestry, x, y), by_parents(ancestry, y, x), by_y)
-  chain(numbered_kinship(ancestry, x, y), by_y, by_parents(ancestry, x, y))
 }
 
 proof fn with_itself(ancestry: Ancestry, x: Name) {
@@ -177,17 +164,10 @@ proof fn either_direction(ancestry: Ancestry, a: Name?, b: Name?) {
 
 // ## Arithmetic
 
+// Whether they are the same number.
 spec fn same(a: Ratio, b: Ratio) -> Bool {
   opaque
   a.bottom > 0 and b.bottom > 0 and a.top * b.bottom == b.top * a.bottom
-}
-
-proof fn same_as_itself(a: Ratio) {
-  claim if a.bottom > 0 { same(a, a) }
-}
-
-proof fn zeros_agree(a: Ratio, b: Ratio) {
-  claim if a.top == 0 and b.top == 0 and a.bottom > 0 and b.bottom > 0 { same(a, b) }
 }
 
 proof fn chain(a: Ratio, b: Ratio, c: Ratio) {
@@ -206,9 +186,4 @@ proof fn mean_with_itself(a: Ratio) {
 
 proof fn means_swap(a: Ratio, b: Ratio, c: Ratio, d: Ratio) {
   claim a.mean(b).mean(c.mean(d)) == a.mean(c).mean(b.mean(d))
-}
-
-proof fn exact_for_both(fraction: Fraction, a: Ratio, b: Ratio) {
-  require fraction.is_exactly(a), same(a, b)
-  claim fraction.is_exactly(b)
 }
