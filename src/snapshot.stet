@@ -65,7 +65,15 @@ fn Snapshot.from(state: State, pedigree: Name, names: [Name], max_plants: Size?)
 }
 
 // Call this before each reply that rests on the snapshot, with no wait between the two.
-pub fn Snapshot.check_current(edit self) fails Outdated | Refusal { @catch_up(database.state()) }
+pub fn Snapshot.check_current(edit self) fails Outdated | Refusal {
+  claim if succeeds {
+    last saved_state.Database<State>.state(_) returned state and every earlier: State {
+      if (old self).is_at(earlier) and state.follows(earlier) { @is_at(state) }
+    }
+  }
+
+  @catch_up(database.state())
+}
 
 fn Snapshot.catch_up(edit self, state: State) fails Outdated | Refusal {
   // No correction to one of its plants is missed, and no other change makes it outdated.
