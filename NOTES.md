@@ -3,12 +3,13 @@
 ## Open questions
 - **Is a founder's parentage "unknown"?** Every pedigree starts somewhere, so flagging founders would flag every answer. A plant that is uploaded as a `founder` is taken as unrelated base stock, and isn't flagged. To have it flagged, upload it as a `cross` with no parents.
 - **What makes a pair "promising"?** Each search gives its candidates' scores, and a pair is as good as the sum of its two.
+- **Which questions are "quick"?** Those within a fixed amount of work, which README.md gives. One that's just over it waits its turn behind its connection's slow questions, though never behind a search.
 - **Who may connect?** SPEC.md has no users. So there's no sign-in, every client may read and correct every pedigree, and the server listens only on the loopback address.
 
 ## Rules that must always hold
 1. A kinship is the exact fraction that the pedigree gives, selfing included, and is the same in either direction.
 2. A clone gets the same answers as the plant that it was taken from.
-3. No plant is ever its own ancestor. A change that would make one so is refused, and changes nothing.
+3. No plant is ever its own ancestor, and every parent that a record names is in its pedigree. A change that would break that is refused, and changes nothing.
 4. A search offers every pair below my limit, once and best first, and no pair at or above it.
 5. An answer that rests on an unknown parent says so.
 6. Once a correction is confirmed, it's kept, and no answer is worked out from the old parentage. Only the calls that it affects start again.
@@ -24,7 +25,6 @@
 - Plants and pedigrees are never renamed or removed.
 - Clones enter a search once, under the name with the best score. A plant is never paired with itself or its clone.
 - Candidates with equal scores keep the order of the request. Pairs with equal totals go in the order of their better plants.
-- A kinship question is quick if it involves at most 1,000 plants, ancestors included, and a few milliseconds of arithmetic. Any other waits in line with its connection's slow questions.
 - A call sees every change that was sent ahead of it on its connection, and may see later ones.
 - `more` and `cancel` for a call that isn't open are ignored. Any other line with an open call's id, even a malformed one, closes the connection.
 - A client that closes its sending side still gets its replies, but a search that pauses is then canceled.

@@ -79,20 +79,27 @@ A search with no `count` streams as fast as you read, so a quick answer arrives 
 
 A call's memory grows with the square of the number of ancestors in a generation. With 30 generations of 300, a kinship took under a second. With 100 generations of 2,000, it was refused as `too_large`. Calculations share one core. A search of 10,000 candidates sent its best 20 pairs in 50 ms, and took about 50 s to try all 50 million, while quick questions typically took under 2 ms.
 
+A kinship question is quick if it involves at most 1,000 plants, ancestors included, and about 2 ms of arithmetic. A quick one took under 0.1 s behind 40 slow ones, or behind 16 searches that each traced 190,000 plants. Any other passes searches too, but waits in line with its connection's slow questions. Memory that's grown or freed by a very large call can hold everything up for a few tenths of a second.
+
 ## What's proved
 
-- The fraction that's calculated for a pair is exactly the textbook kinship, in lowest terms. On one traced ancestry, that's the same in either direction, is from 0 to 1, and is at least 1/2 for a plant with itself.
-- A clone is the same individual as its source, no other two plants are, and every other plant has the parents that its record names.
-- A plant is flagged exactly when a plant that it came from is unknown or flagged.
-- Each pair that a search finds is two different individuals, with their own kinship, strictly below the limit, and is flagged if either plant is.
-- A lineage that has been traced matches the records, and no plant in it is its own ancestor.
+The numbers are those of the rules in [NOTES.md](NOTES.md). The proofs are about calls that end with an answer. They don't say that a call ends, and they take the word of Stet's libraries, such as the store's.
 
-**Checked on every change:** the changed plants are traced, and the change is refused if that finds a cycle. A recorded plant can't be edited without the mark that open calls look for.
+- **A kinship (1, 2, 5)** in a reply is the textbook kinship of the two plants that the call named, as they were saved during it, written in lowest terms. [src/textbook.stet](src/textbook.stet) defines that from the records alone, and the order in which plants are traced or numbered makes no difference. On the same records, the text is the same in either direction, and the same for a clone as for its source. `unknown_parents` has just the plants that lack a parent, among the two and their ancestors. An unknown parent is never taken for a recorded plant, or for another plant's parent.
+- **The saved pedigrees (3)** start with no cycle and no named parent that's missing, and no change that the server can make brings one in. A new kind of change has to be proved to keep that too. A trace that reports a cycle or a missing plant has found a real one.
+- **A search (2, 4, 5)** that's done has found every pair of candidates below the limit, once and best first, and no other pair. One that has paused has skipped no better pair. Clones count as one plant, under a name with their best score. Each pair has its own plants' kinship and total score, and is flagged exactly when one of them rests on an unknown parent. Each batch of pairs is handed on for writing once, and `done` counts them.
+- **A change (6)** that's accepted gives its plants the origins that it lists, and alters no other plant's record.
+- **A correction (6)** is looked for just before each kinship, batch of pairs or `done` is queued for the client, with no wait in between. If the call's plants or their ancestors have changed, that check stops the reply. A change to any other plant doesn't.
+
+**Where the proofs stop:** they begin at a request that has been parsed, and end at the reply that's given to the JSON writer, or for a search at each batch of pairs. They don't cover the socket or the disk.
+
+**Checked on every change:** the changed plants are traced, and the change is refused if that finds a cycle or a missing parent. The proof of rule 3 shows that this check is enough, and that no change skips it. Nothing checks again the data that's loaded at a start. The store also refuses to edit a recorded plant without marking it with the next revision.
 
 **Only tested:**
-- That the textbook kinship is the chance of passing on the same gene copy, however the plants are numbered. A model counts every way of passing them down.
-- That a search misses no pair, repeats none and sends the best first.
-- That a correction with no cycle is accepted.
-- Restarts, pauses and cancels, and that quick questions pass long searches.
-- Reading requests and limits, and writing replies.
+- That the textbook kinship is the chance of passing on the same gene copy. A model counts every way of passing them down, and the server's replies are compared with it.
+- That valid uploads, corrections and questions are accepted, that calls end, and that a refused change leaves nothing behind.
+- That a quick question passes searches and slow questions (7), in a simulation and on the built server at its largest sizes.
+- That an affected call says `restarted` promptly and begins again, and pauses and cancels.
+- The order of pairs with equal scores.
+- Reading requests and limits, passing each request to its code, and writing replies.
 - That a confirmed change survives a crash, and that none is half saved.
