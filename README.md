@@ -89,7 +89,7 @@ The numbers are those of the rules in [NOTES.md](NOTES.md). The proofs are about
 - **The saved pedigrees (3)** start with no cycle and no named parent that's missing, and no change that the server can make brings one in. A new kind of change has to be proved to keep that too. A trace that reports a cycle or a missing plant has found a real one.
 - **A search (2, 4, 5)** that's done has found every pair of candidates below the limit, once and best first, and no other pair. One that has paused has skipped no better pair. Clones count as one plant, under a name with their best score. Each pair has its own plants' kinship and total score, and is flagged exactly when one of them rests on an unknown parent. Each batch of pairs is handed on for writing once, and `done` counts them.
 - **A change (6)** that's accepted gives its plants the origins that it lists, and alters no other plant's record.
-- **A correction (6)** is looked for just before each kinship, batch of pairs or `done` is queued for the client, with no wait in between. If the call's plants or their ancestors have changed, that check stops the reply. A change to any other plant doesn't.
+- **A correction (6)** is looked for just before each kinship, batch of pairs or `done` is queued for the client, with no wait in between. If the call's plants or their ancestors have changed, that check stops the reply. It calls for a restart only if one of those plants is marked as corrected since the call last looked.
 
 **Where the proofs stop:** they begin at a request that has been parsed, and end at the reply that's given to the JSON writer, or for a search at each batch of pairs. They don't cover the socket or the disk.
 
