@@ -193,6 +193,21 @@ test "a search with a count pauses there, and carries on when it's asked for mor
   })
 }
 
+test "a search of many inbred lines doesn't run out of memory" {
+  scenarios.run(main, settings: ["--port", "8090", "--call-memory", "2"], () => {
+    var entries = List.filled_by(150, line => "S0.{line}")
+    for parents in 0..6 {
+      for line in 0..150 {
+        entries.push("S{parents + 1}.{line} = self S{parents}.{line}")
+      }
+    }
+
+    expect ask("tool", upload(1, entries.join("; "))) == saved(1, 1)
+    lines = List<Name>.filled_by(150, line => "S6.{line}")
+    expect outline(send("tool", [search(2, lines, "0")])) == ["2 done"]
+  })
+}
+
 // ## Many calls at once
 
 fn upload_population() {
