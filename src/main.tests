@@ -8,7 +8,7 @@ import server/scenarios {
 import ./client { ask, cancel, correct, kinship, more, outline, saved, search, send, upload }
 import ./genes { counted_kinship }
 import ./plant { Name }
-import ./samples { closed_population, plants, random_pedigree, random_plant }
+import ./samples { closed_population, mixed_population, plants, random_pedigree, random_plant }
 
 with scenarios
 
@@ -205,6 +205,21 @@ test "a search of many inbred lines doesn't run out of memory" {
     expect ask("tool", upload(1, entries.join("; "))) == saved(1, 1)
     lines = List<Name>.filled_by(150, line => "S6.{line}")
     expect outline(send("tool", [search(2, lines, "0")])) == ["2 done"]
+  })
+}
+
+test "a search of any shallow pedigree gives the same pairs, however little memory it has" (
+  seed: u64,
+) {
+  with_server(() => {
+    (width, generations) = (120, 2 + Sim.below(3))
+    expect ask("tool", upload(1, mixed_population(seed, width, generations))) == saved(1, 1)
+    request = search(2, List<Name>.filled_by(width, i => "G{generations}.{i}"), "1/8")
+    with_plenty = send("tool", [request])
+    expect outline(with_plenty.last_items(1)) == ["2 done"]
+
+    start(["--port", "8090", "--call-memory", "1"])
+    expect send("frugal", [request]) == with_plenty
   })
 }
 

@@ -65,3 +65,21 @@ pub fn closed_population(width: Size, generations: Size) -> Text {
 
   entries.join("; ")
 }
+
+// The same, but each plant may also be selfed or cloned.
+pub fn mixed_population(seed: u64, width: Size, generations: Size) -> Text {
+  var rng = random.new(seed), entries = List.filled_by(width, i => "G0.{i}")
+  for parents in 0..generations {
+    for i in 0..width {
+      origin = match rng.below(5) {
+        0 => "clone G{parents}.{i}"
+        1 | 2 => "self G{parents}.{i}"
+        else => "G{parents}.{i} x G{parents}.{rng.below(width)}"
+      }
+
+      entries.push("G{parents + 1}.{i} = {origin}")
+    }
+  }
+
+  entries.join("; ")
+}
