@@ -77,7 +77,7 @@ A search with no `count` streams as fast as you read, so a quick answer arrives 
 | Silence with no call open | 10 minutes |
 | Memory for one call | 1,024 MiB, or what `--call-memory` says |
 
-A call's memory grows with the square of the number of ancestors in a generation. With 30 generations of 300, a kinship took under a second. With 100 generations of 2,000, it was refused as `too_large`. Calculations share one core. A search of 10,000 candidates sent its best 20 pairs in 50 ms, and took about 50 s to try all 50 million, while quick questions typically took under 2 ms.
+A kinship's memory grows with the square of the number of ancestors in a generation. With 30 generations of 300, a kinship took under a second. With 100 generations of 2,000, it was refused as `too_large`. A search remembers the ancestors' kinships until they fill about two thirds of its memory, and then forgets them, so a wide and deep one is faster with more. Calculations share one core. A search of 10,000 candidates sent its best 20 pairs in 50 ms, and took about 50 s to try all 50 million, while quick questions typically took under 2 ms.
 
 A kinship question is quick if it involves at most 1,000 plants, ancestors included, and about 2 ms of arithmetic. A quick one took under 0.1 s behind 40 slow ones, or behind 16 searches that each traced 190,000 plants. Any other passes searches too, but waits in line with its connection's slow questions. Memory that's grown or freed by a very large call can hold everything up for a few tenths of a second.
 

@@ -63,11 +63,13 @@ fn run(call: Call, limits: tasks.Limits) {
 
 fn attempt(call: Call, limits: tasks.Limits) -> Outcome {
   claim if succeeds {
-    any work_out(asked) returned outcome { identical(asked, call) and identical(outcome, result) }
+    any work_out(asked, _) returned outcome {
+      identical(asked, call) and identical(outcome, result)
+    }
   }
 
   tasks.cancel_when(
-    () => tasks.isolated(limits: limits, () => work_out(call)),
+    () => tasks.isolated(limits: limits, () => work_out(call, limits.memory)),
     () => wait_for_cancel(call.id),
   )
 }
@@ -117,7 +119,7 @@ fn wait_for_room() fails Canceled {
 
 data Outcome { reply: Reply, snapshot: Snapshot }
 
-fn work_out(call: Call) -> Outcome {
+fn work_out(call: Call, max_bytes: Int) -> Outcome {
   // A kinship is right for the two plants that this call named, as they were saved during it.
   claim if succeeds and result.reply is :kinship(given) {
     call.question is :kinship(question)
@@ -128,7 +130,7 @@ fn work_out(call: Call) -> Outcome {
 
   match call.question {
     :kinship(question) => answer_kinship(question)
-    :search(question) => answer_search(call.id, question)
+    :search(question) => answer_search(call.id, question, max_bytes)
   }
 }
 
@@ -178,7 +180,7 @@ fn calculate(question: KinshipQuestion, take snapshot: Snapshot, max_turns: Int)
   none
 }
 
-fn answer_search(id: CallId, question: SearchQuestion) -> Outcome {
+fn answer_search(id: CallId, question: SearchQuestion, max_bytes: Int) -> Outcome {
   // The search is the one that was asked for, among the plants as they were saved.
   claim before stream_pairs(to, search, snapshot) {
     to == id
@@ -197,7 +199,7 @@ fn answer_search(id: CallId, question: SearchQuestion) -> Outcome {
   refusal.check_listed_once(names)
   var snapshot = Snapshot.if_small(question.pedigree, names)
     else turns.leaving_a_helper(() => Snapshot.of(question.pedigree, names))
-  var search = Search(snapshot.ancestry, question.candidates, question.below)
+  var search = Search(snapshot.ancestry, question.candidates, question.below, max_bytes)
   pairs = stream_pairs(id, edit search, edit snapshot)
   Outcome { reply: :done(SearchProgress { pairs, revision: snapshot.revision }), snapshot }
 }

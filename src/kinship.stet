@@ -60,21 +60,27 @@ data Pair { younger: Individual, older: Individual } where older <= younger
 
 fn Pair.of(a: Individual, b: Individual) -> Pair { Pair { younger: max(a, b), older: min(a, b) } }
 
+// What it takes to remember a short kinship, including the map's room to grow.
+const bytes_per_kinship = 120
+
 // Works out kinships a little at a time, and remembers those of the ancestors for later questions.
 pub type Calculator {
   pub readonly parents: List<Parents>,
   known: Map<Pair, Fraction> = Map(),
   needed: List<Pair> = [],  // Each is needed for the one before.
+  max_bytes: Int,
+  bytes_known: Int = 0,               // an estimate
+  bytes_for_one_answer: Int? = none,  // the first, since `known` was last empty
 }
   claim parents_come_first(@parents)
   claim every pair, kinship in @known {
     kinship.is_exactly(defined_kinship(@parents, pair.younger, pair.older))
   }
 
-pub fn Calculator.new(ancestry: Ancestry) -> Calculator {
+pub fn Calculator.new(ancestry: Ancestry, max_bytes: Int = Int.max_value()) -> Calculator {
   claim result.parents == ancestry.parents
 
-  Calculator { parents: ancestry.parents }
+  Calculator { parents: ancestry.parents, max_bytes }
 }
 
 // Returns none if the budget runs out first. Asking again carries on from there.
@@ -101,11 +107,30 @@ pub fn Calculator.kinship(
 
     // The pair that was asked about isn't remembered, since a search asks about millions, once
     // each.
-    if @needed.pop() is none { return kinship }
+    if @needed.pop() is none {
+      @forget_if_full()
+      return kinship
+    }
+
+    @bytes_known += bytes_per_kinship + kinship.numerator.bit_length() / 8
     @known[pair] = kinship
   }
 
   none
+}
+
+// Runs between answers, so that memory doesn't grow with their number. It goes over `max_bytes` if
+// one answer takes most of that, or it would work out the same ancestors again for each.
+fn Calculator.forget_if_full(edit self) {
+  one_answer = @bytes_for_one_answer else @bytes_known
+  if @bytes_known <= max(@max_bytes, 2 * one_answer) {
+    @bytes_for_one_answer = one_answer
+    return
+  }
+
+  @known.clear()
+  @bytes_known = 0
+  @bytes_for_one_answer = none
 }
 
 // The two chances whose mean is this pair's kinship. Fails with a pair that's needed first.

@@ -1,7 +1,7 @@
 import sim
 import ./genes { counted_kinship }
 import ./plant { Name }
-import ./samples { ancestry_of, plants, random_pedigree }
+import ./samples { ancestry_of, closed_population, plants, random_pedigree }
 
 // Takes a step at a time, so every test also shows that a calculation can stop and carry on.
 fn calculated(pedigree: Str, a: Name, b: Name) -> Text {
@@ -64,4 +64,13 @@ test "the direction of a question and a clone in place of a plant make no differ
   pedigree = "{random_pedigree(seed, 40)}; Cutting = clone {a}"
   expect calculated(pedigree, a, b) == calculated(pedigree, b, a)
   expect calculated(pedigree, a, b) == calculated(pedigree, "Cutting", b)
+}
+
+test "what one answer needs is kept for the next, even if that's over the limit" {
+  ancestry = ancestry_of(closed_population(10, 10), ["G10.0", "G10.1"])
+  (a, b) = (ancestry.plants["G10.0"].individual, ancestry.plants["G10.1"].individual)
+  var calculator = Calculator(ancestry, max_bytes: 0)
+  var plenty = Budget { steps: 1_000_000 }, one_step = Budget { steps: 1 }
+  expect calculator.kinship(a, b, edit plenty) is not none
+  expect calculator.kinship(a, b, edit one_step) is not none
 }

@@ -40,8 +40,13 @@ pub type Search {
   claim has_offered_the_tried(@offered, @untried, @entrants, @brief)
   claim has_offered_no_untried(@offered, @untried, @entrants, @brief)
 
-// The ancestry has to have every candidate.
-pub fn Search.new(ancestry: Frozen<Ancestry>, candidates: [Candidate], limit: Limit) -> Search {
+// The ancestry has to have every candidate. The search remembers about `max_bytes` of its work.
+pub fn Search.new(
+  ancestry: Frozen<Ancestry>,
+  candidates: [Candidate],
+  limit: Limit,
+  max_bytes: Int,
+) -> Search {
   claim identical(result.brief, Brief { ancestry, candidates, limit }) and result.offered.is_empty()
 
   entrants = rank(candidates, ancestry)
@@ -51,7 +56,7 @@ pub fn Search.new(ancestry: Frozen<Ancestry>, candidates: [Candidate], limit: Li
     limit,
     entrants,
     untried,
-    calculator: Calculator(ancestry),
+    calculator: Calculator(ancestry, max_bytes),
   }
 }
 

@@ -184,6 +184,15 @@ def quick_questions_pass_searches_that_are_still_being_traced():
         assert passed >= 10, passed  # A busy machine may finish a few traces while the lines are read.
 
 
+def a_search_of_two_million_inbred_pairs_fits_in_memory():
+    client, lines = Client(), 2_000
+    plants = population([60, lines])
+    plants += [selfed(n, n - lines) for n in range(len(plants), len(plants) + 6 * lines)]
+    client.upload("inbred", plants)
+    reply = client.ask("search", pedigree="inbred", candidates=scored(plants[-lines:]), below="0")
+    assert reply["reply"] == "done", reply
+
+
 def the_largest_pedigree_is_answered_and_corrected():
     # One line of descent, in which every thousandth plant is selfed and the rest are clones.
     client, last = Client(), str(MAX_PLANTS_IN_PEDIGREE - 1)
@@ -238,6 +247,7 @@ with running_server() as server:
     questions_and_a_cancel_pass_the_largest_search()
     a_quick_question_passes_as_many_slow_ones_as_may_be_open()
     quick_questions_pass_searches_that_are_still_being_traced()
+    a_search_of_two_million_inbred_pairs_fits_in_memory()
     the_largest_pedigree_is_answered_and_corrected()
     a_correction_restarts_a_slow_kinship()
     a_restart_is_prompt_and_spares_an_unaffected_kinship()
