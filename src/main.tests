@@ -274,6 +274,19 @@ test "a quick question passes slow ones that are waiting in line" {
   })
 }
 
+// Lines that do nothing, but let the calls before them get under way.
+fn interlude() -> List<Text> { List.filled(100, cancel(999)) }
+
+test "a quick question passes a search while slow questions are running" {
+  with_server(() => {
+    upload_population()
+    questions = List.filled_by(8, id => slow_question(id))
+    long = search(8, List<Name>.filled_by(30, i => "G15.{i}"), "0")
+    quick = kinship(9, "G7.0", "G7.1")
+    expect outline(send("tool", questions + interlude() + [long, quick]))[0] == "9 kinship"
+  })
+}
+
 test "eight slow questions run at a time, and no more" {
   with_server(() => {
     upload_population()
