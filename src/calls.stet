@@ -143,10 +143,23 @@ fn answer_kinship(question: KinshipQuestion) -> Outcome {
     }
   }
 
+  // So a quick question waits for nothing but its own client.
+  claim never uses tasks except [wait_for_room, saved_state.Store.state, answer_in_line]
+
   wait_for_room()
   if Snapshot.if_small(question.pedigree, [question.a, question.b]) is some(snapshot)
       and calculate(question, snapshot, max_turns_if_quick) is some(outcome) {
     return outcome
+  }
+
+  answer_in_line(question)
+}
+
+fn answer_in_line(question: KinshipQuestion) -> Outcome {
+  claim if succeeds {
+    result.reply is :kinship(given) and any saved_state.Database<State>.state(_) returned state {
+      answer.is_right(given, question, state)
+    }
   }
 
   semaphore.with_permit(RunningKinships, () => {
