@@ -2,8 +2,9 @@
 import semaphore { Semaphore }
 import tasks
 import server/saved_state
+import server/slots
 import ./answer
-import ./kinship { Calculator }
+import ./kinship { Budget, Calculator }
 import ./protocol {
   CallId, KinshipAnswer, KinshipQuestion, Pair, Reply, SearchProgress, SearchQuestion,
 }
@@ -15,8 +16,6 @@ import ./state { State }
 import ./turns { Canceled }
 
 const steps_to_write_pair = 10
-
-const max_turns_if_quick = 8
 
 // A connection's other slow kinship questions wait in line. If hundreds of them ran together, they
 // would use up the memory, and none would finish.
@@ -143,13 +142,21 @@ fn answer_kinship(question: KinshipQuestion) -> Outcome {
     }
   }
 
-  // So a quick question waits for nothing but its own client.
-  claim never uses tasks except [wait_for_room, saved_state.Store.state, answer_in_line]
+  // So a quick question waits for nothing but its own client. `leave` is the cleanup of a slow
+  // one's turn.
+  claim never uses tasks except [
+    wait_for_room,
+    saved_state.Store.state,
+    answer_in_line,
+    slots.Slots.leave,
+  ]
 
   wait_for_room()
-  if Snapshot.if_small(question.pedigree, [question.a, question.b]) is some(snapshot)
-      and calculate(question, snapshot, max_turns_if_quick) is some(outcome) {
-    return outcome
+  if Snapshot.if_small(question.pedigree, [question.a, question.b]) is some(snapshot) {
+    var calculator = Calculator(snapshot.ancestry), budget = turns.quick_budget()
+    if calculate(question, snapshot, edit calculator, edit budget) is some(given) {
+      return Outcome { reply: :kinship(given), snapshot }
+    }
   }
 
   answer_in_line(question)
@@ -164,33 +171,36 @@ fn answer_in_line(question: KinshipQuestion) -> Outcome {
 
   semaphore.with_permit(RunningKinships, () => {
     wait_for_room()
-    snapshot = Snapshot.of(question.pedigree, [question.a, question.b])
-    calculate(question, snapshot, Int.max_value()) else panic("nothing takes that many turns")
+    var snapshot = Snapshot.of(question.pedigree, [question.a, question.b])
+    var calculator = Calculator(snapshot.ancestry)
+    loop {
+      var budget = turns.wait(:kinships)
+      snapshot.check_current()
+      given = calculate(question, snapshot, edit calculator, edit budget) else continue
+      return Outcome { reply: :kinship(given), snapshot }
+    }
   })
 }
 
-// Returns none if it would take more than `max_turns`.
-fn calculate(question: KinshipQuestion, take snapshot: Snapshot, max_turns: Int) -> Outcome? {
+// Returns none if the budget runs out first.
+fn calculate(
+  question: KinshipQuestion,
+  snapshot: Snapshot,
+  edit calculator: Calculator,
+  edit budget: Budget,
+) -> KinshipAnswer? {
   proved require snapshot.is_for(question.pedigree, [question.a, question.b])
-  claim if succeeds and result is some(outcome) {
-    outcome.reply is :kinship(given) and every state: State {
-      if (old snapshot).matches(state) { answer.is_right(given, question, state) }
+  proved require calculator.parents == snapshot.ancestry.parents
+  claim calculator.parents == old calculator.parents
+  claim if result is some(given) {
+    every state: State {
+      if snapshot.matches(state) { answer.is_right(given, question, state) }
     }
   }
 
-  ancestry = snapshot.ancestry
-  (a, b) = (ancestry.plants[question.a].individual, ancestry.plants[question.b].individual)
-  var calculator = Calculator(ancestry)
-  for turn in 0..max_turns {
-    // Most questions need only the first turn, which they don't wait for.
-    var budget = if turn == 0 { turns.budget() } else { turns.wait(:kinships) }
-    snapshot.check_current()
-    if calculator.kinship(a, b, edit budget) is some(kinship) {
-      return Outcome { reply: :kinship(answer.of(question, snapshot, kinship)), snapshot }
-    }
-  }
-
-  none
+  plants = snapshot.ancestry.plants
+  (a, b) = (plants[question.a].individual, plants[question.b].individual)
+  answer.of(question, snapshot, try calculator.kinship(a, b, edit budget))
 }
 
 fn answer_search(id: CallId, question: SearchQuestion, max_bytes: Int) -> Outcome {

@@ -267,7 +267,7 @@ test "a quick question passes slow ones that are waiting in line" {
   with_server(() => {
     upload_population()
     questions = List.filled_by(12, id => slow_question(id))
-    quick = each(quick_question(12), kinship(12, "G7.0", "G7.1"))  // one turn, or a few
+    quick = each(quick_question(12), kinship(12, "G7.0", "G7.1"))  // tiny, or near the limit
     replies = outline(send("tool", questions + [quick]))
     expect replies[0] == "12 kinship"
     expect replies[1..].sorted() == List.filled_by(12, id => "{id} kinship").sorted()
@@ -275,7 +275,7 @@ test "a quick question passes slow ones that are waiting in line" {
 }
 
 // Lines that do nothing, but let the calls before them get under way.
-fn interlude() -> List<Text> { List.filled(100, cancel(999)) }
+fn interlude() -> List<Text> { List.filled(30, cancel(999)) }
 
 test "a quick question passes a search while slow questions are running" {
   with_server(() => {

@@ -12,13 +12,14 @@ pub type Lane = kinships | searches
 // The call was canceled, or its connection has ended.
 pub data Canceled {}
 
-pub fn budget() -> Budget { Budget { steps: steps_per_turn } }
+// What a kinship question may do without waiting for a turn.
+pub fn quick_budget() -> Budget { Budget { steps: 8 * steps_per_turn } }
 
 // Waits in line, and returns how much the caller may do before it has to wait again.
 pub fn wait(lane: Lane) -> Budget fails Canceled {
   woke = slots.run_when_free(lane.name, () => 1, forever, () => tasks.sleep(0s))
   if woke != :woke { fail Canceled {} }
-  budget()
+  Budget { steps: steps_per_turn }
 }
 
 // Runs work that takes a helper thread, once that would still leave one free. The searches trace
