@@ -9,6 +9,7 @@ import os
 import random
 import socket
 import subprocess
+import time
 from fractions import Fraction
 
 PORT = int(os.environ["PORT"])
@@ -41,6 +42,10 @@ class Client:
     def __init__(self):
         self.socket = socket.create_connection(("127.0.0.1", PORT), timeout=120)
         self.lines = self.socket.makefile("rb")
+
+    def close(self):
+        self.lines.close()
+        self.socket.close()
 
     def send(self, id, call, **fields):
         self.socket.sendall(request_line(id, call, **fields))
@@ -237,6 +242,43 @@ def a_line_may_be_as_long_as_the_limit_and_no_longer():
     assert client.receive() == {"reply": "closing", "reason": "line_too_long"}
 
 
+def goes_idle(server):
+    """Whether it stops using the processor within ten seconds."""
+
+    def ticks_used():
+        with open(f"/proc/{server.pid}/stat") as stat:
+            return stat.read().rpartition(")")[2].split()[11:13]
+
+    for _ in range(20):
+        before = ticks_used()
+        time.sleep(0.5)
+        if ticks_used() == before:
+            return True
+    return False
+
+
+def start_silent_search(client):
+    client.send(1, "search", pedigree="rye", candidates=scored(RYE[-MAX_CANDIDATES:]), below="0")
+
+
+def a_search_stops_when_its_client_has_gone(server):
+    client = Client()
+    start_silent_search(client)
+    client.close()
+    assert goes_idle(server)
+
+
+def a_shutdown_does_not_wait_for_a_half_closed_client(server):
+    client = Client()
+    start_silent_search(client)
+    client.send(2, "search", pedigree="rye", candidates=scored(RYE[:3]), below="1", count=1)
+    client.socket.shutdown(socket.SHUT_WR)
+    client.receive_through("canceled")  # So the server has seen the close.
+    server.terminate()
+    assert server.wait(2.5) == 0  # The listener would give up on it after 3 s.
+    assert client.receive() == {"reply": "closing", "reason": "shutting_down"}
+
+
 # The server is killed after this upload, so the rest also shows that it was kept.
 with running_server():
     Client().upload("rye", RYE)
@@ -254,3 +296,7 @@ with running_server() as server:
     a_line_may_be_as_long_as_the_limit_and_no_longer()
     server.terminate()
     assert server.wait(30) == 0
+
+with running_server() as server:
+    a_search_stops_when_its_client_has_gone(server)
+    a_shutdown_does_not_wait_for_a_half_closed_client(server)
