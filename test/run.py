@@ -261,17 +261,40 @@ def start_silent_search(client):
     client.send(1, "search", pedigree="rye", candidates=scored(RYE[-MAX_CANDIDATES:]), below="0")
 
 
-def a_search_stops_when_its_client_has_gone(server):
-    client = Client()
-    start_silent_search(client)
+def start_paused_search(client):
+    client.send(2, "search", pedigree="rye", candidates=scored(RYE[:3]), below="1", count=1)
+    client.receive_through("paused")
+
+
+def start_streaming_search(client):
+    client.send(3, "search", pedigree="rye", candidates=scored(RYE[-MAX_CANDIDATES:]), below="1")
+
+
+def start_slow_kinships(client):
+    client.upload("wider", population([400] * 50))
+    for id in range(MAX_OPEN_KINSHIPS):
+        client.send(id, "kinship", pedigree="wider", a="19998", b="19999")
+
+
+def close_in_two_steps(client):
+    client.socket.shutdown(socket.SHUT_WR)
+    time.sleep(0.2)
     client.close()
-    assert goes_idle(server)
+
+
+def every_call_stops_however_its_client_leaves(server):
+    calls = [start_silent_search, start_paused_search, start_streaming_search, start_slow_kinships]
+    for start, leave in itertools.product(calls, [Client.close, close_in_two_steps]):
+        client = Client()
+        start(client)
+        leave(client)
+        assert goes_idle(server), (start.__name__, leave.__name__)
 
 
 def a_shutdown_does_not_wait_for_a_half_closed_client(server):
     client = Client()
     start_silent_search(client)
-    client.send(2, "search", pedigree="rye", candidates=scored(RYE[:3]), below="1", count=1)
+    start_paused_search(client)
     client.socket.shutdown(socket.SHUT_WR)
     client.receive_through("canceled")  # So the server has seen the close.
     server.terminate()
@@ -298,5 +321,5 @@ with running_server() as server:
     assert server.wait(30) == 0
 
 with running_server() as server:
-    a_search_stops_when_its_client_has_gone(server)
+    every_call_stops_however_its_client_leaves(server)
     a_shutdown_does_not_wait_for_a_half_closed_client(server)
