@@ -27,5 +27,5 @@
 - Candidates with equal scores keep the order of the request. Pairs with equal totals go in the order of their better plants.
 - A call sees every change that was sent ahead of it on its connection, and may see later ones.
 - `more` and `cancel` for a call that isn't open are ignored. Any other line with an open call's id, even a malformed one, closes the connection.
-- A client that closes its sending side still gets its replies, but a search that pauses is then canceled.
+- A last line that has no line break may have been cut off, so it isn't run, and gets no reply.
 - A shutdown finishes a change that has begun, and drops the open questions.

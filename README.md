@@ -60,6 +60,7 @@ A plant can't be its own ancestor.
 - **`restarted`** means that one of the call's plants, or an ancestor of one, was corrected, on any connection. Discard the pairs that the call has sent. It begins again, and sends as many as you've asked for in all.
 - **`refused`** ends a call. [src/refusal.stet](src/refusal.stet) explains each reason. A refused change changes nothing, except that after `outcome_unknown` it may have been saved.
 - **`closing`** has no id, and ends the connection and its calls. Its reason is `not_a_call` (a line with no valid id), `id_in_use`, `line_too_long`, `idle`, `server_full` or `shutting_down`.
+- **A client may close its sending side** and still get its replies, but a search that pauses is then canceled. To find out whether that client is still there, the server writes a space after each second of silence, so a reply may begin with spaces.
 
 A search with no `count` streams as fast as you read, so a quick answer arrives behind whatever the network already holds. A client that reads slowly should give a `count`.
 

@@ -87,6 +87,9 @@ pub fn reply_line(id: CallId, take reply: Reply) -> Text {
   json.encode(ReplyLine { id, reply: Flat(reply) }) + "\n"
 }
 
+// Something to write between replies, which a JSON reader skips.
+pub const padding = " "
+
 // Why the server is closing the connection.
 pub type Closing = not_a_call | id_in_use | line_too_long | idle | server_full | shutting_down
 

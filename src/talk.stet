@@ -18,6 +18,8 @@ pub const options: listener.Options = listener.Options {
   memory_per_connection: 4 * protocol.max_line_size,
 }
 
+const probe_interval = 1s
+
 // The client broke the protocol, so its later lines mustn't run as calls.
 data Violation { reason: protocol.Closing }
 
@@ -59,11 +61,18 @@ fn next_line(edit connection: listener.Connection) -> List<u8> {
   }
 }
 
-// A client may close its sending side, and still read the replies.
+// A client may close its sending side, and still read the replies. Only a write can tell that from
+// a client that has gone, whose calls should stop.
 fn finish_open_calls(edit connection: listener.Connection) {
   Session.end_input()
   while Session.has_open_calls() or Session.has_output() {
-    _ = connection.wait_for(Session.signals().output_posted, forever, () => Session.has_output())
+    if listener.is_draining() { fail listener.EndReason.draining }
+    waited = connection.wait_for(
+      Session.signals().output_posted,
+      probe_interval,
+      () => Session.has_output(),
+    )
+    if waited is :timed_out { Session.post(protocol.padding) }
     send_output(edit connection)
   }
 }
