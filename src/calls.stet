@@ -38,6 +38,7 @@ pub fn answer_all(limits: tasks.Limits) {
 fn run(call: Call, limits: tasks.Limits) {
   claim Session.close.calls.size == 1
   claim never uses Session.close except [finish, give_up]
+  claim never uses Session.post except [post, post_pairs, Session.close]
   claim before finish(id, outcome) {
     id == call.id
       and last attempt(asked, _) returned made
@@ -107,7 +108,11 @@ fn reply_to_stop(stop: tasks.StopReport) -> Reply {
   :refused(Refusal { reason })
 }
 
-fn post(id: CallId, take reply: Reply) { Session.post(protocol.reply_line(id, reply)) }
+fn post(id: CallId, take reply: Reply) {
+  proved require reply is :restarted | :paused(_)  // An answer needs a check for corrections.
+
+  Session.post(protocol.reply_line(id, reply))
+}
 
 // Keeps replies from piling up for a client that doesn't read them.
 fn wait_for_room() fails Canceled {
@@ -118,6 +123,14 @@ fn wait_for_room() fails Canceled {
 
 data Outcome { reply: Reply, snapshot: Snapshot }
 
+// The reply is right in any state that its snapshot matches. So checking the snapshot for
+// corrections checks the reply.
+spec fn Outcome.answers(self, question: KinshipQuestion) -> Bool {
+  @reply is :kinship(given) and every state: State {
+    if @snapshot.matches(state) { answer.is_right(given, question, state) }
+  }
+}
+
 fn work_out(call: Call, max_bytes: Int) -> Outcome {
   // A kinship is right for the two plants that this call named, as they were saved during it.
   claim if succeeds and result.reply is :kinship(given) {
@@ -126,6 +139,8 @@ fn work_out(call: Call, max_bytes: Int) -> Outcome {
         answer.is_right(given, question, state)
       }
   }
+
+  claim if succeeds and call.question is :kinship(question) { result.answers(question) }
 
   match call.question {
     :kinship(question) => answer_kinship(question)
@@ -136,6 +151,7 @@ fn work_out(call: Call, max_bytes: Int) -> Outcome {
 // Each question first gets a short try, so that only the slow ones wait in line. They start afresh
 // there, and hold no memory while they wait.
 fn answer_kinship(question: KinshipQuestion) -> Outcome {
+  claim if succeeds { result.answers(question) }
   claim if succeeds {
     result.reply is :kinship(given) and any saved_state.Database<State>.state(_) returned state {
       answer.is_right(given, question, state)
@@ -163,6 +179,7 @@ fn answer_kinship(question: KinshipQuestion) -> Outcome {
 }
 
 fn answer_in_line(question: KinshipQuestion) -> Outcome {
+  claim if succeeds { result.answers(question) }
   claim if succeeds {
     result.reply is :kinship(given) and any saved_state.Database<State>.state(_) returned state {
       answer.is_right(given, question, state)
@@ -216,7 +233,13 @@ fn answer_search(id: CallId, question: SearchQuestion, max_bytes: Int) -> Outcom
       and any saved_state.Database<State>.state(_) returned state { snapshot.is_at(state) }
   }
 
-  claim if succeeds { stream_pairs.calls.size == 1 and result.reply is :done(_) }
+  claim if succeeds {
+    stream_pairs.calls.size == 1
+      and result.reply is :done(progress)
+      and every stream_pairs(_, _, snapshot) returned pairs {
+        progress.pairs == pairs and identical(result.snapshot, snapshot)
+      }
+  }
 
   names = question.candidates.map(candidate => candidate.name)
   refusal.check_listed_once(names)
@@ -233,6 +256,10 @@ fn stream_pairs(id: CallId, edit search: Search, edit snapshot: Snapshot) -> Int
   claim if succeeds {
     (old search).brief.is_answered_by(search.offered) and result == search.offered.size
   }
+
+  // The snapshot that's checked for corrections stays the one that the search began with.
+  claim identical(snapshot.lineage, old snapshot.lineage)
+  claim before post_pairs(_, _, checked) { identical(checked.lineage, old snapshot.lineage) }
 
   // Each turn's pairs are posted to this call, once.
   claim if succeeds { post_pairs.calls.size == find_pairs.calls.size }
