@@ -1,4 +1,5 @@
 // These tests run the real main on a simulated network, disk and clock.
+import json
 import random
 import sim
 import tasks
@@ -162,6 +163,25 @@ test "a search streams its pairs, best first, and then says that it's done" {
       `{"reply":"pair","id":2,"a":"Brother","b":"Open","score":3.000000,"kinship":"1/8","has_unknown_parents":true}`,
       `{"reply":"done","id":2,"pairs":2,"revision":1}`,
     ]
+  })
+}
+
+test "a search writes every pair with the kinship and flag that a question gets" (seed: u64) {
+  with_server(() => {
+    // Selfing each candidate makes sure that none is another's clone.
+    seedlings = List.filled_by(4, i => "S{i} = self P{Sim.below(12)}").join("; ")
+    expect ask("tool", upload(1, "{random_pedigree(seed, 12)}; {seedlings}")) == saved(1, 1)
+    score = each(`"score":`, `"score":-`)
+    replies = send("tool", [search(2, ["S0", "S1", "S2", "S3"], "1").replace(`"score":`, score)])
+    expect outline(replies) == List<Text>.filled(6, "2 pair") + ["2 done"]
+
+    for line in replies[..6] {
+      pair = json.parse(line)
+      reply = ask("tool", kinship(3, pair.at("a").text(), pair.at("b").text()))
+      alone = json.parse(reply)
+      expect pair.at("kinship").text() == alone.at("kinship").text()
+      expect pair.at("has_unknown_parents").bool() != reply.contains(`"unknown_parents":[]`)
+    }
   })
 }
 
