@@ -4,6 +4,7 @@
 - **Is a founder's parentage "unknown"?** Every pedigree starts somewhere, so flagging founders would flag every answer. A plant that is uploaded as a `founder` is taken as unrelated base stock, and isn't flagged. To have it flagged, upload it as a `cross` with no parents.
 - **What makes a pair "promising"?** Each search gives its candidates' scores, and a pair is as good as the sum of its two.
 - **Which questions are "quick"?** Those within a fixed amount of work, which README.md gives. One that's just over it waits its turn behind its connection's slow questions, though it doesn't wait for a search to finish.
+- **Should a score with more than six decimal places be rounded?** Its search is refused as `invalid`, so a tool that computes 0.30000000000000004 has to round that itself. Rounding here could tie plants whose scores differ.
 - **Who may connect?** SPEC.md has no users. So there's no sign-in, every client may read and correct every pedigree, and the server listens only on the loopback address.
 
 ## Rules that must always hold

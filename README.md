@@ -72,6 +72,7 @@ A search with no `count` streams as fast as you read, so a quick answer arrives 
 | A name | 100 bytes |
 | An id | 2^53 − 1 |
 | A score | ±1,000,000,000, with six decimal places |
+| `below` | 5,000 digits in each number |
 | Plants | 10,000 in a change, and 200,000 in a pedigree |
 | Candidates | 10,000 |
 | Open calls on a connection | 16 searches, and 256 kinship questions, of which 8 slow ones run at a time |
@@ -80,7 +81,9 @@ A search with no `count` streams as fast as you read, so a quick answer arrives 
 
 A kinship's memory grows with the square of the number of ancestors in a generation. With 30 generations of 300, a kinship took under a second. With 100 generations of 2,000, it was refused as `too_large`. A search remembers the ancestors' kinships until they fill about two thirds of its memory, and then forgets them, so a wide and deep one is faster with more. Calculations share one core. A search of 10,000 candidates sent its best 20 pairs in 50 ms, and took about 50 s to try all 50 million, while quick questions typically took under 2 ms.
 
-A kinship question is quick if it involves at most 1,000 plants, ancestors included, and about 2 ms of arithmetic. A quick one took under 0.1 s behind 40 slow ones, or behind 16 searches that each traced 190,000 plants. Any other passes searches too, but waits in line with its connection's slow questions. Memory that's grown or freed by a very large call can hold everything up for a few tenths of a second.
+A kinship question is quick if it involves at most 1,000 plants, ancestors included, and about 2 ms of arithmetic. Each question gets that much as it arrives, without waiting for a turn. A quick one took under 0.1 s behind a burst of 40 slow ones, or behind 16 searches that each traced 190,000 plants. Any other passes searches too, but waits in line with its connection's slow questions. Memory that's grown or freed by a very large call can hold everything up for a few tenths of a second.
+
+Changes are saved one at a time, whichever pedigree they're for. One to the youngest plant of 100 generations of 2,000 took 0.1 s, or 0.3 s beside running searches.
 
 ## What's proved
 
@@ -100,7 +103,8 @@ The numbers are those of the rules in [NOTES.md](NOTES.md). The proofs are about
 - That the textbook kinship is the chance of passing on the same gene copy. A model counts every way of passing them down, and the server's replies are compared with it.
 - That valid uploads, corrections and questions are accepted, that calls end, and that a refused change leaves nothing behind.
 - That a quick question passes searches and slow questions (7), in a simulation and on the built server at its largest sizes.
+- That a search's memory doesn't keep growing with the pairs that it has tried, and that calls stop once their client has gone.
 - That an affected call says `restarted` promptly and begins again, and pauses and cancels.
-- The order of pairs with equal scores.
+- The order of pairs with equal scores, and the `revision` in a reply.
 - Reading requests and limits, passing each request to its code, and writing replies.
 - That a confirmed change survives a crash, and that none is half saved.
