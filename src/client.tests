@@ -50,6 +50,16 @@ pub fn search(id: Int, names: [Name], below: Str, count: Int? = none) -> Text {
   call(id, "search").put("candidates", candidates).put("below", below).put("count", count).finish()
 }
 
+// Takes candidates such as "A 7.5, B 1e-3", and sends each score just as it's written.
+pub fn scored_search(id: Int, scores: Str, below: Str = "1/8") -> Text {
+  candidates = scores.split_text(", ").map(entry => {
+    [name, score] = entry.words().list() else panic("a test has a malformed candidate")
+    `{"name":` + json.quote(name) + `,"score":` + score + "}"
+  })
+
+  search(id, [], below).replace("[]", "[{candidates.join(",")}]")
+}
+
 pub fn more(id: Int, count: Int) -> Text {
   json.object().put("id", id).put("call", "more").put("count", count).finish()
 }
