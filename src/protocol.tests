@@ -1,3 +1,6 @@
+import big { Integer, Nat }
+import sim
+import ./client { scored_search }
 import ./samples { plants }
 
 fn upload_of(plant: Str) -> Text {
@@ -44,4 +47,69 @@ test "no line makes the parser panic" (line: List<u8>) {
   if parse_id(line) is none {
     expect parse_request(line) fails Refusal { reason: :invalid, .. }
   }
+}
+
+// ## Scores
+
+// In millionths, or none if the search is refused.
+fn score_read_from(text: Str) -> Int? {
+  request = parse_request(scored_search(1, "A {text}")) catch Refusal { reason: :invalid, .. } {
+    return none
+  }
+
+  :search(question) = request else panic("it was sent as a search")
+  question.candidates[0].score.units
+}
+
+// What `digits` times 10^`power` should count as, worked out by long division.
+fn nearest_millionths(digits: Str, power: Int) -> Int? {
+  ten_to = Nat.from_u64(10).pow((power + 6).abs()).to_integer()
+  number = Integer.parse_decimal(digits) else panic("a test has malformed digits")
+  nearest = if power + 6 >= 0 {
+    number.mul(ten_to)
+  } else {
+    try number.div_rounded(ten_to, :half_up)
+  }
+
+  units = try nearest.to_int()
+  if -1_000_000_000_000_000 <= units <= 1_000_000_000_000_000 { units } else { none }
+}
+
+// Runs of these make halves, near misses and long carries likely.
+fn some_digits() -> Text {
+  runs = ["0", "000000", "1", "4", "5", "7", "9", "999999", "4999999999999999999999"]
+  List.filled_by(1 + Sim.below(4), _ => sim.one_of(runs)).join("")
+}
+
+test "any JSON number counts as the nearest score, or is refused if that's over the limit" (
+  is_negative: Bool,
+) {
+  sign = if is_negative { "-" } else { "" }
+  for _ in 0..20 {
+    whole = sim.one_of(["0", "3", "999999999", "1000000000", "8{some_digits()}"])
+    fraction = if Sim.below(5) == 0 { "" } else { some_digits() }
+    number = sign + whole + if fraction.is_empty() { "" } else { ".{fraction}" }
+    digits = sign + whole + fraction
+    expect score_read_from(number) == nearest_millionths(digits, -fraction.size)
+
+    exponent = Sim.below(60) - 40
+    prefix = sim.one_of(["e", "E"])
+      + (if exponent < 0 { "-" } else { sim.one_of(["", "+"]) })
+      + sim.one_of(["", "0000"])
+    expect score_read_from("{number}{prefix}{exponent.abs()}")
+      == nearest_millionths(digits, exponent - fraction.size)
+  }
+}
+
+test "a score's exponent may be any size, and may make up for any number of zeros" {
+  (huge, zeros) = ("9".repeat(each(18, 19, 40)), "0".repeat(10_000))
+  expect score_read_from("1e{huge}") is none
+  expect score_read_from("0e{huge}") == 0
+  expect score_read_from("-9.9e-{huge}") == 0
+  expect score_read_from("0.{zeros}25e10001") == 2_500_000
+  expect score_read_from("25{zeros}e-10007") == 3
+}
+
+test "nothing but a number is a score" {
+  expect score_read_from(each(`"7"`, `"7.33333333333333333"`, `"NaN"`, "true", "[7]", `{}`)) is none
 }
