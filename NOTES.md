@@ -4,7 +4,6 @@
 - **Is a founder's parentage "unknown"?** Every pedigree starts somewhere, so flagging founders would flag every answer. A plant that is uploaded as a `founder` is taken as unrelated base stock, and isn't flagged. To have it flagged, upload it as a `cross` with no parents.
 - **What makes a pair "promising"?** Each search gives its candidates' scores, and a pair is as good as the sum of its two.
 - **Which questions are "quick"?** Those within a fixed amount of work, which README.md gives. One that's just over it waits its turn behind its connection's slow questions, though it doesn't wait for a search to finish.
-- **Should a score with more than six decimal places be rounded?** Its search is refused as `invalid`, so a tool that computes 0.30000000000000004 has to round that itself. Rounding here could tie plants whose scores differ.
 - **Who may connect?** SPEC.md has no users. So there's no sign-in, every client may read and correct every pedigree, and the server listens only on the loopback address.
 
 ## Rules that must always hold
@@ -15,6 +14,7 @@
 5. An answer that rests on an unknown parent says so.
 6. Once a correction is confirmed, it's kept, and no answer is worked out from the old parentage. Only the calls that it affects start again.
 7. A quick question doesn't wait for a long search to finish, or for slow questions.
+8. A search gives just the replies that it would if I had rounded its scores myself.
 
 ## Other rules
 - Names are compared byte for byte, so "Ace" and "ace" are different plants.
@@ -24,8 +24,9 @@
 - A change that alters nothing keeps the revision, and restarts nothing. If two tools correct one plant, the later correction stands.
 - A correction affects a call if the plant is in that call's ancestry, even if the answer comes out the same.
 - Plants and pedigrees are never renamed or removed.
+- A score that's over the limit or isn't a number refuses its search as `invalid`. `detail` gives the first such candidate by its position from 0, as in `candidates[2].score`.
 - Clones enter a search once, under the name with the best score. A plant is never paired with itself or its clone.
-- Candidates with equal scores keep the order of the request. Pairs with equal totals go in the order of their better plants.
+- Candidates whose scores round alike keep the order of the request. Pairs with equal totals go in the order of their better plants.
 - A call sees every change that was sent ahead of it on its connection, and may see later ones.
 - `more` and `cancel` for a call that isn't open are ignored. Any other line with an open call's id, even a malformed one, closes the connection.
 - A last line that has no line break may have been cut off, so it isn't run, and gets no reply.

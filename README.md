@@ -56,6 +56,7 @@ A plant can't be its own ancestor.
 
 - **Origins** are `founder`, `cross` (with `seed` and `pollen`), `selfed` (with `parent`) and `clone` (with `source`). A parent that is null or left out is unknown. Founders and unknown parents count as unrelated and not inbred.
 - **Unknown parents are flagged,** since the true kinship may then be higher. `unknown_parents` names the plants that lack one, among the two and their ancestors. A pair has `has_unknown_parents`.
+- **A `score`** is any JSON number, and not one in quotes. It's rounded to six decimal places from its digits as written, and an exact half goes away from zero. Only the rounded score counts, for the limit, the order, the choice among clones and a pair's total. Nothing else is rounded.
 - **`below`** is a string with a fraction or a decimal from 0 to 1. A pair at exactly that kinship is left out.
 - **`restarted`** means that one of the call's plants, or an ancestor of one, was corrected, on any connection. Discard the pairs that the call has sent. It begins again, and sends as many as you've asked for in all.
 - **`refused`** ends a call. [src/refusal.stet](src/refusal.stet) explains each reason. A refused change changes nothing, except that after `outcome_unknown` it may have been saved.
@@ -71,7 +72,7 @@ A search with no `count` streams as fast as you read, so a quick answer arrives 
 | A line | 4 MiB |
 | A name | 100 bytes |
 | An id | 2^53 − 1 |
-| A score | ±1,000,000,000, with six decimal places |
+| A score | ±1,000,000,000, once it's rounded |
 | `below` | 5,000 digits in each number |
 | Plants | 10,000 in a change, and 200,000 in a pedigree |
 | Candidates | 10,000 |
@@ -105,6 +106,7 @@ The numbers are those of the rules in [NOTES.md](NOTES.md). The proofs are about
 - That a quick question passes searches and slow questions (7), in a simulation and on the built server at its largest sizes.
 - That a search's memory doesn't keep growing with the pairs that it has tried, and that calls stop once their client has gone.
 - That an affected call says `restarted` promptly and begins again, and pauses and cancels.
+- That a score is rounded correctly, which is compared with a long division on drawn numbers. The proofs of a search begin at the rounded scores.
 - The order of pairs with equal scores, and the `revision` in a reply.
 - Reading requests and limits, passing each request to its code, and writing replies.
 - That a confirmed change survives a crash, and that none is half saved.

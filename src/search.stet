@@ -9,9 +9,23 @@ import ./kinship { Budget, Calculator }
 import ./limit { Limit }
 import ./pairings { Pairing, Pairings, Points, Score }
 import ./plant { Name }
+import ./rounding { Rounded }
 import ./textbook { numbered_kinship }
 
-pub data Candidate is Json { name: Name, score: Score }
+pub data Candidate { name: Name, score: Score }
+
+// A score is rounded as its request is read, so a search never sees any other.
+pub data SentCandidate is Json { name: Name, score: Rounded }
+
+pub Candidate is StandIn {
+  fn stand_in(self) -> SentCandidate {
+    SentCandidate { name: @name, score: Rounded { score: @score } }
+  }
+
+  fn from_stand_in(take sent: SentCandidate) -> Candidate? {
+    Candidate { name: sent.name, score: sent.score.score }
+  }
+}
 
 pub data Suggestion {
   a: Name,

@@ -2,6 +2,7 @@
 """Runs the built server, for what a simulation can't show: real sockets, real time and the largest
 sizes. The test runner sets PROGRAM and PORT."""
 import contextlib
+import decimal
 import functools
 import itertools
 import json
@@ -150,6 +151,24 @@ def a_half_close_cancels_a_paused_search():
     client.send(1, "search", pedigree="rye", candidates=scored(RYE[:3]), below="1", count=1)
     client.socket.shutdown(socket.SHUT_WR)
     assert [json.loads(line)["reply"] for line in client.lines] == ["pair", "paused", "canceled"]
+
+
+def a_search_replies_as_if_its_client_had_rounded_the_scores():
+    def replies(scores):
+        candidates = ",".join(f'{{"score": {s} , "name": "{n}"}}' for n, s in enumerate(scores))
+        line = request_line(1, "search", pedigree="rye", candidates=[], below="1/8", count=2_000)
+        client = Client()
+        client.socket.sendall(line.replace(b"[]", f"[{candidates}]".encode()))
+        return client.receive_through("paused")
+
+    def rounded(score):
+        return decimal.Decimal(score).quantize(decimal.Decimal("1e-6"), decimal.ROUND_HALF_UP)
+
+    # Many of these tie once they're rounded, and the first nearly fills the line.
+    rng = random.Random(1)
+    scores = ["0.0001004" + "9" * (MAX_LINE_SIZE - 600_000)]
+    scores += [repr(rng.randrange(-600, 600) / 6e6) for _ in range(MAX_CANDIDATES - 1)]
+    assert replies(scores) == replies(map(rounded, scores))
 
 
 def questions_and_a_cancel_pass_the_largest_search():
@@ -309,6 +328,7 @@ with running_server():
 with running_server() as server:
     a_deep_search_agrees_with_python_and_outlasts_a_half_close()
     a_half_close_cancels_a_paused_search()
+    a_search_replies_as_if_its_client_had_rounded_the_scores()
     questions_and_a_cancel_pass_the_largest_search()
     a_quick_question_passes_as_many_slow_ones_as_may_be_open()
     quick_questions_pass_searches_that_are_still_being_traced()
