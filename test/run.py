@@ -1,122 +1,20 @@
 #!/usr/bin/env python3
 """Runs the built server, for what a simulation can't show: real sockets, real time and the largest
-sizes. The test runner sets PROGRAM and PORT."""
-import contextlib
+sizes."""
 import decimal
 import functools
 import itertools
 import json
-import os
 import random
 import socket
-import subprocess
 import time
 from fractions import Fraction
 
-PORT = int(os.environ["PORT"])
-MAX_PLANTS_IN_CHANGE = 10_000
-MAX_PLANTS_IN_PEDIGREE = 200_000
-MAX_CANDIDATES = 10_000
-MAX_LINE_SIZE = 4 << 20
-MAX_OPEN_SEARCHES = 16
-MAX_OPEN_KINSHIPS = 256
-MAX_RUNNING_KINSHIPS = 8
-LAST_REPLIES = {"kinship", "done", "canceled", "refused"}
-
-
-@contextlib.contextmanager
-def running_server():
-    server = subprocess.Popen([os.environ["PROGRAM"], "--port", str(PORT)], stdout=subprocess.PIPE)
-    try:
-        assert server.stdout.readline().startswith(b"listening")
-        yield server
-    finally:
-        server.kill()
-        server.wait()
-
-
-def request_line(id, call, **fields):
-    return json.dumps({"id": id, "call": call, **fields}).encode() + b"\n"
-
-
-class Client:
-    def __init__(self):
-        self.socket = socket.create_connection(("127.0.0.1", PORT), timeout=120)
-        self.lines = self.socket.makefile("rb")
-
-    def close(self):
-        self.lines.close()
-        self.socket.close()
-
-    def send(self, id, call, **fields):
-        self.socket.sendall(request_line(id, call, **fields))
-
-    def receive(self):
-        return json.loads(self.lines.readline())
-
-    def ask(self, call, **fields):
-        self.send(0, call, **fields)
-        return self.receive()
-
-    def receive_through(self, kind):
-        replies = [self.receive()]
-        while replies[-1]["reply"] != kind:
-            assert replies[-1]["reply"] != "refused", replies[-1]
-            replies.append(self.receive())
-        return replies
-
-    def cancel_after_reply_to(self, id, others):
-        """Waits for a kinship, ends the other calls, and counts those that had yet to reply."""
-        silent, still_open = set(others), set(others)
-        while (reply := self.receive())["id"] != id:
-            assert reply["reply"] != "refused", reply
-            silent.discard(reply["id"])
-            if reply["reply"] in LAST_REPLIES:
-                still_open.remove(reply["id"])
-        assert reply["reply"] == "kinship", reply
-
-        for other in still_open:
-            self.send(other, "cancel")
-        while still_open:
-            if (reply := self.receive())["reply"] in LAST_REPLIES:
-                still_open.remove(reply["id"])
-        return len(silent)
-
-    def upload(self, pedigree, plants):
-        for start in range(0, len(plants), MAX_PLANTS_IN_CHANGE):
-            batch = plants[start : start + MAX_PLANTS_IN_CHANGE]
-            assert self.ask("upload", pedigree=pedigree, plants=batch)["reply"] == "saved"
-
-
-def founder(name):
-    return {"name": str(name), "origin": "founder"}
-
-
-def cross(name, seed, pollen):
-    return {"name": str(name), "origin": "cross", "seed": str(seed), "pollen": str(pollen)}
-
-
-def selfed(name, parent):
-    return {"name": str(name), "origin": "selfed", "parent": str(parent)}
-
-
-def clone(name, source):
-    return {"name": str(name), "origin": "clone", "source": str(source)}
-
-
-def population(generation_sizes):
-    """Plants named by their positions, each bred at random from the generation before."""
-    rng, plants, parents = random.Random(1), [], []
-    for size in generation_sizes:
-        names = range(len(plants), len(plants) + size)
-        plants += [cross(n, *rng.choices(parents, k=2)) if parents else founder(n) for n in names]
-        parents = names
-    return plants
-
-
-def scored(plants):
-    return [{"name": plant["name"], "score": -rank} for rank, plant in enumerate(plants)]
-
+from harness import (
+    MAX_CANDIDATES, MAX_LINE_SIZE, MAX_OPEN_KINSHIPS, MAX_OPEN_SEARCHES, MAX_PLANTS_IN_PEDIGREE,
+    MAX_RUNNING_KINSHIPS, Client, clone, cross, founder, population, request_line, running_server,
+    scored, selfed,
+)
 
 RYE = population([60] * 40 + [MAX_CANDIDATES])
 
