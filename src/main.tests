@@ -317,11 +317,29 @@ test "only scores are rounded" {
 
 // ## Many calls at once
 
+// Sends the request to a second pedigree, which is wide enough for slow questions.
+fn to_wide(request: Str) -> Text { request.replace("rye", "wide") }
+
 fn upload_population() {
   expect ask("owner", upload(1, closed_population(30, 30))) == saved(1, 1)
+  expect ask("owner", to_wide(upload(1, closed_population(150, 30)))) == saved(1, 1)
 }
 
-fn slow_question(id: Int) -> Text { kinship(id, "G30.0", "G30.1") }
+fn slow_question(id: Int) -> Text { to_wide(medium_question(id)) }
+
+fn medium_question(id: Int) -> Text { kinship(id, "G30.0", "G30.1") }
+
+// Lines that do nothing, but let the calls before them have about a turn each.
+fn interlude(lines: Size) -> List<Text> { List.filled(lines, cancel(999)) }
+
+// The test runs once with each kind. They get well under way, but none has time to finish.
+fn medium_or_slow_questions(count: Size) -> List<Text> {
+  if each(false, true) {
+    List.filled_by(count, id => slow_question(id)) + interlude(110 * count)
+  } else {
+    List.filled_by(count, id => medium_question(id)) + interlude(5)
+  }
+}
 
 fn quick_question(id: Int) -> Text { kinship(id, "G1.0", "G1.1") }
 
@@ -337,11 +355,11 @@ test "a call sees the changes that were sent ahead of it" {
   })
 }
 
-test "a quick question passes a slow one" {
+test "a quick question passes a medium or slow one" {
   with_server(() => {
     upload_population()
-    expect outline(send("tool", [slow_question(1), quick_question(2)]))
-      == ["2 kinship", "1 kinship"]
+    expect outline(send("tool", medium_or_slow_questions(1) + [quick_question(1)]))
+      == ["1 kinship", "0 kinship"]
   })
 }
 
@@ -355,10 +373,10 @@ test "a quick question passes as many searches as a connection may have" {
   })
 }
 
-test "a quick question passes slow ones that are waiting in line" {
+test "a quick question passes medium or slow ones that are waiting in line" {
   with_server(() => {
     upload_population()
-    questions = List.filled_by(12, id => slow_question(id))
+    questions = medium_or_slow_questions(12)
     quick = each(quick_question(12), kinship(12, "G7.0", "G7.1"))  // tiny, or near the limit
     replies = outline(send("tool", questions + [quick]))
     expect replies[0] == "12 kinship"
@@ -366,23 +384,20 @@ test "a quick question passes slow ones that are waiting in line" {
   })
 }
 
-// Lines that do nothing, but let the calls before them get under way.
-fn interlude() -> List<Text> { List.filled(30, cancel(999)) }
-
-test "a quick question passes a search while slow questions are running" {
+test "a quick question passes a search while medium or slow questions are running" {
   with_server(() => {
     upload_population()
-    questions = List.filled_by(8, id => slow_question(id))
+    questions = medium_or_slow_questions(8)
     long = search(8, List<Name>.filled_by(30, i => "G15.{i}"), "0")
     quick = kinship(9, "G7.0", "G7.1")
-    expect outline(send("tool", questions + interlude() + [long, quick]))[0] == "9 kinship"
+    expect outline(send("tool", questions + [long, quick]))[0] == "9 kinship"
   })
 }
 
 test "eight slow questions run at a time, and no more" {
   with_server(() => {
     upload_population()
-    less_slow = kinship(9, "G20.0", "G20.1")
+    less_slow = to_wide(kinship(9, "G13.0", "G13.1"))
     for (ahead, passes) in [(7, true), (8, false)] {
       questions = List.filled_by(ahead, id => slow_question(id))
       expect (outline(send("tool", questions + [less_slow]))[0] == "9 kinship") == passes
@@ -393,8 +408,8 @@ test "eight slow questions run at a time, and no more" {
 test "searches together get no more of the core than a slow question does" {
   with_server(() => {
     upload_population()
-    candidates = List<Name>.filled_by(30, i => "G15.{i}")  // Each is less work than the question.
-    searches = List.filled_by(8, id => search(id, candidates, "0"))
+    candidates = List<Name>.filled_by(30, i => "G20.{i}")  // Each is less work than the question.
+    searches = List.filled_by(8, id => to_wide(search(id, candidates, "0")))
     expect outline(send("tool", searches + [slow_question(8)]))[0] == "8 kinship"
   })
 }
@@ -402,7 +417,7 @@ test "searches together get no more of the core than a slow question does" {
 test "kinship questions that wait in line are answered in turn, or can be canceled there" {
   with_server(() => {
     upload_population()
-    questions = List.filled_by(12, id => slow_question(id))
+    questions = medium_or_slow_questions(12)
     replies = outline(send("tool", questions + [cancel(11)]))
     expect replies[0] == "11 canceled"
     expect replies[1..].sorted() == List.filled_by(11, id => "{id} kinship").sorted()
@@ -412,8 +427,9 @@ test "kinship questions that wait in line are answered in turn, or can be cancel
 test "a canceled call ends, and frees its id" {
   with_server(() => {
     upload_population()
-    expect send("tool", [slow_question(1), cancel(1)]) == [`{"reply":"canceled","id":1}`]
-    expect outline(send("tool", [cancel(1), quick_question(1)])) == ["1 kinship"]
+    expect send("tool", medium_or_slow_questions(1) + [cancel(0)])
+      == [`{"reply":"canceled","id":0}`]
+    expect outline(send("tool", [cancel(0), quick_question(0)])) == ["0 kinship"]
   })
 }
 
@@ -421,7 +437,7 @@ test "a call that needs too much memory is refused, and the others carry on" {
   sim.allow_panics(1)
   scenarios.run(main, settings: ["--port", "8090", "--call-memory", "1"], () => {
     expect ask("owner", upload(1, closed_population(100, 30))) == saved(1, 1)
-    expect outline(send("tool", [slow_question(1)])) == ["1 refused too_large"]
+    expect outline(send("tool", [kinship(1, "G30.0", "G30.1")])) == ["1 refused too_large"]
     expect outline(send("tool", [quick_question(2)])) == ["2 kinship"]
   })
 }
