@@ -124,8 +124,7 @@ test "after any correction, a client gets the kinship that counting gene copies 
 
 test "a question is answered whether its plants are few enough to trace at once or not" {
   with_server(() => {
-    line = "C1; " + List.filled_by(1_000, n => "C{n + 2} = clone C{n + 1}").join("; ")
-    expect ask("tool", upload(1, line)) == saved(1, 1)
+    expect ask("tool", upload(1, line_of_clones(1_001))) == saved(1, 1)
     for name in ["C1000", "C1001"] {
       expect ask("tool", kinship(2, "C1", name))
         == `{"reply":"kinship","id":2,"kinship":"1/2","unknown_parents":[],"revision":1}`
@@ -391,6 +390,32 @@ test "a quick question passes a search while medium or slow questions are runnin
     long = search(8, List<Name>.filled_by(30, i => "G15.{i}"), "0")
     quick = kinship(9, "G7.0", "G7.1")
     expect outline(send("tool", questions + [long, quick]))[0] == "9 kinship"
+  })
+}
+
+// C1 to C`size`, each a clone of the one before.
+fn line_of_clones(size: Size) -> Text {
+  "C1; " + List.filled_by(size - 1, n => "C{n + 2} = clone C{n + 1}").join("; ")
+}
+
+test "a question passes all slow calls up to ten times the quick limits, and not beyond" {
+  set_time_limit(120s)
+  with_server(() => {
+    upload_population()
+    expect ask("owner", upload(1, line_of_clones(10_000))) == saved(1, 2)
+    expect ask("owner", upload(1, "C10001 = clone C10000")) == saved(1, 3)
+    ahead = List.filled_by(8, id => slow_question(id)) + [to_wide(slow_search(8, "0"))]
+    for (question, is_medium) in [
+      (medium_question(9), true),
+      (kinship(9, "C1", "C10000"), true),
+      (kinship(9, "C1", "C10001"), false),
+      (to_wide(kinship(9, "G12.0", "G12.1")), true),   // 149,000 steps
+      (to_wide(kinship(9, "G13.0", "G13.1")), false),  // 193,000 steps
+    ] {
+      replies = send("tool", ahead + [question])
+      expect (outline(replies)[0] == "9 kinship") == is_medium
+      expect replies.has(ask("owner", question))
+    }
   })
 }
 

@@ -19,8 +19,9 @@ LAST_REPLIES = {"kinship", "done", "canceled", "refused"}
 
 
 @contextlib.contextmanager
-def running_server():
-    server = subprocess.Popen([os.environ["PROGRAM"], "--port", str(PORT)], stdout=subprocess.PIPE)
+def running_server(**settings):
+    command = [os.environ["PROGRAM"], "--port", str(PORT)]
+    server = subprocess.Popen(command, stdout=subprocess.PIPE, env={**os.environ, **settings})
     try:
         assert server.stdout.readline().startswith(b"listening")
         yield server

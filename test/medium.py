@@ -1,9 +1,14 @@
 #!/usr/bin/env python3
 """Asks the built server medium questions while it's busy with slow ones."""
-from harness import Client, founder, population, request_line, running_server
+import itertools
+
+from harness import (
+    MAX_PLANTS_IN_PEDIGREE, Client, clone, founder, population, request_line, running_server, scored,
+)
 
 WIDE = population([200] * 25)
 EVERYDAY = population([50] * 15)
+LINE = [founder(0)] + [clone(n, n - 1) for n in range(1, MAX_PLANTS_IN_PEDIGREE)]
 
 SLOW = [{"pedigree": "wide", "a": str(n), "b": str(n + 1)} for n in range(4_920, 5_000, 2)]
 MEDIUM = {"pedigree": "everyday", "a": "748", "b": "749"}
@@ -39,8 +44,34 @@ def a_correction_reaches_a_medium_question_in_line_and_spares_the_slow_ones():
         assert (last["kinship"], last["revision"]) == ("0/1", 2), last
 
 
-with running_server():
+def a_medium_question_of_any_kind_passes_slow_calls_of_any_kind():
+    # A call may be slow for its arithmetic, or for the number of plants that it has to trace.
+    slow_calls = [
+        ("kinship", SLOW[0]),
+        ("kinship", {"pedigree": "line", "a": "0", "b": LINE[-1]["name"]}),
+        ("search", {"pedigree": "wide", "candidates": scored(WIDE[-200:]), "below": "0"}),
+        ("search", {"pedigree": "line", "candidates": scored(LINE[-2:]), "below": "0"}),
+    ]
+    medium_questions = [
+        MEDIUM,
+        {"pedigree": "wide", "a": "1998", "b": "1999"},  # two thirds of the arithmetic allowed
+        {"pedigree": "line", "a": "0", "b": "9999"},  # at the limit on plants
+    ]
+
+    client, ahead = Client(), range(1, 13)
+    for (call, slow), medium in itertools.product(slow_calls, medium_questions):
+        requests = [request_line(id, call, **slow) for id in ahead]
+        client.socket.sendall(b"".join(requests) + request_line(0, "kinship", **medium))
+        passed = client.cancel_after_reply_to(0, ahead)
+        # The slow ones don't stop meanwhile, so on a busy machine the first few may finish.
+        assert passed >= 8, (call, slow["pedigree"], medium, passed)
+
+
+# With one core, a single slow trace leaves no helper thread free, whatever machine this is.
+with running_server(STET_CORES="1"):
     Client().upload("wide", WIDE)
     Client().upload("everyday", EVERYDAY + [founder("A"), founder("B")])
+    Client().upload("line", LINE)
+    a_medium_question_of_any_kind_passes_slow_calls_of_any_kind()
     a_medium_question_passes_slow_ones_and_a_quick_one_passes_both()
     a_correction_reaches_a_medium_question_in_line_and_spares_the_slow_ones()
