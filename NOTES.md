@@ -3,17 +3,16 @@
 ## Open questions
 - **Is a founder's parentage "unknown"?** Every pedigree starts somewhere, so flagging founders would flag every answer. A plant that is uploaded as a `founder` is taken as unrelated base stock, and isn't flagged. To have it flagged, upload it as a `cross` with no parents.
 - **What makes a pair "promising"?** Each search gives its candidates' scores, and a pair is as good as the sum of its two.
-- **Which questions are "quick"?** Those within a fixed amount of work, which README.md gives. One that's just over it waits its turn behind its connection's slow questions, though it doesn't wait for a search to finish.
 - **Who may connect?** SPEC.md has no users. So there's no sign-in, every client may read and correct every pedigree, and the server listens only on the loopback address.
 
 ## Rules that must always hold
-1. A kinship is the exact fraction that the pedigree gives, selfing included, and is the same in either direction.
+1. A kinship is the exact fraction that the pedigree gives, selfing included, and is the same in either direction, whether its question is quick, medium or slow.
 2. A clone gets the same answers as the plant that it was taken from.
 3. No plant is ever its own ancestor, and every parent that a record names is in its pedigree. A change that would break that is refused, and changes nothing.
 4. A search offers every pair below my limit, once and best first, and no pair at or above it.
 5. An answer that rests on an unknown parent says so.
 6. Once a correction is confirmed, it's kept, and no answer is worked out from the old parentage. Only the calls that it affects start again.
-7. A quick question doesn't wait for a long search to finish, or for slow questions.
+7. A quick or medium question never waits for a slow question or a search to finish, and a quick one doesn't wait for medium ones. README.md gives the limits of each.
 8. A search gives just the replies that it would if I had rounded its scores myself.
 
 ## Other rules
@@ -23,6 +22,7 @@
 - An upload may repeat a recorded plant, but only with the same origin, so an old upload can't undo a correction.
 - A change that alters nothing keeps the revision, and restarts nothing. If two tools correct one plant, the later correction stands.
 - A correction affects a call if the plant is in that call's ancestry, even if the answer comes out the same.
+- A question that's waiting in line has begun nothing, so a correction doesn't restart it. It's answered from the new parentage.
 - Plants and pedigrees are never renamed or removed.
 - A score that's over the limit or isn't a number refuses its search as `invalid`. `detail` gives the first such candidate by its position from 0, as in `candidates[2].score`.
 - Clones enter a search once, under the name with the best score. A plant is never paired with itself or its clone.

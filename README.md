@@ -76,13 +76,17 @@ A search with no `count` streams as fast as you read, so a quick answer arrives 
 | `below` | 5,000 digits in each number |
 | Plants | 10,000 in a change, and 200,000 in a pedigree |
 | Candidates | 10,000 |
-| Open calls on a connection | 16 searches, and 256 kinship questions, of which 8 slow ones run at a time |
+| Open calls on a connection | 16 searches, and 256 kinship questions, of which 8 have their medium try at a time, and 8 slow ones run |
 | Silence with no call open | 10 minutes |
 | Memory for one call | 1,024 MiB, or what `--call-memory` says |
 
 A kinship's memory grows with the square of the number of ancestors in a generation. With 30 generations of 300, a kinship took under a second. With 100 generations of 2,000, it was refused as `too_large`. A search remembers the ancestors' kinships until they fill about two thirds of its memory, and then forgets them, so a wide and deep one is faster with more. Calculations share one core. A search of 10,000 candidates sent its best 20 pairs in 50 ms, and took about 50 s to try all 50 million, while quick questions typically took under 2 ms.
 
-A kinship question is quick if it involves at most 1,000 plants, ancestors included, and about 2 ms of arithmetic. Each question gets that much as it arrives, without waiting for a turn. A quick one took under 0.1 s behind a burst of 40 slow ones, or behind 16 searches that each traced 190,000 plants. Any other passes searches too, but waits in line with its connection's slow questions. Memory that's grown or freed by a very large call can hold everything up for a few tenths of a second.
+A kinship question is quick if it involves at most 1,000 plants, ancestors included, and about 2 ms of arithmetic. Each question gets that much as it arrives, without waiting for a turn. A quick one took under 0.1 s behind a burst of 40 slow ones, or behind 16 searches that each traced 190,000 plants.
+
+A question that isn't quick is medium if it's within ten times those limits: 10,000 plants, ancestors included, and about 20 ms of arithmetic. Each such question gets a try of that size, in short turns that quick questions pass. So a medium one waits for the others' tries, but never for a slow question or a search to finish. One of 4 ms took about 2 s behind a burst of 40 slow ones, which took 9 s.
+
+Any other question is slow. It passes searches too, but starts afresh after its medium try, and waits in line with its connection's slow questions. Memory that's grown or freed by a very large call can hold everything up for a few tenths of a second.
 
 Changes are saved one at a time, whichever pedigree they're for. One to the youngest plant of 100 generations of 2,000 took 0.1 s, or 0.3 s beside running searches.
 
@@ -103,7 +107,7 @@ The numbers are those of the rules in [NOTES.md](NOTES.md). The proofs are about
 **Only tested:**
 - That the textbook kinship is the chance of passing on the same gene copy. A model counts every way of passing them down, and the server's replies are compared with it.
 - That valid uploads, corrections and questions are accepted, that calls end, and that a refused change leaves nothing behind.
-- That a quick question passes searches and slow questions (7), in a simulation and on the built server at its largest sizes.
+- That a quick or medium question passes searches and slow questions, and a quick one passes medium ones (7), in a simulation and on the built server at its largest sizes.
 - That a search's memory doesn't keep growing with the pairs that it has tried, and that calls stop once their client has gone.
 - That an affected call says `restarted` promptly and begins again, and pauses and cancels.
 - That a score is rounded correctly, which is compared with a long division on drawn numbers. The proofs of a search begin at the rounded scores.

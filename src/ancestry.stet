@@ -1,5 +1,5 @@
 // A lineage as genetics sees it: numbered individuals, which clones share.
-import ./lineage { Lineage }
+import ./lineage { at_full_speed, Lineage }
 import ./plant { Name, Origin }
 
 // An individual's position in its Ancestry.
@@ -30,11 +30,14 @@ pub type Ancestry {
     }
   }
 
-pub fn Ancestry.of(lineage: Lineage) -> Ancestry {
-  claim result.is_of(lineage)
+pub fn Ancestry.of<E>(lineage: Lineage, pace: fn() fails E = at_full_speed) -> Ancestry {
+  claim if succeeds { result.is_of(lineage) }
 
   var ancestry = Ancestry {}
-  for name in lineage.oldest_first() { ancestry.add(name, lineage.plants[name].origin) }
+  for name in lineage.oldest_first(pace) {
+    pace()
+    ancestry.add(name, lineage.plants[name].origin)
+  }
 
   ancestry
 }

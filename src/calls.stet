@@ -18,14 +18,17 @@ import ./turns { Canceled }
 const steps_to_write_pair = 10
 
 // A connection's other slow kinship questions wait in line. If hundreds of them ran together, they
-// would use up the memory, and none would finish.
+// would use up the memory, and none would finish. Medium tries have a line of their own, with the
+// same limit.
 const max_running_kinships = 8
 
+shared port MediumTries = Semaphore
 shared port RunningKinships = Semaphore
 
 // Answers the session's calls as they're opened, until it's canceled.
 pub fn answer_all(limits: tasks.Limits) {
-  with RunningKinships = Semaphore.new(max_running_kinships) {
+  with MediumTries = Semaphore.new(max_running_kinships),
+      RunningKinships = Semaphore.new(max_running_kinships) {
     tasks.workers(
       max_tasks: tasks.unlimited,  // The session limits how many are open.
       () => Session.signals().call_opened.wait_for_item(() => Session.next_to_start()),
@@ -148,8 +151,8 @@ fn work_out(call: Call, max_bytes: Int) -> Outcome {
   }
 }
 
-// Each question first gets a short try, so that only the slow ones wait in line. They start afresh
-// there, and hold no memory while they wait.
+// Each question gets a quick try and then a medium one, so that only slow ones wait for others to
+// finish. It starts afresh each time, and holds no memory while it waits.
 fn answer_kinship(question: KinshipQuestion) -> Outcome {
   claim if succeeds { result.answers(question) }
   claim if succeeds {
@@ -163,6 +166,7 @@ fn answer_kinship(question: KinshipQuestion) -> Outcome {
   claim never uses tasks except [
     wait_for_room,
     saved_state.Store.state,
+    answer_if_medium,
     answer_in_line,
     slots.Slots.leave,
   ]
@@ -175,7 +179,31 @@ fn answer_kinship(question: KinshipQuestion) -> Outcome {
     }
   }
 
-  answer_in_line(question)
+  answer_if_medium(question) else answer_in_line(question)
+}
+
+// Returns none if the question has too many plants, or its turns run out.
+fn answer_if_medium(question: KinshipQuestion) -> Outcome? {
+  claim if succeeds and result is some(outcome) { outcome.answers(question) }
+  claim if succeeds and result is some(outcome) {
+    outcome.reply is :kinship(given) and any saved_state.Database<State>.state(_) returned state {
+      answer.is_right(given, question, state)
+    }
+  }
+
+  semaphore.with_permit(MediumTries, () => {
+    wait_for_room()
+    var snapshot = try Snapshot.if_medium(question.pedigree, [question.a, question.b])
+    var calculator = Calculator(snapshot.ancestry)
+    for _ in 0..turns.turns_if_medium {
+      var budget = turns.wait(:medium_tries)
+      snapshot.check_current()
+      given = calculate(question, snapshot, edit calculator, edit budget) else continue
+      return Outcome { reply: :kinship(given), snapshot }
+    }
+
+    none
+  })
 }
 
 fn answer_in_line(question: KinshipQuestion) -> Outcome {
@@ -191,7 +219,7 @@ fn answer_in_line(question: KinshipQuestion) -> Outcome {
     var snapshot = Snapshot.of(question.pedigree, [question.a, question.b])
     var calculator = Calculator(snapshot.ancestry)
     loop {
-      var budget = turns.wait(:kinships)
+      var budget = turns.wait(:slow_kinships)
       snapshot.check_current()
       given = calculate(question, snapshot, edit calculator, edit budget) else continue
       return Outcome { reply: :kinship(given), snapshot }

@@ -20,13 +20,18 @@ pub type Lineage { pub readonly plants: Map<Name, Traced> = Map() }
     }
   }
 
+// Each loop over a lineage calls `pace` at every step, so that its caller can let other tasks run,
+// or stop it. This is the `pace` of a caller that needs neither.
+pub fn at_full_speed() {}
+
 // Fails if one of these plants or their ancestors isn't recorded, or is its own ancestor. It gives
 // up with `too_large` as soon as it has met more than `max_plants`.
-pub fn trace(
+pub fn trace<E>(
   names: [Name],
   origin_of: pure fn(Name) -> Origin?,
   max_plants: Size? = none,
-) -> Lineage fails Refusal {
+  pace: fn() fails E = at_full_speed,
+) -> Lineage fails Refusal | E {
   claim if succeeds { result.is_traced_from(names) }
   claim if succeeds {
     every name, plant in result.plants { origin_of(name) == plant.origin }
@@ -39,19 +44,20 @@ pub fn trace(
     invariant every done in names[..at] { lineage.plants.has(done) }
     invariant lineage.has_only_ancestors_of(names)
 
-    lineage.add_with_ancestors(name, origin_of, max_plants)
+    lineage.add_with_ancestors(name, origin_of, max_plants, pace)
   }
 
   lineage
 }
 
 // A depth-first search that keeps its own stack, since a pedigree can be very deep.
-fn Lineage.add_with_ancestors(
+fn Lineage.add_with_ancestors<E>(
   edit self,
   start: Name,
   origin_of: pure fn(Name) -> Origin?,
   max_plants: Size?,
-) fails Refusal {
+  pace: fn() fails E,
+) fails Refusal | E {
   proved require every name, plant in @plants { origin_of(name) == plant.origin }
   claim every name, plant in @plants { origin_of(name) == plant.origin }
   claim every name, _ in old @plants { @plants.has(name) }
@@ -90,6 +96,7 @@ fn Lineage.add_with_ancestors(
       fail Refusal { reason: :too_large }
     }
 
+    pace()
     origin = origin_of(name) else fail Refusal.about(:no_such_plant, name)
     if origin.forebears().first_where(forebear => not @plants.has(forebear)) is some(next) {
       path.add(name)
@@ -119,11 +126,14 @@ fn cycle_from(first: Name, path: [Name]) -> Refusal {
 
 // The plants by generation, counting back from the youngest. Each comes after its forebears, and
 // otherwise as late as it can, which keeps down the pairs of ancestors that a kinship depends on.
-pub fn Lineage.oldest_first(self) -> List<Name> {
-  claim every name, _ in @plants { result.has(name) }
+pub fn Lineage.oldest_first<E>(self, pace: fn() fails E = at_full_speed) -> List<Name> {
+  claim if succeeds {
+    every name, _ in @plants { result.has(name) }
+  }
 
   var generations_back = List.filled(@plants.size, 0)  // by rank
   for rank in reverse 0..@plants.size {
+    pace()
     for name in @plants.value_at(rank).origin.forebears() {
       forebear = @plants[name].rank
       generations_back[forebear] = max(generations_back[forebear], generations_back[rank] + 1)

@@ -336,7 +336,7 @@ fn medium_or_slow_questions(count: Size) -> List<Text> {
   if each(false, true) {
     List.filled_by(count, id => slow_question(id)) + interlude(110 * count)
   } else {
-    List.filled_by(count, id => medium_question(id)) + interlude(5)
+    List.filled_by(count, id => medium_question(id)) + interlude(4 * count)
   }
 }
 
@@ -373,6 +373,7 @@ test "a quick question passes as many searches as a connection may have" {
 }
 
 test "a quick question passes medium or slow ones that are waiting in line" {
+  set_time_limit(120s)
   with_server(() => {
     upload_population()
     questions = medium_or_slow_questions(12)
@@ -399,23 +400,28 @@ fn line_of_clones(size: Size) -> Text {
 }
 
 test "a question passes all slow calls up to ten times the quick limits, and not beyond" {
-  set_time_limit(120s)
   with_server(() => {
     upload_population()
     expect ask("owner", upload(1, line_of_clones(10_000))) == saved(1, 2)
     expect ask("owner", upload(1, "C10001 = clone C10000")) == saved(1, 3)
-    ahead = List.filled_by(8, id => slow_question(id)) + [to_wide(slow_search(8, "0"))]
-    for (question, is_medium) in [
-      (medium_question(9), true),
-      (kinship(9, "C1", "C10000"), true),
-      (kinship(9, "C1", "C10001"), false),
-      (to_wide(kinship(9, "G12.0", "G12.1")), true),   // 149,000 steps
-      (to_wide(kinship(9, "G13.0", "G13.1")), false),  // 193,000 steps
-    ] {
-      replies = send("tool", ahead + [question])
-      expect (outline(replies)[0] == "9 kinship") == is_medium
-      expect replies.has(ask("owner", question))
-    }
+
+    // The searches get turns meanwhile, and one by itself would end during the others' tries.
+    slow = List.filled_by(8, id => slow_question(id))
+      + List.filled_by(4, at => to_wide(slow_search(8 + at, "0")))
+    medium = [
+      medium_question(20),
+      kinship(21, "C1", "C10000"),
+      to_wide(kinship(22, "G12.0", "G12.1")),  // 149,000 steps
+    ]
+
+    beyond = [
+      kinship(30, "C1", "C10001"),
+      to_wide(kinship(31, "G13.0", "G13.1")),  // 193,000 steps
+    ]
+
+    replies = send("tool", slow + beyond + medium)
+    expect replies[..3].sorted() == medium.map(question => ask("owner", question))
+    for question in beyond { expect replies[4..].has(ask("owner", question)) }
   })
 }
 

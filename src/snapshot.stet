@@ -4,13 +4,14 @@ import cores
 import tasks
 import server/saved_state
 import ./ancestry { Ancestry }
-import ./lineage { Lineage }
+import ./lineage { at_full_speed, Lineage }
 import ./plant { Name }
 import ./refusal { Refusal }
 import ./state { database, Revision, State }
-import ./turns { Canceled }
+import ./turns { Canceled, Pacer }
 
 const max_plants_if_small = 1_000  // about a millisecond's work
+const max_plants_if_medium = 10 * max_plants_if_small
 
 pub type Snapshot {
   pub readonly pedigree: Name,
@@ -31,7 +32,8 @@ pub fn Snapshot.of(pedigree: Name, names: [Name]) -> Snapshot fails Refusal | Ca
   }
 
   state = database.state()
-  cores.compute(() => Snapshot.from(state, pedigree, names, none)) else fail Canceled {}
+  cores.compute(() => Snapshot.from(state, pedigree, names, none, at_full_speed))
+    else fail Canceled {}
 }
 
 // Takes the same snapshot without waiting for a helper thread, or returns none if it would be
@@ -42,24 +44,53 @@ pub fn Snapshot.if_small(pedigree: Name, names: [Name]) -> Snapshot? fails Refus
     last saved_state.Database<State>.state(_) returned state and snapshot.is_at(state)
   }
 
+  Snapshot.if_at_most(max_plants_if_small, pedigree, names, at_full_speed)
+}
+
+// The same for ten times as many plants, which is too much work to do at once. So it takes turns on
+// this core, since every helper thread may be tracing for a slow call.
+pub fn Snapshot.if_medium(pedigree: Name, names: [Name]) -> Snapshot? fails Refusal | Canceled {
+  claim if succeeds and result is some(snapshot) { snapshot.is_for(pedigree, names) }
+  claim if succeeds and result is some(snapshot) {
+    last saved_state.Database<State>.state(_) returned state and snapshot.is_at(state)
+  }
+
+  var pacer = Pacer {}
+  Snapshot.if_at_most(max_plants_if_medium, pedigree, names, () => pacer.step())
+}
+
+fn Snapshot.if_at_most<E>(
+  max_plants: Size,
+  pedigree: Name,
+  names: [Name],
+  pace: fn() fails E,
+) -> Snapshot? fails Refusal | E {
+  claim if succeeds and result is some(snapshot) { snapshot.is_for(pedigree, names) }
+  claim if succeeds and result is some(snapshot) {
+    last saved_state.Database<State>.state(_) returned state and snapshot.is_at(state)
+  }
+
   state = database.state()
-  Snapshot.from(
-    state, pedigree, names, max_plants_if_small,
-  ) catch Refusal { reason: :too_large, .. } {
+  Snapshot.from(state, pedigree, names, max_plants, pace) catch Refusal { reason: :too_large, .. } {
     return none
   }
 }
 
-fn Snapshot.from(state: State, pedigree: Name, names: [Name], max_plants: Size?) -> Snapshot
-    fails Refusal {
+fn Snapshot.from<E>(
+  state: State,
+  pedigree: Name,
+  names: [Name],
+  max_plants: Size?,
+  pace: fn() fails E,
+) -> Snapshot fails Refusal | E {
   claim if succeeds { result.is_for(pedigree, names) and result.is_at(state) }
 
   revision = state.revision(pedigree)
-  lineage = state.trace(pedigree, names, max_plants)
+  lineage = state.trace(pedigree, names, max_plants, pace)
   Snapshot {
     pedigree,
     lineage: proof_only(lineage),
-    ancestry: Frozen.of(Ancestry.of(lineage)),
+    ancestry: Frozen.of(Ancestry.of(lineage, pace)),
     revision,
   }
 }

@@ -133,13 +133,18 @@ pub fn State.is_past(self, pedigree: Name, revision: Revision) -> Bool {
   @revisions.get(pedigree) is some(latest) and latest > revision
 }
 
-pub fn State.trace(self, pedigree: Name, names: [Name], max_plants: Size? = none) -> Lineage
-    fails Refusal {
+pub fn State.trace<E>(
+  self,
+  pedigree: Name,
+  names: [Name],
+  max_plants: Size? = none,
+  pace: fn() fails E = lineage.at_full_speed,
+) -> Lineage fails Refusal | E {
   claim if succeeds {
     @has_recorded(pedigree, result) and result.is_traced_from(names)
   }
 
-  lineage.trace(names, name => @origin(pedigree, name), max_plants)
+  lineage.trace(names, name => @origin(pedigree, name), max_plants, pace)
 }
 
 // Whether any of the plants that `matters` picks has been corrected after this revision.

@@ -6,20 +6,32 @@ import server/slots
 import ./kinship { Budget }
 
 const steps_per_turn = 2_000  // well under a millisecond
+const turns_if_quick = 8
+pub const turns_if_medium = 10 * turns_if_quick
 
-pub type Lane = kinships | searches
+pub type Lane = medium_tries | slow_kinships | searches
 
 // The call was canceled, or its connection has ended.
 pub data Canceled {}
 
 // What a kinship question may do without waiting for a turn.
-pub fn quick_budget() -> Budget { Budget { steps: 8 * steps_per_turn } }
+pub fn quick_budget() -> Budget { Budget { steps: turns_if_quick * steps_per_turn } }
 
 // Waits in line, and returns how much the caller may do before it has to wait again.
 pub fn wait(lane: Lane) -> Budget fails Canceled {
   woke = slots.run_when_free(lane.name, () => 1, forever, () => tasks.sleep(0s))
   if woke != :woke { fail Canceled {} }
   Budget { steps: steps_per_turn }
+}
+
+const steps_per_pace = 2  // so that a turn of tracing is about as long as one of arithmetic
+
+// Spreads the trace of a medium try over turns.
+pub data Pacer { budget: Budget = Budget { steps: 0 } }
+
+pub fn Pacer.step(edit self) fails Canceled {
+  if @budget.is_spent() { @budget = wait(:medium_tries) }
+  @budget.steps -= steps_per_pace
 }
 
 // Runs work that takes a helper thread, once that would still leave one free. The searches trace

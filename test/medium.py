@@ -3,7 +3,8 @@
 import itertools
 
 from harness import (
-    MAX_PLANTS_IN_PEDIGREE, Client, clone, founder, population, request_line, running_server, scored,
+    MAX_PLANTS_IN_PEDIGREE, Client, clone, founder, population, request_line, running_server,
+    scored,
 )
 
 WIDE = population([200] * 25)
@@ -36,12 +37,17 @@ def a_correction_reaches_a_medium_question_in_line_and_spares_the_slow_ones():
     client = Client()
     correction = request_line(41, "correct", pedigree="everyday", plants=[founder(749)])
     client.socket.sendall(kinship_lines(SLOW + [MEDIUM]) + correction)
-    replies = [reply for _ in range(41) for reply in client.receive_through("kinship")]
+    replies = []
+    while not {(40, "kinship"), (41, "saved")} <= {(r["id"], r["reply"]) for r in replies}:
+        replies.append(client.receive())
+        assert replies[-1]["reply"] != "refused", replies
+    if replies[-1]["id"] == 40:
+        assert (replies[-1]["kinship"], replies[-1]["revision"]) == ("0/1", 2), replies
 
+    # By the time that one more has finished, all that are running have looked for corrections.
+    replies += client.receive_through("kinship")
     assert all(reply["reply"] == "kinship" for reply in replies if reply["id"] < 40), replies
-    last = [reply for reply in replies if reply["id"] >= 40][-1]
-    if last["id"] == 40:
-        assert (last["kinship"], last["revision"]) == ("0/1", 2), last
+    client.close()
 
 
 def a_medium_question_of_any_kind_passes_slow_calls_of_any_kind():
@@ -67,6 +73,24 @@ def a_medium_question_of_any_kind_passes_slow_calls_of_any_kind():
         assert passed >= 8, (call, slow["pedigree"], medium, passed)
 
 
+def a_correction_restarts_the_medium_tries_that_it_affects():
+    # The first spends most of its try on arithmetic, and the second on its trace.
+    for pedigree, a, spared, corrected in [("wide", 1997, 1998, 1999), ("line", 0, 9998, 9999)]:
+        client, plants = Client(), [corrected, spared] * 50
+        questions = [{"pedigree": pedigree, "a": str(a), "b": str(b)} for b in plants]
+        before = client.ask("kinship", **questions[1])["kinship"]
+        correction = request_line(100, "correct", pedigree=pedigree, plants=[founder(corrected)])
+        client.socket.sendall(kinship_lines(questions) + correction)
+
+        *early, saved = client.receive_through("saved")
+        late = [r for _ in questions[len(early) :] for r in client.receive_through("kinship")]
+        assert {plants[r["id"]] for r in late if r["reply"] == "restarted"} == {corrected}, late
+        for reply in late:
+            if reply["reply"] != "restarted":
+                kinship = "0/1" if plants[reply["id"]] == corrected else before
+                assert (reply["kinship"], reply["revision"]) == (kinship, saved["revision"]), reply
+
+
 # With one core, a single slow trace leaves no helper thread free, whatever machine this is.
 with running_server(STET_CORES="1"):
     Client().upload("wide", WIDE)
@@ -75,3 +99,4 @@ with running_server(STET_CORES="1"):
     a_medium_question_of_any_kind_passes_slow_calls_of_any_kind()
     a_medium_question_passes_slow_ones_and_a_quick_one_passes_both()
     a_correction_reaches_a_medium_question_in_line_and_spares_the_slow_ones()
+    a_correction_restarts_the_medium_tries_that_it_affects()

@@ -90,16 +90,18 @@ def a_quick_question_passes_as_many_slow_ones_as_may_be_open():
     assert passed > len(slow) - MAX_RUNNING_KINSHIPS, passed
 
 
-def quick_questions_pass_searches_that_are_still_being_traced():
+def questions_pass_searches_that_are_still_being_traced():
     # Each search traces 10,000 selfed lines, which is nearly all of the pedigree.
     client, searches = Client(), range(1, MAX_OPEN_SEARCHES + 1)
     plants = population([60, MAX_CANDIDATES])
     plants += [selfed(n, n - MAX_CANDIDATES) for n in range(len(plants), 190_060)]
-    client.upload("lines", plants + [clone(n, n - 1) for n in range(190_060, 192_060)])
+    clones = [clone(n, n - 1) for n in range(190_060, 192_060)]
+    crosses = [cross(n, n - 1, n - 3_000) for n in range(192_060, 192_660)]
+    client.upload("lines", plants + clones + crosses)
     search = {"pedigree": "lines", "candidates": scored(plants[-MAX_CANDIDATES:]), "below": "1"}
     requests = b"".join(request_line(id, "search", count=1, **search) for id in searches)
 
-    for plant in ["1", "192059"]:  # a founder, and one that has to be traced on a helper thread
+    for plant in ["1", "192059", "192659"]:  # quick, medium, and traced on a helper thread
         client.socket.sendall(requests)
         client.send(0, "kinship", pedigree="lines", a="0", b=plant)
         passed = client.cancel_after_reply_to(0, searches)
@@ -229,7 +231,7 @@ with running_server() as server:
     a_search_replies_as_if_its_client_had_rounded_the_scores()
     questions_and_a_cancel_pass_the_largest_search()
     a_quick_question_passes_as_many_slow_ones_as_may_be_open()
-    quick_questions_pass_searches_that_are_still_being_traced()
+    questions_pass_searches_that_are_still_being_traced()
     a_search_of_two_million_inbred_pairs_fits_in_memory()
     the_largest_pedigree_is_answered_and_corrected()
     a_correction_restarts_a_slow_kinship()
