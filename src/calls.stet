@@ -13,7 +13,7 @@ import ./search { Brief, Search, Suggestion }
 import ./session { Call, Session }
 import ./snapshot { Outdated, Snapshot }
 import ./state { State }
-import ./turns { Canceled }
+import ./turns { Canceled, PlaceInMediumLane }
 
 const steps_to_write_pair = 10
 
@@ -28,6 +28,7 @@ shared port RunningKinships = Semaphore
 // Answers the session's calls as they're opened, until it's canceled.
 pub fn answer_all(limits: tasks.Limits) {
   with MediumTries = Semaphore.new(max_running_kinships),
+      PlaceInMediumLane = Semaphore.new(1),
       RunningKinships = Semaphore.new(max_running_kinships) {
     tasks.workers(
       max_tasks: tasks.unlimited,  // The session limits how many are open.
@@ -196,7 +197,7 @@ fn answer_if_medium(question: KinshipQuestion) -> Outcome? {
     var snapshot = try Snapshot.if_medium(question.pedigree, [question.a, question.b])
     var calculator = Calculator(snapshot.ancestry)
     for _ in 0..turns.turns_if_medium {
-      var budget = turns.wait(:medium_tries)
+      var budget = turns.wait_as_medium()
       snapshot.check_current()
       given = calculate(question, snapshot, edit calculator, edit budget) else continue
       return Outcome { reply: :kinship(given), snapshot }

@@ -425,6 +425,23 @@ test "a question passes all slow calls up to ten times the quick limits, and not
   })
 }
 
+test "a connection's burst of medium tries gets as many turns as another's single one" {
+  with_server(() => {
+    upload_population()
+    sim.set_max_delay(0ms)
+    burst = List.filled_by(8, id => slow_question(id))
+
+    // The question needs about 20 turns, and the cancel shows how many had passed by its end.
+    for (turns, reply) in [(30, "1 canceled"), (60, "1 kinship")] {
+      (_, replies) = tasks.all(
+        () => send("busy", burst),
+        () => send("tool", [medium_question(1)] + interlude(turns) + [cancel(1)]),
+      )
+      expect outline(replies) == [reply]
+    }
+  })
+}
+
 test "eight slow questions run at a time, and no more" {
   with_server(() => {
     upload_population()

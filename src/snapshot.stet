@@ -49,7 +49,7 @@ pub fn Snapshot.if_small(pedigree: Name, names: [Name]) -> Snapshot? fails Refus
 
 // The same for ten times as many plants, which is too much work to do at once. So it takes turns on
 // this core, since every helper thread may be tracing for a slow call.
-pub fn Snapshot.if_medium(pedigree: Name, names: [Name]) -> Snapshot? fails Refusal | Canceled {
+pub fn Snapshot.if_medium(pedigree: Name, names: [Name]) -> Snapshot? {
   claim if succeeds and result is some(snapshot) { snapshot.is_for(pedigree, names) }
   claim if succeeds and result is some(snapshot) {
     last saved_state.Database<State>.state(_) returned state and snapshot.is_at(state)

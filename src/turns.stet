@@ -1,6 +1,7 @@
 // Shares the core among long calculations. They run in short turns, and only one in each lane is
 // ready to run at a time. So however many there are, anything else waits for only a turn or two.
 import cores
+import semaphore { Semaphore }
 import tasks
 import server/slots
 import ./kinship { Budget }
@@ -24,13 +25,22 @@ pub fn wait(lane: Lane) -> Budget fails Canceled {
   Budget { steps: steps_per_turn }
 }
 
+// Each connection provides this, with one permit.
+pub shared port PlaceInMediumLane = Semaphore
+
+// A connection has one place in this lane, however many tries it's running. So a burst of questions
+// takes no more turns from another connection's than one question would.
+pub fn wait_as_medium() -> Budget fails Canceled | tasks.CancelReason {
+  semaphore.with_permit(PlaceInMediumLane, () => wait(:medium_tries))
+}
+
 const steps_per_pace = 2  // so that a turn of tracing is about as long as one of arithmetic
 
 // Spreads the trace of a medium try over turns.
 pub data Pacer { budget: Budget = Budget { steps: 0 } }
 
-pub fn Pacer.step(edit self) fails Canceled {
-  if @budget.is_spent() { @budget = wait(:medium_tries) }
+pub fn Pacer.step(edit self) {
+  if @budget.is_spent() { @budget = wait_as_medium() }
   @budget.steps -= steps_per_pace
 }
 
