@@ -99,6 +99,7 @@ The numbers are those of the rules in [NOTES.md](NOTES.md). The proofs are about
 - **A search (2, 4, 5)** that's done has found every pair of candidates below the limit, once and best first, and no other pair. One that has paused has skipped no better pair. Clones count as one plant, under a name with their best score. Each pair has its own plants' kinship and total score, and is flagged exactly when one of them rests on an unknown parent. Each batch of pairs is handed on for writing once, and `done` counts them.
 - **A change (6)** that's accepted gives its plants the origins that it lists, and alters no other plant's record.
 - **A correction (6)** is looked for just before each kinship, batch of pairs or `done` is queued for the client, with no wait in between. If the call's plants or their ancestors have changed, that check stops the reply. It calls for a restart only if one of those plants is marked as corrected since the call last looked.
+- **A question (7)** joins the slow ones' line only after its medium try has ended without an answer. That try has a fixed number of turns of arithmetic, and waits only for its client and for other medium tries. How long that takes is only tested.
 
 **Where the proofs stop:** they begin at a request that has been parsed, and end at the reply that's given to the JSON writer, or for a search at each batch of pairs. They don't cover the socket or the disk.
 

@@ -172,6 +172,8 @@ fn answer_kinship(question: KinshipQuestion) -> Outcome {
     slots.Slots.leave,
   ]
 
+  claim before answer_in_line(_) { answer_if_medium returned none }
+
   wait_for_room()
   if Snapshot.if_small(question.pedigree, [question.a, question.b]) is some(snapshot) {
     var calculator = Calculator(snapshot.ancestry), budget = turns.quick_budget()
@@ -191,6 +193,19 @@ fn answer_if_medium(question: KinshipQuestion) -> Outcome? {
       answer.is_right(given, question, state)
     }
   }
+
+  // It waits only for its client and for other tries, which are all this short. So it can't wait
+  // in the slow questions' line or lane, or for a helper thread.
+  claim calculate.calls.size <= turns.turns_if_medium
+  claim never uses RunningKinships
+  claim never uses tasks except [
+    semaphore.with_permit,
+    MediumTries.handle,
+    wait_for_room,
+    saved_state.Store.state,
+    turns.wait_as_medium,
+    slots.Slots.leave,
+  ]
 
   semaphore.with_permit(MediumTries, () => {
     wait_for_room()
@@ -214,6 +229,8 @@ fn answer_in_line(question: KinshipQuestion) -> Outcome {
       answer.is_right(given, question, state)
     }
   }
+
+  claim never uses MediumTries
 
   semaphore.with_permit(RunningKinships, () => {
     wait_for_room()
