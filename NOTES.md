@@ -1,9 +1,7 @@
 # Notes
 
 ## Open questions
-- **Is a founder's parentage "unknown"?** Every pedigree starts somewhere, so flagging founders would flag every answer. A plant that is uploaded as a `founder` is taken as unrelated base stock, and isn't flagged. To have it flagged, upload it as a `cross` with no parents.
-- **What makes a pair "promising"?** Each search gives its candidates' scores, and a pair is as good as the sum of its two.
-- **Who may connect?** SPEC.md has no users. So there's no sign-in, every client may read and correct every pedigree, and the server listens only on the loopback address.
+None.
 
 ## Rules that must always hold
 1. A kinship is the exact fraction that the pedigree gives, selfing included, and is the same in either direction, whether its question is quick, medium or slow.
@@ -16,6 +14,9 @@
 8. A search gives just the replies that it would if I had rounded its scores myself.
 
 ## Other rules
+- There's no sign-in, so every client may read and correct every pedigree. The server listens only on the loopback address.
+- A `founder` is unrelated base stock, and isn't flagged. To have a plant flagged, upload it as a `cross` with no parents.
+- A pair's score is the sum of its two plants' scores.
 - Names are compared byte for byte, so "Ace" and "ace" are different plants.
 - A parent that's named has to be in the pedigree or in the same upload. A misspelled one is refused, and isn't taken as unknown.
 - Two unknown parents are never the same plant, except that a selfed plant's one parent gave both of its gene copies.

@@ -56,14 +56,14 @@ A plant can't be its own ancestor.
 
 - **Origins** are `founder`, `cross` (with `seed` and `pollen`), `selfed` (with `parent`) and `clone` (with `source`). A parent that is null or left out is unknown. Founders and unknown parents count as unrelated and not inbred.
 - **Unknown parents are flagged,** since the true kinship may then be higher. `unknown_parents` names the plants that lack one, among the two and their ancestors. A pair has `has_unknown_parents`.
-- **A `score`** is any JSON number, and not one in quotes. It's rounded to six decimal places from its digits as written, and an exact half goes away from zero. Only the rounded score counts, for the limit, the order, the choice among clones and a pair's total. Nothing else is rounded.
+- **A `score`** is any JSON number, and not one in quotes. It's rounded to six decimal places from its digits as written, and an exact half goes away from zero. Only the rounded score counts, for the limit on scores, the order, the choice among clones and a pair's total. Nothing else is rounded.
 - **`below`** is a string with a fraction or a decimal from 0 to 1. A pair at exactly that kinship is left out.
 - **`restarted`** means that one of the call's plants, or an ancestor of one, was corrected, on any connection. Discard the pairs that the call has sent. It begins again, and sends as many as you've asked for in all.
 - **`refused`** ends a call. [src/refusal.stet](src/refusal.stet) explains each reason. A refused change changes nothing, except that after `outcome_unknown` it may have been saved.
 - **`closing`** has no id, and ends the connection and its calls. Its reason is `not_a_call` (a line with no valid id), `id_in_use`, `line_too_long`, `idle`, `server_full` or `shutting_down`.
 - **A client may close its sending side** and still get its replies, but a search that pauses is then canceled. To find out whether that client is still there, the server writes a space after each second of silence, so a reply may begin with spaces.
 
-A search with no `count` streams as fast as you read, so a quick answer arrives behind whatever the network already holds. A client that reads slowly should give a `count`.
+`count` is optional. A search without one streams as fast as you read, so a quick answer arrives behind whatever the network already holds. A client that reads slowly should give a `count`.
 
 ## Limits
 
@@ -86,9 +86,11 @@ A kinship question is quick if it involves at most 1,000 plants, ancestors inclu
 
 A question that isn't quick is medium if it's within ten times those limits: 10,000 plants, ancestors included, and about 20 ms of arithmetic. Each such question gets a try of that size, in short turns that quick questions pass. So a medium one waits for the others' tries, but never for a slow question or a search to finish. One of 4 ms took about 2 s behind a burst of 40 slow ones, which took 9 s.
 
-Any other question is slow. It passes searches too, but starts afresh after its medium try, and waits in line with its connection's slow questions. Memory that's grown or freed by a very large call can hold everything up for a few tenths of a second.
+Any other question is slow. It passes searches too, but starts afresh after its medium try, and waits in line with its connection's slow questions.
 
-Changes are saved one at a time, whichever pedigree they're for. One to the youngest plant of 100 generations of 2,000 took 0.1 s, or 0.3 s beside running searches.
+Memory that's grown or freed by a very large call can hold everything up for a few tenths of a second. There's no quota on the memory of all calls together.
+
+Changes wait in one queue and are saved one at a time, whichever pedigree they're for. One to the youngest plant of 100 generations of 2,000 took 0.1 s, or 0.3 s beside running searches.
 
 ## What's proved
 
@@ -111,7 +113,7 @@ The numbers are those of the rules in [NOTES.md](NOTES.md). The proofs are about
 - That a quick or medium question passes searches and slow questions, and a quick one passes medium ones (7), in a simulation and on the built server at its largest sizes.
 - That a search's memory doesn't keep growing with the pairs that it has tried, and that calls stop once their client has gone.
 - That an affected call says `restarted` promptly and begins again, and pauses and cancels.
-- That a score is rounded correctly, which is compared with a long division on drawn numbers. The proofs of a search begin at the rounded scores.
+- That a score is rounded correctly (8), which is compared with a long division on drawn numbers. The proofs of a search begin at the rounded scores.
 - The order of pairs with equal scores, and the `revision` in a reply.
 - Reading requests and limits, passing each request to its code, and writing replies.
 - That a confirmed change survives a crash, and that none is half saved.
