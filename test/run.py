@@ -132,10 +132,16 @@ def the_largest_pedigree_is_answered_and_corrected():
     assert client.ask("upload", pedigree="line", plants=[founder("x")])["reason"] == "pedigree_full"
 
 
+def outlast_medium_tries(client):
+    """Asks a question that's only just slow, so that those before it are running as slow ones."""
+    assert client.ask("kinship", pedigree="wide", a="3598", b="3599")["id"] == 0
+
+
 def a_correction_restarts_a_slow_kinship():
     client, plants = Client(), population([300] * 30)
     client.upload("wide", plants)
     client.send(1, "kinship", pedigree="wide", a="8998", b="8999")
+    outlast_medium_tries(client)
     client.send(2, "correct", pedigree="wide", plants=[founder(8999)])
     replies = client.receive_through("kinship")
     assert sorted(reply["reply"] for reply in replies) == ["kinship", "restarted", "saved"]
@@ -147,6 +153,7 @@ def a_restart_is_prompt_and_spares_an_unaffected_kinship():
     client = Client()
     client.send(1, "kinship", pedigree="wide", a="8996", b="8997")
     client.send(3, "kinship", pedigree="wide", a="5998", b="5999")
+    outlast_medium_tries(client)
     client.send(2, "correct", pedigree="wide", plants=[founder(8997)])
     replies = [(reply["id"], reply["reply"]) for reply in (client.receive() for _ in range(4))]
     assert sorted(replies) == [(1, "kinship"), (1, "restarted"), (2, "saved"), (3, "kinship")]
