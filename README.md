@@ -84,7 +84,7 @@ A kinship's memory grows with the square of the number of ancestors in a generat
 
 A kinship question is quick if it involves at most 1,000 plants, ancestors included, and about 2 ms of arithmetic. Each question gets that much as it arrives, without waiting for a turn. A quick one took under 0.1 s behind a burst of 40 slow ones, or behind 16 searches that each traced 190,000 plants.
 
-A question that isn't quick is medium if it's within ten times those limits: 10,000 plants, ancestors included, and about 20 ms of arithmetic. Each such question gets a try of that size, in short turns that quick questions pass. So a medium one waits for the others' tries, but never for a slow question or a search to finish. One of 4 ms took about 2 s behind a burst of 40 slow ones, which took 9 s.
+A question that isn't quick is medium if it's within ten times those limits: 10,000 plants, ancestors included, and about 20 ms of arithmetic. Each such question gets a try of that size, in short turns that quick questions pass. So a medium one waits for the others' tries, but never for a slow question or a search to finish. Slow questions and searches keep getting their turns meanwhile. A question of 4 ms took 2 to 3 s behind a burst of 40 slow ones, which took 9 to 13 s, and 20 s behind 255.
 
 Any other question is slow. It passes searches too, but starts afresh after its medium try, and waits in line with its connection's slow questions.
 
@@ -101,7 +101,7 @@ The numbers are those of the rules in [NOTES.md](NOTES.md). The proofs are about
 - **A search (2, 4, 5)** that's done has found every pair of candidates below the limit, once and best first, and no other pair. One that has paused has skipped no better pair. Clones count as one plant, under a name with their best score. Each pair has its own plants' kinship and total score, and is flagged exactly when one of them rests on an unknown parent. Each batch of pairs is handed on for writing once, and `done` counts them.
 - **A change (6)** that's accepted gives its plants the origins that it lists, and alters no other plant's record.
 - **A correction (6)** is looked for just before each kinship, batch of pairs or `done` is queued for the client, with no wait in between. If the call's plants or their ancestors have changed, that check stops the reply. It calls for a restart only if one of those plants is marked as corrected since the call last looked.
-- **A question (7)** joins the slow ones' line only after its medium try has ended without an answer. That try has a fixed number of turns of arithmetic, and waits only for its client and for other medium tries. How long that takes is only tested.
+- **A question (7)** joins the slow ones' line only after its medium try has ended without an answer. That try has a fixed number of turns of arithmetic, and never waits in the slow questions' line, in their lane of turns or for a helper thread. How long it takes is only tested.
 
 **Where the proofs stop:** they begin at a request that has been parsed, and end at the reply that's given to the JSON writer, or for a search at each batch of pairs. They don't cover the socket or the disk.
 

@@ -31,6 +31,14 @@ pub shared port PlaceInMediumLane = Semaphore
 // A connection has one place in this lane, however many tries it's running. So a burst of questions
 // takes no more turns from another connection's than one question would.
 pub fn wait_as_medium() -> Budget fails Canceled | tasks.CancelReason {
+  claim before wait(lane) { lane is :medium_tries }
+  claim never uses tasks except [
+    semaphore.with_permit,
+    PlaceInMediumLane.handle,
+    wait,
+    slots.Slots.leave,
+  ]
+
   semaphore.with_permit(PlaceInMediumLane, () => wait(:medium_tries))
 }
 
