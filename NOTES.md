@@ -10,8 +10,11 @@ None.
 4. A search offers every pair below my limit, once and best first, and no pair at or above it.
 5. An answer that rests on an unknown parent says so.
 6. Once a correction is confirmed, it's kept, and no answer is worked out from the old parentage. Only the calls that it affects start again.
-7. A quick or medium question never waits for a slow question or a search to finish, and a quick one doesn't wait for medium ones. README.md gives the limits of each.
+7. A quick or medium question never waits for a slow question, a search or a plan to finish, and a quick one doesn't wait for medium ones. README.md gives the limits of each.
 8. A search gives just the replies that it would if I had rounded its scores myself.
+9. A plan has every fixed cross. It has none that's barred, repeated or at or above my limit, and overuses no plant or family, under any clone's name.
+10. A plan is short only if no further cross could be added to it.
+11. A plan's kinships are exact, its group's included, and neither a plan nor a `cannot_fix` comes from old parentage.
 
 ## Other rules
 - There's no sign-in, so every client may read and correct every pedigree. The server listens only on the loopback address.
@@ -25,9 +28,13 @@ None.
 - A correction affects a call if the plant is in that call's ancestry, even if the answer comes out the same.
 - A question that's waiting in line has begun nothing, so a correction doesn't restart it. It's answered from the new parentage.
 - Plants and pedigrees are never renamed or removed.
-- A score that's over the limit or isn't a number refuses its search as `invalid`. `detail` gives the first such candidate by its position from 0, as in `candidates[2].score`.
+- A score that's over the limit or isn't a number refuses its search or plan as `invalid`. `detail` gives the first such candidate by its position from 0, as in `candidates[2].score`.
 - Clones enter a search once, under the name with the best score. A plant is never paired with itself or its clone.
 - Candidates whose scores round alike keep the order of the request. Pairs with equal totals go in the order of their better plants.
+- A plan's optional fields, and a candidate's own `uses`, may be null, which is the same as leaving them out.
+- A cross of two clones of one plant is in that plant's family once, as a selfed plant is. A plant isn't in its own family.
+- A barred pair may be listed twice, or pair a plant with itself or its clone, which bars nothing.
+- A plan with several unrecorded names is refused for the first, looking at `candidates`, then `fixed`, then `barred`.
 - A call sees every change that was sent ahead of it on its connection, and may see later ones.
 - `more` and `cancel` for a call that isn't open are ignored. Any other line with an open call's id, even a malformed one, closes the connection.
 - A last line that has no line break may have been cut off, so it isn't run, and gets no reply.
