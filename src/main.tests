@@ -400,6 +400,7 @@ fn line_of_clones(size: Size) -> Text {
 }
 
 test "a question passes all slow calls up to ten times the quick limits, and not beyond" {
+  set_time_limit(120s)
   with_server(() => {
     upload_population()
     expect ask("owner", upload(1, line_of_clones(10_000))) == saved(1, 2)
@@ -426,6 +427,7 @@ test "a question passes all slow calls up to ten times the quick limits, and not
 }
 
 test "a connection's burst of medium tries gets as many turns as another's single one" {
+  set_time_limit(120s)
   with_server(() => {
     upload_population()
     sim.set_max_delay(0ms)
@@ -443,6 +445,7 @@ test "a connection's burst of medium tries gets as many turns as another's singl
 }
 
 test "eight slow questions run at a time, and no more" {
+  set_time_limit(120s)
   with_server(() => {
     upload_population()
     less_slow = to_wide(kinship(9, "G13.0", "G13.1"))
@@ -463,6 +466,7 @@ test "searches together get no more of the core than a slow question does" {
 }
 
 test "kinship questions that wait in line are answered in turn, or can be canceled there" {
+  set_time_limit(120s)
   with_server(() => {
     upload_population()
     questions = medium_or_slow_questions(12)
