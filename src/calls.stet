@@ -1,12 +1,16 @@
 // Answers the calls that ask about a pedigree, each in a task of its own.
+import format { Flat }
 import semaphore { Semaphore }
 import tasks
 import server/saved_state
 import server/slots
 import ./answer
 import ./kinship { Budget, Calculator }
+import ./plan
+import ./plant { Name }
 import ./protocol {
-  CallId, KinshipAnswer, KinshipQuestion, Pair, Reply, SearchProgress, SearchQuestion,
+  CallId, KinshipAnswer, KinshipQuestion, Pair, PlanAnswer, PlanQuestion, Reply, SearchProgress,
+  SearchQuestion,
 }
 import ./refusal { Refusal }
 import ./search { Brief, Search, Suggestion }
@@ -14,8 +18,6 @@ import ./session { Call, Session }
 import ./snapshot { Outdated, Snapshot }
 import ./state { State }
 import ./turns { Canceled, PlaceInMediumLane }
-
-const steps_to_write_pair = 10
 
 // A connection's other slow kinship questions wait in line. If hundreds of them ran together, they
 // would use up the memory, and none would finish. Medium tries have a line of their own, with the
@@ -149,6 +151,7 @@ fn work_out(call: Call, max_bytes: Int) -> Outcome {
   match call.question {
     :kinship(question) => answer_kinship(question)
     :search(question) => answer_search(call.id, question, max_bytes)
+    :plan(question) => answer_plan(question, max_bytes)
   }
 }
 
@@ -289,11 +292,14 @@ fn answer_search(id: CallId, question: SearchQuestion, max_bytes: Int) -> Outcom
 
   names = question.candidates.map(candidate => candidate.name)
   refusal.check_listed_once(names)
-  var snapshot = Snapshot.if_small(question.pedigree, names)
-    else turns.leaving_a_helper(() => Snapshot.of(question.pedigree, names))
+  var snapshot = snapshot_for_search(question.pedigree, names)
   var search = Search(snapshot.ancestry, question.candidates, question.below, max_bytes)
   pairs = stream_pairs(id, edit search, edit snapshot)
   Outcome { reply: :done(SearchProgress { pairs, revision: snapshot.revision }), snapshot }
+}
+
+fn snapshot_for_search(pedigree: Name, names: [Name]) -> Snapshot {
+  Snapshot.if_small(pedigree, names) else turns.leaving_a_helper(() => Snapshot.of(pedigree, names))
 }
 
 // Sends all of the search's pairs, and returns how many there were.
@@ -336,7 +342,7 @@ fn find_pairs(id: CallId, edit search: Search, pairs_sent: Int) -> List<Suggesti
   var budget = turns.wait(:searches), found = List<Suggestion>()
   while Session.wants_more(id, pairs_sent + found.size) {
     suggestion = search.next(edit budget) else break
-    budget.spend(steps_to_write_pair, suggestion.kinship)
+    budget.spend(protocol.steps_to_write_pair, suggestion.kinship)
     found.push(suggestion)
   }
 
@@ -362,4 +368,21 @@ fn pause(id: CallId, pairs: Int, edit snapshot: Snapshot) {
     snapshot.wait_for_change_or(Session.signals().call_changed.derive(id))
     snapshot.check_current()
   }
+}
+
+// A plan takes its turns among the searches. It has only one reply, so it waits for room just once.
+fn answer_plan(question: PlanQuestion, max_bytes: Int) -> Outcome {
+  names = question.candidates.map(candidate => candidate.name)
+  refusal.check_listed_once(names)
+  var snapshot = snapshot_for_search(question.pedigree, names)
+  wait_for_room()
+
+  ancestry = copy snapshot.ancestry
+  made = plan.make(question, ancestry, max_bytes, () => {
+    budget = turns.wait(:searches)
+    snapshot.check_current()
+    budget
+  })
+
+  Outcome { reply: :plan(PlanAnswer { plan: Flat(made), revision: snapshot.revision }), snapshot }
 }

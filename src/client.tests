@@ -50,14 +50,25 @@ pub fn search(id: Int, names: [Name], below: Str, count: Int? = none) -> Text {
   call(id, "search").put("candidates", candidates).put("below", below).put("count", count).finish()
 }
 
-// Takes candidates such as "A 7.5, B 1e-3", and sends each score just as it's written.
 pub fn scored_search(id: Int, scores: Str, below: Str = "1/8") -> Text {
-  candidates = scores.split_text(", ").map(entry => {
+  with_candidates(search(id, [], below), scores)
+}
+
+// `fields` is the rest of the request in JSON, such as `"crosses":2,"uses":1`.
+pub fn plan(id: Int, scores: Str, fields: Str, below: Str = "1/8") -> Text {
+  request = call(id, "plan").put("candidates", List<Candidate>()).put("below", below).finish()
+  with_candidates(request, scores).trim_suffix("}") + ",{fields}}"
+}
+
+// Takes candidates such as "A 7.5, B 1e-3 uses 2", and sends each number just as it's written.
+fn with_candidates(request: Str, scores: Str) -> Text {
+  joined = scores.replace(" uses ", `,"uses":`)
+  candidates = joined.split_text(", ").map(entry => {
     [name, score] = entry.words().list() else panic("a test has a malformed candidate")
     `{"name":` + json.quote(name) + `,"score":` + score + "}"
   })
 
-  search(id, [], below).replace("[]", "[{candidates.join(",")}]")
+  request.replace("[]", "[{candidates.join(",")}]")
 }
 
 pub fn more(id: Int, count: Int) -> Text {

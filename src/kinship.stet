@@ -56,6 +56,11 @@ pub fn Budget.spend(edit self, steps: Int, fraction: Fraction) {
   @steps -= steps * (1 + fraction.halvings / bits_per_step)
 }
 
+// For work that waits for its own turns. `next_turn` waits, and returns the new budget.
+pub fn Budget.renew_if_spent<E>(edit self, next_turn: fn() -> Budget fails E) {
+  if @is_spent() { self = next_turn() }
+}
+
 data Pair { younger: Individual, older: Individual } where older <= younger
 
 fn Pair.of(a: Individual, b: Individual) -> Pair { Pair { younger: max(a, b), older: min(a, b) } }
@@ -117,6 +122,20 @@ pub fn Calculator.kinship(
   }
 
   none
+}
+
+// The same, but takes as many turns as it needs.
+pub fn Calculator.kinship_in_turns<E>(
+  edit self,
+  a: Individual,
+  b: Individual,
+  edit budget: Budget,
+  next_turn: fn() -> Budget fails E,
+) -> Fraction {
+  loop {
+    budget.renew_if_spent(next_turn)
+    return @kinship(a, b, edit budget) else continue
+  }
 }
 
 // Runs between answers, so that memory doesn't grow with their number. It goes over `max_bytes` if

@@ -7,7 +7,7 @@ import server/scenarios {
   checkpoint, power_loss, send_sigterm, set_disk_fault, start, wait, write_bytes,
 }
 import ./client {
-  ask, cancel, correct, kinship, more, outline, saved, scored_search, search, send, upload,
+  ask, cancel, correct, kinship, more, outline, plan, saved, scored_search, search, send, upload,
 }
 import ./genes { counted_kinship }
 import ./plant { Name }
@@ -606,6 +606,74 @@ test "an answer that arrives after a correction's confirmation has the new paren
     ]
       or after_last_restart(replies, 2)
         == [`{"reply":"kinship","id":2,"kinship":"1/2","unknown_parents":[],"revision":2}`]
+  })
+}
+
+// ## Plans
+
+const season = """
+  A; B; C; D; X; A2 = clone A; E = A x B; F = B x A; G = C x A2; S = self A; U = B x ?; V = C x ?
+  """
+
+const the_four = "A 9, B 8, C 7, D 6"
+
+fn with_season(scenario: fn()) {
+  with_server(() => {
+    expect ask("owner", upload(1, season)) == saved(1, 1)
+    scenario()
+  })
+}
+
+// Asks for a plan, and gives each cross as in "A-B 17.000000 0/1", with a "?" if it's flagged. What
+// the reply says of the whole plan comes last.
+fn planned(scores: Str, fields: Str, below: Str = "1/8") -> List<Text> {
+  reply = json.parse(ask("tool", plan(2, scores, fields, below)))
+  crosses = reply.at("crosses").list(cross => {
+    pair = "{cross.at("a").text()}-{cross.at("b").text()}"
+    flag = if cross.at("has_unknown_parents").bool() { "?" } else { "" }
+    "{pair} {cross.at("score").json()} {cross.at("kinship").text()}{flag}"
+  })
+
+  crosses + ["missing {reply.at("missing").int()}"]
+}
+
+test "a plan takes the best pairs that keep within the plants' uses, and may be short" {
+  with_season(() => {
+    expect ask("tool", plan(2, the_four, `"crosses":2,"uses":1`))
+      == `{"reply":"plan","id":2,`
+        + `"crosses":[{"a":"A","b":"B","score":17.000000,"kinship":"0/1","has_unknown_parents":false},`
+        + `{"a":"C","b":"D","score":13.000000,"kinship":"0/1","has_unknown_parents":false}],`
+        + `"missing":0,"revision":1}`
+    expect planned(the_four, `"crosses":4,"uses":2`)
+      == ["A-B 17.000000 0/1", "A-C 16.000000 0/1", "B-C 15.000000 0/1", "missing 1"]
+    expect ask("tool", plan(2, the_four, `"crosses":2,"uses":1`, below: "0"))
+      == `{"reply":"plan","id":2,"crosses":[],"missing":2,"revision":1}`
+  })
+}
+
+test "clones share their uses, and the lowest of their own replaces the plan's" {
+  with_season(() => {
+    expect planned("A 9 uses 1, A2 10 uses 3, B 8, C 7, D 6 uses 0", `"crosses":3,"uses":2`)
+      == ["A2-B 18.000000 0/1", "B-C 15.000000 0/1", "missing 1"]
+    expect planned("A 9 uses 3, A2 10, B 8, C 7, D 6", `"crosses":3,"uses":1`)
+      == ["A2-B 18.000000 0/1", "A2-C 17.000000 0/1", "A2-D 16.000000 0/1", "missing 0"]
+  })
+}
+
+test "a plan is refused wherever a search would be" {
+  with_season(() => {
+    for (scores, below, pedigree, reason) in [
+      ("A 1, B 1, A 1", "1", "rye", "listed_twice"),
+      ("A 1, Z 1", "1", "rye", "no_such_plant"),
+      ("A 1, B 1", "1", "fescue", "no_such_pedigree"),
+      ("A 1, B 1", "12.5", "rye", "invalid"),
+      ("A 1, B 1e10", "1", "rye", "invalid"),
+    ] {
+      request = plan(2, scores, `"crosses":1,"uses":1`, below).replace("rye", pedigree)
+      expect outline(send("tool", [request])) == ["2 refused {reason}"]
+      expect ask("tool", request)
+        == ask("tool", scored_search(2, scores, below).replace("rye", pedigree))
+    }
   })
 }
 

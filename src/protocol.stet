@@ -5,12 +5,14 @@ import ./limit { Limit }
 import ./pairings { Points }
 import ./plant { Name, Plant }
 import ./refusal { Refusal }
+import ./rounding { Rounded }
 import ./search { Candidate, Suggestion }
 import ./state { Revision }
 
 pub const max_line_size = 4 << 20
 const max_plants_in_change = 10_000
 const max_candidates = 10_000
+const max_crosses = 1_000
 const max_exact_number = (1 << 53) - 1  // Many JSON readers round a larger one.
 
 // The client gives each call an id, and every reply to that call repeats it.
@@ -23,6 +25,7 @@ pub type Request =
   | correct(Change)
   | kinship(KinshipQuestion)
   | search(SearchQuestion)
+  | plan(PlanQuestion)
   | more(More)
   | cancel
 
@@ -39,8 +42,26 @@ pub type PairCount = Int where it >= 1
 pub data SearchQuestion { pedigree: Name, candidates: Candidates, below: Limit, count: PairCount? }
 pub data More { count: PairCount }
 
+pub type CrossCount = Int where 1 <= it <= max_crosses
+pub type OwnUses = Int where 0 <= it <= max_crosses
+pub data PlanCandidate { name: Name, score: Rounded, uses: OwnUses? }
+pub type PlanCandidates = List<PlanCandidate> where it.size <= max_candidates
+
+pub data PlanQuestion {
+  pedigree: Name,
+  candidates: PlanCandidates,
+  below: Limit,
+  crosses: CrossCount,
+  uses: CrossCount,  // the most crosses that one plant may be in
+}
+
+// The candidates as a search would have them.
+pub fn PlanQuestion.search_candidates(self) -> List<Candidate> {
+  @candidates.map(candidate => Candidate { name: candidate.name, score: candidate.score.score })
+}
+
 // A request that stays open while later ones are read.
-pub type Question = kinship(KinshipQuestion) | search(SearchQuestion)
+pub type Question = kinship(KinshipQuestion) | search(SearchQuestion) | plan(PlanQuestion)
 
 data Header is Json { id: CallId }
 data RequestLine is Json { id: CallId, request: Flat<Request> }
@@ -66,6 +87,7 @@ pub type Reply =
   | paused(SearchProgress)
   | restarted
   | done(SearchProgress)
+  | plan(PlanAnswer)
   | canceled
   | refused(Refusal)
 
@@ -75,6 +97,10 @@ pub data AtRevision { revision: Revision }
 pub data KinshipAnswer { kinship: Text, unknown_parents: List<Name>, revision: Revision }
 pub data Pair { a: Name, b: Name, score: Points, kinship: Text, has_unknown_parents: Bool }
 pub data SearchProgress { pairs: Int, revision: Revision }
+pub data Plan { crosses: List<Pair>, missing: Int }
+pub data PlanAnswer { plan: Flat<Plan>, revision: Revision }
+
+pub const steps_to_write_pair = 10
 
 pub fn Pair.of(suggestion: Suggestion) -> Pair {
   Suggestion { a, b, score, kinship, has_unknown_parents } = suggestion

@@ -1,6 +1,6 @@
 import big { Integer, Nat }
 import sim
-import ./client { scored_search }
+import ./client { plan, scored_search }
 import ./samples { plants }
 
 fn upload_of(plant: Str) -> Text {
@@ -47,6 +47,33 @@ test "no line makes the parser panic" (line: List<u8>) {
   if parse_id(line) is none {
     expect parse_request(line) fails Refusal { reason: :invalid, .. }
   }
+}
+
+// ## Plans
+
+test "a plan's numbers may be at their limits" {
+  expect problem(plan(1, "A 1 uses 0, B 1 uses null", `"crosses":1,"uses":1`)) == "accepted"
+  expect problem(plan(1, "A 1 uses 1000", `"crosses":1000,"uses":1000`)) == "accepted"
+}
+
+test "a malformed plan is told which field is wrong" {
+  for (scores, fields, field) in [
+    ("A 1", `"crosses":0,"uses":1`, "crosses"),
+    ("A 1", `"crosses":1001,"uses":1`, "crosses"),
+    ("A 1", `"uses":1`, "crosses"),
+    ("A 1", `"crosses":1`, "uses"),
+    ("A 1", `"crosses":1,"uses":0`, "uses"),
+    ("A 1", `"crosses":1,"uses":1001`, "uses"),
+    ("A 1", `"crosses":1,"uses":1,"count":1`, "count"),
+    ("A 1 uses -1", `"crosses":1,"uses":1`, "candidates[0].uses"),
+    ("A 1, B 1 uses 1001", `"crosses":1,"uses":1`, "candidates[1].uses"),
+  ] {
+    expect problem(plan(1, scores, fields)).starts_with(json.quote(field))
+  }
+}
+
+test "a search's candidate can't have uses" {
+  expect problem(scored_search(1, "A 1 uses 1")).starts_with(`"candidates[0].uses"`)
 }
 
 // ## Scores

@@ -35,7 +35,13 @@ pub data Suggestion {
   has_unknown_parents: Bool,
 }
 
-data Entrant { name: Name, score: Score, individual: Individual, has_unknown_parents: Bool }
+pub data Entrant { name: Name, score: Score, individual: Individual, has_unknown_parents: Bool }
+
+// `a` is the one that ranks first.
+pub fn Suggestion.of(a: Entrant, b: Entrant, take kinship: Fraction) -> Suggestion {
+  has_unknown_parents = a.has_unknown_parents or b.has_unknown_parents
+  Suggestion { a: a.name, b: b.name, score: a.score + b.score, kinship, has_unknown_parents }
+}
 
 pub type Search {
   pub readonly brief: ProofOnly<Brief>,
@@ -75,7 +81,7 @@ pub fn Search.new(
 }
 
 // Clones are one individual, which enters once, under the name that scores best.
-fn rank(candidates: [Candidate], ancestry: Ancestry) -> List<Entrant> {
+pub fn rank(candidates: [Candidate], ancestry: Ancestry) -> List<Entrant> {
   claim are_distinct_members(result, ancestry)
   claim every later in 0..result.size {
     every earlier in 0..later { result[earlier].score >= result[later].score }
@@ -127,14 +133,13 @@ pub fn Search.next(edit self, edit budget: Budget) -> Suggestion? {
   claim identical(@brief, old @brief)
 
   loop {
-    Pairing { first, second, score } = try @untried.best()
+    Pairing { first, second, .. } = try @untried.best()
     a = @entrants[first]
     b = @entrants[second]
     kinship = try @calculator.kinship(a.individual, b.individual, edit budget)
     @untried.remove_best()
     if @limit.allows(kinship) {
-      has_unknown_parents = a.has_unknown_parents or b.has_unknown_parents
-      suggestion = Suggestion { a: a.name, b: b.name, score, kinship, has_unknown_parents }
+      suggestion = Suggestion.of(a, b, kinship)
       proof has_their_scores(suggestion, @entrants, first, second, @brief)
       prove @brief.is_sound(suggestion)
       @offered = proof_only(@offered + [suggestion])

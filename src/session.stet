@@ -42,7 +42,7 @@ pub data Signals {
 }
 
 data OpenCall {
-  is_search: Bool,
+  is_search: Bool,     // or a plan, which counts as one
   pairs_wanted: Int?,  // in all, or none for as many as there are
   is_canceled: Bool = false,
 }
@@ -72,7 +72,7 @@ fn SessionState.signals(self) -> Signals { @keys }
 
 // Returns false if too many calls are open.
 fn SessionState.open(edit self, take call: Call) -> Bool {
-  is_search = call.question is :search(_)
+  is_search = call.question is :search(_) | :plan(_)
   max_open = if is_search { max_open_searches } else { max_open_kinships }
   if @calls.count((_, other) => other.is_search == is_search) >= max_open { return false }
 

@@ -99,6 +99,7 @@ fn handle_request(id: CallId, take request: protocol.Request) fails Refusal | Vi
     :correct(change) => save(id, state => state.correct(change.pedigree, change.plants))
     :kinship(question) => open(id, :kinship(question))
     :search(question) => open(id, :search(question))
+    :plan(question) => open(id, :plan(question))
     :more(more) => Session.ask_for_more(id, more.count)
     :cancel => Session.cancel(id)
   }
