@@ -1,17 +1,23 @@
 // A plan as it's being made: the crosses that have been taken, and what they leave room for.
 // Everything is counted by individual, so clones share it.
-import ./ancestry { Ancestry, Individual }
+import ./ancestry { Ancestry, Individual, Parents }
 import ./protocol { PlanQuestion }
 import ./search { Suggestion }
 
 pub type Draft {
   pub readonly crosses: List<Suggestion> = [],
-  uses_left: List<Int>,  // by individual
+  ancestry: Frozen<Ancestry>,
+  uses_left: List<Int>,     // by individual
+  places_left: List<Int?>,  // by individual, for its offspring, or none if there's no limit
 }
 
 // The ancestry has to have every plant that the question names.
-pub fn Draft.new(question: PlanQuestion, ancestry: Ancestry) -> Draft {
-  Draft { uses_left: allowed_uses(question, ancestry) }
+pub fn Draft.new(question: PlanQuestion, ancestry: Frozen<Ancestry>) -> Draft {
+  Draft {
+    ancestry,
+    uses_left: allowed_uses(question, ancestry),
+    places_left: allowed_places(question, ancestry),
+  }
 }
 
 // By individual. The lowest that any of its clones has of its own replaces the plan's.
@@ -26,8 +32,36 @@ fn allowed_uses(question: PlanQuestion, ancestry: Ancestry) -> List<Int> {
   lowest.map(own => own else question.uses)
 }
 
+// By individual. A selfed plant's unknown parent has a number too, but only a recorded plant makes
+// a family.
+fn allowed_places(question: PlanQuestion, ancestry: Ancestry) -> List<Int?> {
+  var places = List<Int?>.filled(ancestry.parents.size, none)
+  most = question.family_uses else return places
+  for _, plant in ancestry.plants { places[plant.individual] = most }
+  places
+}
+
 pub fn Draft.has_room(self, a: Individual, b: Individual) -> Bool {
+  @has_uses(a, b) and @has_places(a, b)
+}
+
+fn Draft.has_uses(self, a: Individual, b: Individual) -> Bool {
   @uses_left[a] > 0 and @uses_left[b] > 0
+}
+
+fn Draft.has_places(self, a: Individual, b: Individual) -> Bool {
+  (first, second) = (@ancestry.parents[a], @ancestry.parents[b])
+  @family_can_take(first.seed, second)
+    and @family_can_take(first.pollen, second)
+    and @family_can_take(second.seed, first)
+    and @family_can_take(second.pollen, first)
+}
+
+// Whether there's a place for one of this parent's offspring, and for its mate if that's one too.
+fn Draft.family_can_take(self, parent: Individual?, mates: Parents) -> Bool {
+  known = parent else return true
+  left = @places_left[known] else return true
+  left >= if mates.seed == known or mates.pollen == known { 2 } else { 1 }
 }
 
 // `a` and `b` are the cross's individuals.
@@ -35,4 +69,14 @@ pub fn Draft.add(edit self, take cross: Suggestion, a: Individual, b: Individual
   @crosses.push(cross)
   @uses_left[a] -= 1
   @uses_left[b] -= 1
+  fill_place(edit @places_left, @ancestry.parents[a])
+  fill_place(edit @places_left, @ancestry.parents[b])
+}
+
+// A plant that has the same parent twice fills only one of that family's places.
+fn fill_place(edit places_left: List<Int?>, parents: Parents) {
+  Parents { seed, pollen } = parents
+  if seed is some(parent) and places_left[parent] is some(left) { places_left[parent] = left - 1 }
+  if pollen == seed { return }
+  if pollen is some(parent) and places_left[parent] is some(left) { places_left[parent] = left - 1 }
 }

@@ -660,6 +660,32 @@ test "clones share their uses, and the lowest of their own replaces the plan's" 
   })
 }
 
+test "a plan keeps within each family's places" {
+  with_season(() => {
+    (scores, fields) = ("E 9, F 8, G 7, S 6, U 5, V 4, D 3", `"crosses":3,"uses":1`)
+    expect planned(scores, fields, below: "1/2")
+      == ["E-F 17.000000 1/4", "G-S 13.000000 1/4", "U-V 9.000000 0/1?", "missing 0"]
+    expect planned(scores, fields + `,"family_uses":2`, below: "1/2")
+      == ["E-F 17.000000 1/4", "V-D 7.000000 0/1?", "missing 1"]
+    expect planned(scores, fields + `,"family_uses":1`, below: "1/2")
+      == ["E-V 13.000000 0/1?", "missing 2"]
+  })
+}
+
+test "an unknown parent makes no family, and a parent that's there twice makes one" {
+  with_season(() => {
+    fields = `"crosses":1,"uses":1,"family_uses":1`
+    expect planned("U 5, V 4", fields, below: "1/2") == ["U-V 9.000000 0/1?", "missing 0"]
+    expect planned("S 6, D 3", fields, below: "1/2") == ["S-D 9.000000 0/1", "missing 0"]
+
+    expect ask("owner", upload(1, "Stray = self ?; Twins = A x A2")) == saved(1, 2)
+    expect planned("Stray 2, B 1, C 0", `"crosses":2,"uses":2,"family_uses":1`)
+      == ["Stray-B 3.000000 0/1?", "Stray-C 2.000000 0/1?", "missing 0"]
+    expect planned("Twins 9, B 2, C 1, D 0", `"crosses":3,"uses":3,"family_uses":2`)
+      == ["Twins-B 11.000000 0/1", "Twins-C 10.000000 0/1", "B-C 3.000000 0/1", "missing 0"]
+  })
+}
+
 test "a plan is refused wherever a search would be" {
   with_season(() => {
     for (scores, below, pedigree, reason) in [

@@ -11,7 +11,7 @@ import ./search { Entrant, Suggestion }
 // `max_bytes` of its work, and calls `next_turn` whenever it has spent a turn's budget.
 pub fn make<E>(
   question: PlanQuestion,
-  ancestry: Ancestry,
+  ancestry: Frozen<Ancestry>,
   max_bytes: Int,
   next_turn: fn() -> Budget fails E,
 ) -> Plan {

@@ -44,6 +44,7 @@ pub data More { count: PairCount }
 
 pub type CrossCount = Int where 1 <= it <= max_crosses
 pub type OwnUses = Int where 0 <= it <= max_crosses
+pub type FamilyUses = Int where 1 <= it <= 2 * max_crosses
 pub data PlanCandidate { name: Name, score: Rounded, uses: OwnUses? }
 pub type PlanCandidates = List<PlanCandidate> where it.size <= max_candidates
 
@@ -52,7 +53,8 @@ pub data PlanQuestion {
   candidates: PlanCandidates,
   below: Limit,
   crosses: CrossCount,
-  uses: CrossCount,  // the most crosses that one plant may be in
+  uses: CrossCount,          // the most crosses that one plant may be in
+  family_uses: FamilyUses?,  // the most places that one family may fill, of two in each cross
 }
 
 // The candidates as a search would have them.

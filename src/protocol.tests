@@ -53,7 +53,8 @@ test "no line makes the parser panic" (line: List<u8>) {
 
 test "a plan's numbers may be at their limits" {
   expect problem(plan(1, "A 1 uses 0, B 1 uses null", `"crosses":1,"uses":1`)) == "accepted"
-  expect problem(plan(1, "A 1 uses 1000", `"crosses":1000,"uses":1000`)) == "accepted"
+  expect problem(plan(1, "A 1 uses 1000", `"crosses":1000,"uses":1000,"family_uses":2000`))
+    == "accepted"
 }
 
 test "a malformed plan is told which field is wrong" {
@@ -65,6 +66,8 @@ test "a malformed plan is told which field is wrong" {
     ("A 1", `"crosses":1,"uses":0`, "uses"),
     ("A 1", `"crosses":1,"uses":1001`, "uses"),
     ("A 1", `"crosses":1,"uses":1,"count":1`, "count"),
+    ("A 1", `"crosses":1,"uses":1,"family_uses":0`, "family_uses"),
+    ("A 1", `"crosses":1,"uses":1,"family_uses":2001`, "family_uses"),
     ("A 1 uses -1", `"crosses":1,"uses":1`, "candidates[0].uses"),
     ("A 1, B 1 uses 1001", `"crosses":1,"uses":1`, "candidates[1].uses"),
   ] {
