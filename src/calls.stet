@@ -372,9 +372,8 @@ fn pause(id: CallId, pairs: Int, edit snapshot: Snapshot) {
 
 // A plan takes its turns among the searches. It has only one reply, so it waits for room just once.
 fn answer_plan(question: PlanQuestion, max_bytes: Int) -> Outcome {
-  names = question.candidates.map(candidate => candidate.name)
-  refusal.check_listed_once(names)
-  var snapshot = snapshot_for_search(question.pedigree, names)
+  refusal.check_listed_once(question.candidates.map(candidate => candidate.name))
+  var snapshot = snapshot_for_search(question.pedigree, question.names())
   wait_for_room()
 
   ancestry = copy snapshot.ancestry

@@ -4,17 +4,31 @@ import ./ancestry { Ancestry, Individual, Parents }
 import ./protocol { PlanQuestion }
 import ./search { Suggestion }
 
+// Two individuals, whichever way round they were given.
+data Couple { lower: Individual, higher: Individual }
+
+fn Couple.of(a: Individual, b: Individual) -> Couple {
+  Couple { lower: min(a, b), higher: max(a, b) }
+}
+
 pub type Draft {
   pub readonly crosses: List<Suggestion> = [],
   ancestry: Frozen<Ancestry>,
+  barred: Set<Couple>,
   uses_left: List<Int>,     // by individual
   places_left: List<Int?>,  // by individual, for its offspring, or none if there's no limit
 }
 
 // The ancestry has to have every plant that the question names.
 pub fn Draft.new(question: PlanQuestion, ancestry: Frozen<Ancestry>) -> Draft {
+  var barred = Set<Couple>()
+  for (a, b) in question.barred_pairs() {
+    barred.add(Couple.of(ancestry.plants[a].individual, ancestry.plants[b].individual))
+  }
+
   Draft {
     ancestry,
+    barred,
     uses_left: allowed_uses(question, ancestry),
     places_left: allowed_places(question, ancestry),
   }
@@ -41,8 +55,8 @@ fn allowed_places(question: PlanQuestion, ancestry: Ancestry) -> List<Int?> {
   places
 }
 
-pub fn Draft.has_room(self, a: Individual, b: Individual) -> Bool {
-  @has_uses(a, b) and @has_places(a, b)
+pub fn Draft.allows(self, a: Individual, b: Individual) -> Bool {
+  not @barred.has(Couple.of(a, b)) and @has_uses(a, b) and @has_places(a, b)
 }
 
 fn Draft.has_uses(self, a: Individual, b: Individual) -> Bool {

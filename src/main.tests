@@ -686,6 +686,18 @@ test "an unknown parent makes no family, and a parent that's there twice makes o
   })
 }
 
+test "a barred pair is left out, either way round and under any clone's name" {
+  with_season(() => {
+    fields = `"crosses":2,"uses":1,"barred":`
+    expect planned(the_four, fields + each(`[["A","B"]]`, `[["B","A2"],["A","B"]]`))
+      == ["A-C 16.000000 0/1", "B-D 14.000000 0/1", "missing 0"]
+    expect planned(the_four, fields + each(`[["X","B"],["A","A2"]]`, "null"))
+      == ["A-B 17.000000 0/1", "C-D 13.000000 0/1", "missing 0"]
+    expect ask("tool", plan(2, the_four, fields + `[["A","Z"]]`))
+      == `{"reply":"refused","id":2,"reason":"no_such_plant","plants":["Z"]}`
+  })
+}
+
 test "a plan is refused wherever a search would be" {
   with_season(() => {
     for (scores, below, pedigree, reason) in [

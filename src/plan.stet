@@ -41,7 +41,7 @@ fn take_best<E>(
     b = entrants[second]
     budget.renew_if_spent(next_turn)
     budget.steps -= 1
-    if draft.has_room(a.individual, b.individual) {
+    if draft.allows(a.individual, b.individual) {
       kinship = calculator.kinship_in_turns(a.individual, b.individual, edit budget, next_turn)
       if question.below.allows(kinship) {
         draft.add(Suggestion.of(a, b, kinship), a.individual, b.individual)

@@ -13,6 +13,7 @@ pub const max_line_size = 4 << 20
 const max_plants_in_change = 10_000
 const max_candidates = 10_000
 const max_crosses = 1_000
+const max_barred = 10_000
 const max_exact_number = (1 << 53) - 1  // Many JSON readers round a larger one.
 
 // The client gives each call an id, and every reply to that call repeats it.
@@ -48,6 +49,9 @@ pub type FamilyUses = Int where 1 <= it <= 2 * max_crosses
 pub data PlanCandidate { name: Name, score: Rounded, uses: OwnUses? }
 pub type PlanCandidates = List<PlanCandidate> where it.size <= max_candidates
 
+pub type NamedPair = (Name, Name)
+pub type BarredPairs = List<NamedPair> where it.size <= max_barred
+
 pub data PlanQuestion {
   pedigree: Name,
   candidates: PlanCandidates,
@@ -55,6 +59,16 @@ pub data PlanQuestion {
   crosses: CrossCount,
   uses: CrossCount,          // the most crosses that one plant may be in
   family_uses: FamilyUses?,  // the most places that one family may fill, of two in each cross
+  barred: BarredPairs?,
+}
+
+pub fn PlanQuestion.barred_pairs(self) -> [NamedPair] { @barred else [] }
+
+// Every plant that it names.
+pub fn PlanQuestion.names(self) -> List<Name> {
+  var names = @candidates.map(candidate => candidate.name)
+  for (a, b) in @barred_pairs() { names.extend([a, b]) }
+  names
 }
 
 // The candidates as a search would have them.

@@ -51,7 +51,12 @@ test "no line makes the parser panic" (line: List<u8>) {
 
 // ## Plans
 
+fn barring(pairs: Size) -> Text {
+  `"crosses":1,"uses":1,"barred":` + json.encode(List.filled(pairs, ("A", "B")))
+}
+
 test "a plan's numbers may be at their limits" {
+  expect problem(plan(1, "A 1", barring(each(0, 10_000)))) == "accepted"
   expect problem(plan(1, "A 1 uses 0, B 1 uses null", `"crosses":1,"uses":1`)) == "accepted"
   expect problem(plan(1, "A 1 uses 1000", `"crosses":1000,"uses":1000,"family_uses":2000`))
     == "accepted"
@@ -68,6 +73,10 @@ test "a malformed plan is told which field is wrong" {
     ("A 1", `"crosses":1,"uses":1,"count":1`, "count"),
     ("A 1", `"crosses":1,"uses":1,"family_uses":0`, "family_uses"),
     ("A 1", `"crosses":1,"uses":1,"family_uses":2001`, "family_uses"),
+    ("A 1", `"crosses":1,"uses":1,"barred":[["A","B","C"]]`, "barred[0][2]"),
+    ("A 1", `"crosses":1,"uses":1,"barred":[["A","B"],["A"]]`, "barred[1]"),
+    ("A 1", `"crosses":1,"uses":1,"barred":[["A",""]]`, "barred[0][1]"),
+    ("A 1", barring(10_001), "barred"),
     ("A 1 uses -1", `"crosses":1,"uses":1`, "candidates[0].uses"),
     ("A 1, B 1 uses 1001", `"crosses":1,"uses":1`, "candidates[1].uses"),
   ] {
