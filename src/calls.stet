@@ -6,7 +6,7 @@ import server/saved_state
 import server/slots
 import ./answer
 import ./kinship { Budget, Calculator }
-import ./plan
+import ./plan { CannotFix }
 import ./plant { Name }
 import ./protocol {
   CallId, KinshipAnswer, KinshipQuestion, Pair, PlanAnswer, PlanQuestion, Reply, SearchProgress,
@@ -381,7 +381,9 @@ fn answer_plan(question: PlanQuestion, max_bytes: Int) -> Outcome {
     budget = turns.wait(:searches)
     snapshot.check_current()
     budget
-  })
+  }) catch CannotFix(problem) {
+    return Outcome { reply: :refused(problem.refusal()), snapshot }
+  }
 
   Outcome { reply: :plan(PlanAnswer { plan: Flat(made), revision: snapshot.revision }), snapshot }
 }

@@ -2,6 +2,7 @@
 // Everything is counted by individual, so clones share it.
 import ./ancestry { Ancestry, Individual, Parents }
 import ./protocol { PlanQuestion }
+import ./refusal { Obstacle }
 import ./search { Suggestion }
 
 // Two individuals, whichever way round they were given.
@@ -15,6 +16,7 @@ pub type Draft {
   pub readonly crosses: List<Suggestion> = [],
   ancestry: Frozen<Ancestry>,
   barred: Set<Couple>,
+  taken: Set<Couple> = Set(),
   uses_left: List<Int>,     // by individual
   places_left: List<Int?>,  // by individual, for its offspring, or none if there's no limit
 }
@@ -55,8 +57,13 @@ fn allowed_places(question: PlanQuestion, ancestry: Ancestry) -> List<Int?> {
   places
 }
 
-pub fn Draft.allows(self, a: Individual, b: Individual) -> Bool {
-  not @barred.has(Couple.of(a, b)) and @has_uses(a, b) and @has_places(a, b)
+// What keeps out a cross that a search would offer, if anything does.
+pub fn Draft.obstacle(self, a: Individual, b: Individual) -> Obstacle? {
+  if @barred.has(Couple.of(a, b)) { return :barred }
+  if @taken.has(Couple.of(a, b)) { return :repeated }
+  if not @has_uses(a, b) { return :uses }
+  if not @has_places(a, b) { return :family_uses }
+  none
 }
 
 fn Draft.has_uses(self, a: Individual, b: Individual) -> Bool {
@@ -81,6 +88,7 @@ fn Draft.family_can_take(self, parent: Individual?, mates: Parents) -> Bool {
 // `a` and `b` are the cross's individuals.
 pub fn Draft.add(edit self, take cross: Suggestion, a: Individual, b: Individual) {
   @crosses.push(cross)
+  @taken.add(Couple.of(a, b))
   @uses_left[a] -= 1
   @uses_left[b] -= 1
   fill_place(edit @places_left, @ancestry.parents[a])

@@ -698,6 +698,61 @@ test "a barred pair is left out, either way round and under any clone's name" {
   })
 }
 
+test "fixed crosses come first, as a search would give them, and count toward the limits" {
+  with_season(() => {
+    fields = `"crosses":3,"uses":2,"fixed":[["D","A2"]],"barred":[["B","A2"],["E","F"],["C","C"]]`
+    expect planned(the_four, fields)
+      == ["A-D 15.000000 0/1", "A-C 16.000000 0/1", "B-C 15.000000 0/1", "missing 0"]
+    expect planned(the_four, `"crosses":3,"uses":3,"fixed":[["D","C"],["B","A"]]`)
+      == ["C-D 13.000000 0/1", "A-B 17.000000 0/1", "A-C 16.000000 0/1", "missing 0"]
+  })
+}
+
+fn fixing(pairs: Str) -> Text {
+  fields = `"crosses":2,"uses":1,"family_uses":1,"barred":[["C","B"]],"fixed":` + pairs
+  plan(2, "A 9, B 8, C 7, E 6, G 5", fields, below: "1/4")
+}
+
+test "the first fixed cross that can't be taken refuses the plan, for the first reason" {
+  with_season(() => {
+    for (fixed, pair, detail) in [
+      (`[["A","D"]]`, `["A","D"]`, "not_a_candidate"),
+      (`[["A2","A"]]`, `["A2","A"]`, "same_plant"),
+      (`[["E","A"]]`, `["E","A"]`, "too_related"),
+      (`[["B","C"]]`, `["B","C"]`, "barred"),
+      (`[["A","B"],["B","A2"]]`, `["B","A2"]`, "repeated"),
+      (`[["A","B"],["C","A2"]]`, `["C","A2"]`, "uses"),
+      (`[["G","E"]]`, `["G","E"]`, "family_uses"),
+      (`[["D","D"]]`, `["D","D"]`, "not_a_candidate"),
+      (`[["A","B"],["E","A"]]`, `["E","A"]`, "too_related"),
+      (`[["A","B"],["B","C"]]`, `["B","C"]`, "barred"),
+      (`[["E","C"],["E","G"]]`, `["E","G"]`, "uses"),
+      (`[["G","E"],["A","D"]]`, `["G","E"]`, "family_uses"),
+    ] {
+      expect ask("tool", fixing(fixed))
+        == `{"reply":"refused","id":2,"reason":"cannot_fix",`
+          + `"plants":`
+          + pair
+          + `,"detail":`
+          + json.quote(detail)
+          + "}"
+    }
+  })
+}
+
+test "fixed crosses that are unrecorded, malformed or too many are refused before any is tried" {
+  with_season(() => {
+    for fixed in [`[["A","Z"]]`, `[["A","D"],["A","Z"]]`] {
+      expect ask("tool", fixing(fixed))
+        == `{"reply":"refused","id":2,"reason":"no_such_plant","plants":["Z"]}`
+    }
+
+    for fixed in [`[["A","B"],["C","E"],["G","A"]]`, `[["A","B","C"]]`, `["A","B"]`] {
+      expect outline(send("tool", [fixing(fixed)])) == ["2 refused invalid"]
+    }
+  })
+}
+
 test "a plan is refused wherever a search would be" {
   with_season(() => {
     for (scores, below, pedigree, reason) in [

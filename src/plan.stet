@@ -1,11 +1,20 @@
 // Chooses crosses that can all be made together. It takes the best pair that fits, again and again,
 // and undoes no choice.
-import ./ancestry { Ancestry }
+import ./ancestry { Ancestry, Individual }
 import ./draft { Draft }
 import ./kinship { Budget, Calculator }
 import ./pairings { Pairing, Pairings }
-import ./protocol { Pair, Plan, PlanQuestion }
+import ./protocol { NamedPair, Pair, Plan, PlanQuestion }
+import ./refusal { Obstacle, Refusal }
 import ./search { Entrant, Suggestion }
+
+// This isn't a Refusal, because it rests on parentage. So it can't be sent without a check for
+// corrections, as a Refusal would be.
+pub data CannotFix { pair: NamedPair, obstacle: Obstacle }
+
+pub fn CannotFix.refusal(self) -> Refusal {
+  Refusal { reason: :cannot_fix, plants: [@pair.0, @pair.1], detail: @obstacle.name }
+}
 
 // The ancestry has to have every plant that the question names. The plan remembers about
 // `max_bytes` of its work, and calls `next_turn` whenever it has spent a turn's budget.
@@ -18,10 +27,42 @@ pub fn make<E>(
   var budget = next_turn(), calculator = Calculator(ancestry, max_bytes)
   entrants = search.rank(question.search_candidates(), ancestry)
   var draft = Draft(question, ancestry)
+  take_fixed(question, ancestry, entrants, edit draft, edit calculator, edit budget, next_turn)
   take_best(question, entrants, edit draft, edit calculator, edit budget, next_turn)
   Plan {
     crosses: written(draft.crosses, edit budget, next_turn),
     missing: question.crosses - draft.crosses.size,
+  }
+}
+
+// Fails at the first that can't be taken.
+fn take_fixed<E>(
+  question: PlanQuestion,
+  ancestry: Ancestry,
+  entrants: [Entrant],
+  edit draft: Draft,
+  edit calculator: Calculator,
+  edit budget: Budget,
+  next_turn: fn() -> Budget fails E,
+) {
+  var positions = Map<Individual, Size>()
+  for at, entrant in entrants { positions[entrant.individual] = at }
+
+  for pair in question.fixed_pairs() {
+    (x, y) = (ancestry.plants[pair.0].individual, ancestry.plants[pair.1].individual)
+    (some(i), some(j)) = (positions.get(x), positions.get(y))
+      else fail CannotFix { pair, obstacle: :not_a_candidate }
+    if x == y { fail CannotFix { pair, obstacle: :same_plant } }
+
+    a = entrants[min(i, j)]
+    b = entrants[max(i, j)]
+    kinship = calculator.kinship_in_turns(a.individual, b.individual, edit budget, next_turn)
+    if not question.below.allows(kinship) { fail CannotFix { pair, obstacle: :too_related } }
+    if draft.obstacle(a.individual, b.individual) is some(obstacle) {
+      fail CannotFix { pair, obstacle }
+    }
+
+    draft.add(Suggestion.of(a, b, kinship), a.individual, b.individual)
   }
 }
 
@@ -41,7 +82,7 @@ fn take_best<E>(
     b = entrants[second]
     budget.renew_if_spent(next_turn)
     budget.steps -= 1
-    if draft.allows(a.individual, b.individual) {
+    if draft.obstacle(a.individual, b.individual) is none {
       kinship = calculator.kinship_in_turns(a.individual, b.individual, edit budget, next_turn)
       if question.below.allows(kinship) {
         draft.add(Suggestion.of(a, b, kinship), a.individual, b.individual)

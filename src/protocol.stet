@@ -59,14 +59,18 @@ pub data PlanQuestion {
   crosses: CrossCount,
   uses: CrossCount,          // the most crosses that one plant may be in
   family_uses: FamilyUses?,  // the most places that one family may fill, of two in each cross
+  fixed: List<NamedPair>?,
   barred: BarredPairs?,
-}
+} where (fixed?.size else 0) <= crosses, "has more fixed pairs than crosses"
+
+pub fn PlanQuestion.fixed_pairs(self) -> [NamedPair] { @fixed else [] }
 
 pub fn PlanQuestion.barred_pairs(self) -> [NamedPair] { @barred else [] }
 
 // Every plant that it names.
 pub fn PlanQuestion.names(self) -> List<Name> {
   var names = @candidates.map(candidate => candidate.name)
+  for (a, b) in @fixed_pairs() { names.extend([a, b]) }
   for (a, b) in @barred_pairs() { names.extend([a, b]) }
   names
 }

@@ -84,6 +84,12 @@ test "a malformed plan is told which field is wrong" {
   }
 }
 
+test "a plan may have as many fixed pairs as crosses, and no more" {
+  fixed = `"uses":1,"fixed":[["A","B"],["C","D"]]`
+  expect problem(plan(1, "A 1", `"crosses":2,` + fixed)) == "accepted"
+  expect problem(plan(1, "A 1", `"crosses":1,` + fixed)) == "has more fixed pairs than crosses"
+}
+
 test "a search's candidate can't have uses" {
   expect problem(scored_search(1, "A 1 uses 1")).starts_with(`"candidates[0].uses"`)
 }
