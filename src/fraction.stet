@@ -34,6 +34,40 @@ pub fn Fraction.mean(self, other: Fraction) -> Fraction {
   reduced(sum, halvings + 1)
 }
 
+pub fn Fraction.is_zero(self) -> Bool { @numerator.is_zero() }
+
+pub fn Fraction.plus(self, other: Fraction) -> Fraction {
+  halvings = max(@halvings, other.halvings)
+  reduced(@numerator_over(halvings).add(other.numerator_over(halvings)), halvings)
+}
+
+pub fn Fraction.times(self, other: Fraction) -> Fraction {
+  reduced(@numerator.mul(other.numerator), @halvings + other.halvings)
+}
+
+pub fn Fraction.half(self) -> Fraction { reduced(@numerator, @halvings + 1) }
+
+// One minus this number, or none if it's over 1.
+pub fn Fraction.complement(self) -> Fraction? {
+  reduced(try Nat.from_u64(1).shl(@halvings).checked_sub(@numerator), @halvings)
+}
+
+// Writes this number divided by another, in lowest terms. That may not be a Fraction.
+pub fn Fraction.text_over(self, divisor: Int) -> Text {
+  require divisor > 0
+
+  // The numerator already shares no factor with `2^halvings`.
+  remainder = divided(@numerator, divisor).remainder.to_u64()
+    else panic("a remainder is less than its divisor")
+  common = divisor.gcd(Int(remainder))
+  top = divided(@numerator, common).quotient
+  "{top.decimal()}/{Nat.from_u64(u64(divisor / common)).shl(@halvings).decimal()}"
+}
+
+fn divided(number: Nat, divisor: Int) -> big.NatDivision {
+  number.div_rem(Nat.from_u64(u64(divisor))) else panic("the divisor isn't 0")
+}
+
 // The numerator that this number has over the denominator `2^halvings`.
 fn Fraction.numerator_over(self, halvings: Size) -> Nat {
   require halvings >= @halvings

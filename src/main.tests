@@ -634,7 +634,7 @@ fn planned(scores: Str, fields: Str, below: Str = "1/8") -> List<Text> {
     "{pair} {cross.at("score").json()} {cross.at("kinship").text()}{flag}"
   })
 
-  crosses + ["missing {reply.at("missing").int()}"]
+  crosses + ["missing {reply.at("missing").int()}, group {reply.at("group_kinship").text()}"]
 }
 
 test "a plan takes the best pairs that keep within the plants' uses, and may be short" {
@@ -643,20 +643,20 @@ test "a plan takes the best pairs that keep within the plants' uses, and may be 
       == `{"reply":"plan","id":2,`
         + `"crosses":[{"a":"A","b":"B","score":17.000000,"kinship":"0/1","has_unknown_parents":false},`
         + `{"a":"C","b":"D","score":13.000000,"kinship":"0/1","has_unknown_parents":false}],`
-        + `"missing":0,"revision":1}`
+        + `"missing":0,"group_kinship":"1/8","revision":1}`
     expect planned(the_four, `"crosses":4,"uses":2`)
-      == ["A-B 17.000000 0/1", "A-C 16.000000 0/1", "B-C 15.000000 0/1", "missing 1"]
+      == ["A-B 17.000000 0/1", "A-C 16.000000 0/1", "B-C 15.000000 0/1", "missing 1, group 1/6"]
     expect ask("tool", plan(2, the_four, `"crosses":2,"uses":1`, below: "0"))
-      == `{"reply":"plan","id":2,"crosses":[],"missing":2,"revision":1}`
+      == `{"reply":"plan","id":2,"crosses":[],"missing":2,"group_kinship":null,"revision":1}`
   })
 }
 
 test "clones share their uses, and the lowest of their own replaces the plan's" {
   with_season(() => {
     expect planned("A 9 uses 1, A2 10 uses 3, B 8, C 7, D 6 uses 0", `"crosses":3,"uses":2`)
-      == ["A2-B 18.000000 0/1", "B-C 15.000000 0/1", "missing 1"]
+      == ["A2-B 18.000000 0/1", "B-C 15.000000 0/1", "missing 1, group 3/16"]
     expect planned("A 9 uses 3, A2 10, B 8, C 7, D 6", `"crosses":3,"uses":1`)
-      == ["A2-B 18.000000 0/1", "A2-C 17.000000 0/1", "A2-D 16.000000 0/1", "missing 0"]
+      == ["A2-B 18.000000 0/1", "A2-C 17.000000 0/1", "A2-D 16.000000 0/1", "missing 0, group 1/6"]
   })
 }
 
@@ -664,25 +664,31 @@ test "a plan keeps within each family's places" {
   with_season(() => {
     (scores, fields) = ("E 9, F 8, G 7, S 6, U 5, V 4, D 3", `"crosses":3,"uses":1`)
     expect planned(scores, fields, below: "1/2")
-      == ["E-F 17.000000 1/4", "G-S 13.000000 1/4", "U-V 9.000000 0/1?", "missing 0"]
+      == ["E-F 17.000000 1/4", "G-S 13.000000 1/4", "U-V 9.000000 0/1?", "missing 0, group 13/72"]
     expect planned(scores, fields + `,"family_uses":2`, below: "1/2")
-      == ["E-F 17.000000 1/4", "V-D 7.000000 0/1?", "missing 1"]
+      == ["E-F 17.000000 1/4", "V-D 7.000000 0/1?", "missing 1, group 5/32"]
     expect planned(scores, fields + `,"family_uses":1`, below: "1/2")
-      == ["E-V 13.000000 0/1?", "missing 2"]
+      == ["E-V 13.000000 0/1?", "missing 2, group 1/4"]
   })
 }
 
 test "an unknown parent makes no family, and a parent that's there twice makes one" {
   with_season(() => {
     fields = `"crosses":1,"uses":1,"family_uses":1`
-    expect planned("U 5, V 4", fields, below: "1/2") == ["U-V 9.000000 0/1?", "missing 0"]
-    expect planned("S 6, D 3", fields, below: "1/2") == ["S-D 9.000000 0/1", "missing 0"]
+    expect planned("U 5, V 4", fields, below: "1/2")
+      == ["U-V 9.000000 0/1?", "missing 0, group 1/4"]
+    expect planned("S 6, D 3", fields, below: "1/2")
+      == ["S-D 9.000000 0/1", "missing 0, group 5/16"]
 
     expect ask("owner", upload(1, "Stray = self ?; Twins = A x A2")) == saved(1, 2)
     expect planned("Stray 2, B 1, C 0", `"crosses":2,"uses":2,"family_uses":1`)
-      == ["Stray-B 3.000000 0/1?", "Stray-C 2.000000 0/1?", "missing 0"]
-    expect planned("Twins 9, B 2, C 1, D 0", `"crosses":3,"uses":3,"family_uses":2`)
-      == ["Twins-B 11.000000 0/1", "Twins-C 10.000000 0/1", "B-C 3.000000 0/1", "missing 0"]
+      == ["Stray-B 3.000000 0/1?", "Stray-C 2.000000 0/1?", "missing 0, group 1/4"]
+    expect planned("Twins 9, B 2, C 1, D 0", `"crosses":3,"uses":3,"family_uses":2`) == [
+      "Twins-B 11.000000 0/1",
+      "Twins-C 10.000000 0/1",
+      "B-C 3.000000 0/1",
+      "missing 0, group 7/36",
+    ]
   })
 }
 
@@ -690,9 +696,9 @@ test "a barred pair is left out, either way round and under any clone's name" {
   with_season(() => {
     fields = `"crosses":2,"uses":1,"barred":`
     expect planned(the_four, fields + each(`[["A","B"]]`, `[["B","A2"],["A","B"]]`))
-      == ["A-C 16.000000 0/1", "B-D 14.000000 0/1", "missing 0"]
+      == ["A-C 16.000000 0/1", "B-D 14.000000 0/1", "missing 0, group 1/8"]
     expect planned(the_four, fields + each(`[["X","B"],["A","A2"]]`, "null"))
-      == ["A-B 17.000000 0/1", "C-D 13.000000 0/1", "missing 0"]
+      == ["A-B 17.000000 0/1", "C-D 13.000000 0/1", "missing 0, group 1/8"]
     expect ask("tool", plan(2, the_four, fields + `[["A","Z"]]`))
       == `{"reply":"refused","id":2,"reason":"no_such_plant","plants":["Z"]}`
   })
@@ -702,9 +708,9 @@ test "fixed crosses come first, as a search would give them, and count toward th
   with_season(() => {
     fields = `"crosses":3,"uses":2,"fixed":[["D","A2"]],"barred":[["B","A2"],["E","F"],["C","C"]]`
     expect planned(the_four, fields)
-      == ["A-D 15.000000 0/1", "A-C 16.000000 0/1", "B-C 15.000000 0/1", "missing 0"]
+      == ["A-D 15.000000 0/1", "A-C 16.000000 0/1", "B-C 15.000000 0/1", "missing 0, group 5/36"]
     expect planned(the_four, `"crosses":3,"uses":3,"fixed":[["D","C"],["B","A"]]`)
-      == ["C-D 13.000000 0/1", "A-B 17.000000 0/1", "A-C 16.000000 0/1", "missing 0"]
+      == ["C-D 13.000000 0/1", "A-B 17.000000 0/1", "A-C 16.000000 0/1", "missing 0, group 5/36"]
   })
 }
 

@@ -2,6 +2,7 @@
 // and undoes no choice.
 import ./ancestry { Ancestry, Individual }
 import ./draft { Draft }
+import ./group
 import ./kinship { Budget, Calculator }
 import ./pairings { Pairing, Pairings }
 import ./protocol { NamedPair, Pair, Plan, PlanQuestion }
@@ -29,9 +30,13 @@ pub fn make<E>(
   var draft = Draft(question, ancestry)
   take_fixed(question, ancestry, entrants, edit draft, edit calculator, edit budget, next_turn)
   take_best(question, entrants, edit draft, edit calculator, edit budget, next_turn)
+
+  chosen = draft.crosses.flat_map(cross => [cross.a, cross.b])
+  places = chosen.map(name => ancestry.plants[name].individual)
   Plan {
     crosses: written(draft.crosses, edit budget, next_turn),
     missing: question.crosses - draft.crosses.size,
+    group_kinship: group.mean_kinship(places, edit calculator, edit budget, next_turn),
   }
 }
 
