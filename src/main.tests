@@ -634,7 +634,9 @@ fn planned(scores: Str, fields: Str, below: Str = "1/8") -> List<Text> {
     "{pair} {cross.at("score").json()} {cross.at("kinship").text()}{flag}"
   })
 
-  crosses + ["missing {reply.at("missing").int()}, group {reply.at("group_kinship").text()}"]
+  whole = "missing {reply.at("missing").int()}, group {reply.at("group_kinship").text()}"
+  unknown = reply.at("unknown_parents").list(name => ", {name.text()}?").join("")
+  crosses + [whole + unknown]
 }
 
 test "a plan takes the best pairs that keep within the plants' uses, and may be short" {
@@ -643,11 +645,12 @@ test "a plan takes the best pairs that keep within the plants' uses, and may be 
       == `{"reply":"plan","id":2,`
         + `"crosses":[{"a":"A","b":"B","score":17.000000,"kinship":"0/1","has_unknown_parents":false},`
         + `{"a":"C","b":"D","score":13.000000,"kinship":"0/1","has_unknown_parents":false}],`
-        + `"missing":0,"group_kinship":"1/8","revision":1}`
+        + `"missing":0,"group_kinship":"1/8","unknown_parents":[],"revision":1}`
     expect planned(the_four, `"crosses":4,"uses":2`)
       == ["A-B 17.000000 0/1", "A-C 16.000000 0/1", "B-C 15.000000 0/1", "missing 1, group 1/6"]
     expect ask("tool", plan(2, the_four, `"crosses":2,"uses":1`, below: "0"))
-      == `{"reply":"plan","id":2,"crosses":[],"missing":2,"group_kinship":null,"revision":1}`
+      == `{"reply":"plan","id":2,"crosses":[],"missing":2,"group_kinship":null,`
+        + `"unknown_parents":[],"revision":1}`
   })
 }
 
@@ -663,12 +666,16 @@ test "clones share their uses, and the lowest of their own replaces the plan's" 
 test "a plan keeps within each family's places" {
   with_season(() => {
     (scores, fields) = ("E 9, F 8, G 7, S 6, U 5, V 4, D 3", `"crosses":3,"uses":1`)
-    expect planned(scores, fields, below: "1/2")
-      == ["E-F 17.000000 1/4", "G-S 13.000000 1/4", "U-V 9.000000 0/1?", "missing 0, group 13/72"]
+    expect planned(scores, fields, below: "1/2") == [
+      "E-F 17.000000 1/4",
+      "G-S 13.000000 1/4",
+      "U-V 9.000000 0/1?",
+      "missing 0, group 13/72, U?, V?",
+    ]
     expect planned(scores, fields + `,"family_uses":2`, below: "1/2")
-      == ["E-F 17.000000 1/4", "V-D 7.000000 0/1?", "missing 1, group 5/32"]
+      == ["E-F 17.000000 1/4", "V-D 7.000000 0/1?", "missing 1, group 5/32, V?"]
     expect planned(scores, fields + `,"family_uses":1`, below: "1/2")
-      == ["E-V 13.000000 0/1?", "missing 2, group 1/4"]
+      == ["E-V 13.000000 0/1?", "missing 2, group 1/4, V?"]
   })
 }
 
@@ -676,19 +683,27 @@ test "an unknown parent makes no family, and a parent that's there twice makes o
   with_season(() => {
     fields = `"crosses":1,"uses":1,"family_uses":1`
     expect planned("U 5, V 4", fields, below: "1/2")
-      == ["U-V 9.000000 0/1?", "missing 0, group 1/4"]
+      == ["U-V 9.000000 0/1?", "missing 0, group 1/4, U?, V?"]
     expect planned("S 6, D 3", fields, below: "1/2")
       == ["S-D 9.000000 0/1", "missing 0, group 5/16"]
 
     expect ask("owner", upload(1, "Stray = self ?; Twins = A x A2")) == saved(1, 2)
     expect planned("Stray 2, B 1, C 0", `"crosses":2,"uses":2,"family_uses":1`)
-      == ["Stray-B 3.000000 0/1?", "Stray-C 2.000000 0/1?", "missing 0, group 1/4"]
+      == ["Stray-B 3.000000 0/1?", "Stray-C 2.000000 0/1?", "missing 0, group 1/4, Stray?"]
     expect planned("Twins 9, B 2, C 1, D 0", `"crosses":3,"uses":3,"family_uses":2`) == [
       "Twins-B 11.000000 0/1",
       "Twins-C 10.000000 0/1",
       "B-C 3.000000 0/1",
       "missing 0, group 7/36",
     ]
+  })
+}
+
+test "a plan names the unknown parents behind its own crosses, and no others" {
+  with_season(() => {
+    expect ask("owner", upload(1, "W = V x D; W2 = clone W; Y = A x ?")) == saved(1, 2)
+    expect planned("W2 9, A 8, U 1", `"crosses":1,"uses":1,"barred":[["Y","A"]]`)
+      == ["W2-A 17.000000 0/1?", "missing 0, group 1/4, V?"]
   })
 }
 

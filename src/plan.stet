@@ -4,10 +4,13 @@ import ./ancestry { Ancestry, Individual }
 import ./draft { Draft }
 import ./group
 import ./kinship { Budget, Calculator }
+import ./lineage
 import ./pairings { Pairing, Pairings }
+import ./plant { Name }
 import ./protocol { NamedPair, Pair, Plan, PlanQuestion }
 import ./refusal { Obstacle, Refusal }
 import ./search { Entrant, Suggestion }
+import ./turns { steps_per_pace }
 
 // This isn't a Refusal, because it rests on parentage. So it can't be sent without a check for
 // corrections, as a Refusal would be.
@@ -33,10 +36,14 @@ pub fn make<E>(
 
   chosen = draft.crosses.flat_map(cross => [cross.a, cross.b])
   places = chosen.map(name => ancestry.plants[name].individual)
+  group_kinship = group.mean_kinship(places, edit calculator, edit budget, next_turn)
+  _ = take calculator  // The rest needs the memory that it holds.
+
   Plan {
     crosses: written(draft.crosses, edit budget, next_turn),
     missing: question.crosses - draft.crosses.size,
-    group_kinship: group.mean_kinship(places, edit calculator, edit budget, next_turn),
+    group_kinship,
+    unknown_parents: unknown_parents(chosen, ancestry, edit budget, next_turn),
   }
 }
 
@@ -112,4 +119,19 @@ fn written<E>(
   }
 
   pairs
+}
+
+// Traces the chosen plants by themselves, since the ancestry also has those that were passed over.
+fn unknown_parents<E>(
+  chosen: [Name],
+  ancestry: Ancestry,
+  edit budget: Budget,
+  next_turn: fn() -> Budget fails E,
+) -> List<Name> {
+  traced = lineage.trace(chosen, name => ancestry.plants.get(name)?.origin, none, () => {
+    budget.renew_if_spent(next_turn)
+    budget.steps -= steps_per_pace
+  })
+
+  traced.plants.keys().filter(name => traced.plants[name].origin.lacks_parent()).sorted()
 }

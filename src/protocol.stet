@@ -117,7 +117,14 @@ pub data AtRevision { revision: Revision }
 pub data KinshipAnswer { kinship: Text, unknown_parents: List<Name>, revision: Revision }
 pub data Pair { a: Name, b: Name, score: Points, kinship: Text, has_unknown_parents: Bool }
 pub data SearchProgress { pairs: Int, revision: Revision }
-pub data Plan { crosses: List<Pair>, missing: Int, group_kinship: Text? }
+
+pub data Plan {
+  crosses: List<Pair>,
+  missing: Int,
+  group_kinship: Text?,
+  unknown_parents: List<Name>,
+}
+
 pub data PlanAnswer { plan: Flat<Plan>, revision: Revision }
 
 Plan is Json { writes_null = true }

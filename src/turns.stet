@@ -42,7 +42,7 @@ pub fn wait_as_medium() -> Budget fails Canceled | tasks.CancelReason {
   semaphore.with_permit(PlaceInMediumLane, () => wait(:medium_tries))
 }
 
-const steps_per_pace = 2  // so that a turn of tracing is about as long as one of arithmetic
+pub const steps_per_pace = 2  // so that a turn of tracing is about as long as one of arithmetic
 
 // Spreads the trace of a medium try over turns.
 pub data Pacer { budget: Budget = Budget { steps: 0 } }
