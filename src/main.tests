@@ -716,6 +716,10 @@ test "a barred pair is left out, either way round and under any clone's name" {
       == ["A-B 17.000000 0/1", "C-D 13.000000 0/1", "missing 0, group 1/8"]
     expect ask("tool", plan(2, the_four, fields + `[["A","Z"]]`))
       == `{"reply":"refused","id":2,"reason":"no_such_plant","plants":["Z"]}`
+
+    expect ask("owner", correct(3, "X = clone A")) == saved(3, 2)
+    expect planned(the_four, fields + `[["X","B"]]`)
+      == ["A-C 16.000000 0/1", "B-D 14.000000 0/1", "missing 0, group 1/8"]
   })
 }
 
@@ -788,6 +792,73 @@ test "a plan is refused wherever a search would be" {
       expect ask("tool", request)
         == ask("tool", scored_search(2, scores, below).replace("rye", pedigree))
     }
+  })
+}
+
+// ## Plans that are running
+
+// It takes over a hundred turns, but no simulated time. So test/plans.py has most of the restarts.
+fn slow_plan(id: Int) -> Text {
+  plan(id, "G30.0 4, G30.1 3, A 2, B 1", `"crosses":2,"uses":1`, below: "1")
+}
+
+fn with_season_and_population(scenario: fn()) {
+  with_season(() => {
+    expect ask("owner", upload(1, closed_population(80, 30))) == saved(1, 2)
+    scenario()
+  })
+}
+
+test "a plan counts among a connection's searches" {
+  with_season_and_population(() => {
+    paused = List.filled_by(15, id => search(id, ["A", "B", "C"], "1", count: 1))
+    expect outline(send("tool", paused)).count(reply => reply.ends_with("paused")) == 15
+    expect outline(send("tool", [slow_plan(20), search(21, [], "1")]))
+      == ["21 refused too_many_calls", "20 plan"]
+
+    expect outline(send("tool", [search(15, ["A", "B", "C"], "1", count: 1)]))
+      == ["15 pair", "15 paused"]
+    expect outline(send("tool", [plan(20, the_four, `"crosses":2,"uses":1`)]))
+      == ["20 refused too_many_calls"]
+  })
+}
+
+test "a question passes a plan, which can be canceled, and ignores `more`" {
+  with_season_and_population(() => {
+    under_way = [slow_plan(1)] + interlude(10) + [more(1, 1)]
+    expect outline(send("tool", under_way + [kinship(2, "A", "B")] + interlude(10) + [cancel(1)]))
+      == ["2 kinship", "1 canceled"]
+
+    medium = kinship(2, "G12.0", "G12.1")
+    replies = send("tool", under_way + [medium])
+    expect outline(replies) == ["2 kinship", "1 plan"]
+    expect replies[1] == ask("owner", slow_plan(1))
+  })
+}
+
+test "a plan that needs too much memory is refused" {
+  sim.allow_panics(1)
+  scenarios.run(main, settings: ["--port", "8090", "--call-memory", "1"], () => {
+    expect ask("owner", upload(1, "{season}; {closed_population(100, 30)}")) == saved(1, 1)
+    expect outline(send("tool", [slow_plan(1)])) == ["1 refused too_large"]
+    expect outline(send("tool", [plan(2, the_four, `"crosses":2,"uses":1`)])) == ["2 plan"]
+  })
+}
+
+test "a plan or a `cannot_fix` that arrives after a correction's confirmation has the new parentage" {
+  with_season(() => {
+    (fields, old_reply, new_reply) = each(
+      (`"barred":[["X","B"]]`, `{"a":"A","b":"B",`, `{"a":"A","b":"C",`),
+      (`"fixed":[["X","B"]]`, "not_a_candidate", `{"a":"A","b":"B",`),
+    )
+
+    request = plan(2, the_four, `"crosses":2,"uses":1,` + fields)
+    before = ask("tool", request)
+    replies = simulate(only: [], () => send("tool", [request, correct(3, "X = clone A")]))
+    after = ask("tool", request)
+    expect before.contains(old_reply) and after.contains(new_reply)
+    expect after.ends_with(`"group_kinship":"1/8","unknown_parents":[],"revision":2}`)
+    expect replies == [before, saved(3, 2)] or after_last_restart(replies, 2) == [after]
   })
 }
 

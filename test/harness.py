@@ -15,7 +15,7 @@ MAX_LINE_SIZE = 4 << 20
 MAX_OPEN_SEARCHES = 16
 MAX_OPEN_KINSHIPS = 256
 MAX_RUNNING_KINSHIPS = 8
-LAST_REPLIES = {"kinship", "done", "canceled", "refused"}
+LAST_REPLIES = {"kinship", "done", "plan", "canceled", "refused"}
 
 
 @contextlib.contextmanager
