@@ -66,6 +66,11 @@ pub fn Draft.obstacle(self, a: Individual, b: Individual) -> Obstacle? {
   none
 }
 
+// The part of that which is quick to test. Once it's false of a pair, it stays false.
+pub fn Draft.has_room(self, a: Individual, b: Individual) -> Bool {
+  @has_uses(a, b) and @has_places(a, b)
+}
+
 fn Draft.has_uses(self, a: Individual, b: Individual) -> Bool {
   @uses_left[a] > 0 and @uses_left[b] > 0
 }

@@ -52,7 +52,8 @@ pub fn Pairings.best(self) -> Pairing? {
   @next.peek()
 }
 
-pub fn Pairings.remove_best(edit self) {
+// `skipped` is how many of its first position's next partners go with it.
+pub fn Pairings.remove_best(edit self, skipped: Size = 0) {
   claim @scores == old @scores
   claim every second in 0..@scores.size {
     every first in 0..second {
@@ -60,7 +61,7 @@ pub fn Pairings.remove_best(edit self) {
         == ((old self).has(first, second)
           and not ((old self).best() is some(best)
             and best.first == first
-            and best.second == second))
+            and best.second <= second <= best.second + skipped))
     }
   }
 
@@ -75,12 +76,13 @@ pub fn Pairings.remove_best(edit self) {
   prove rest.count(pairing => pairing.first == best.first) == 0
   prove every pairing in rest { pairing.first != best.first }
 
-  queue(edit @next, @scores, best.first, best.second + 1)
-  @partners = proof_only(@partners.with_item_at(best.first, best.second + 1))
+  partner = best.second + skipped + 1
+  queue(edit @next, @scores, best.first, partner)
+  @partners = proof_only(@partners.with_item_at(best.first, partner))
   prove every first in 0..@scores.size {
     @next.items().count(pairing => pairing.first == first)
       == rest.count(pairing => pairing.first == first)
-        + (if best.first == first and best.second + 1 < @scores.size { 1 } else { 0 })
+        + (if best.first == first and partner < @scores.size { 1 } else { 0 })
   }
 }
 

@@ -12,6 +12,8 @@ import ./refusal { Obstacle, Refusal }
 import ./search { Entrant, Suggestion }
 import ./turns { steps_per_pace }
 
+const skips_per_step = 16
+
 // This isn't a Refusal, because it rests on parentage. So it can't be sent without a check for
 // corrections, as a Refusal would be.
 pub data CannotFix { pair: NamedPair, obstacle: Obstacle }
@@ -93,7 +95,6 @@ fn take_best<E>(
     a = entrants[first]
     b = entrants[second]
     budget.renew_if_spent(next_turn)
-    budget.steps -= 1
     if draft.obstacle(a.individual, b.individual) is none {
       kinship = calculator.kinship_in_turns(a.individual, b.individual, edit budget, next_turn)
       if question.below.allows(kinship) {
@@ -101,7 +102,12 @@ fn take_best<E>(
       }
     }
 
-    untried.remove_best()
+    // Up to 50 million pairs have no room, and this is far quicker than taking each in its order.
+    later = entrants[second + 1..]
+    skipped =
+      later.find_where(mate => draft.has_room(a.individual, mate.individual)) else later.size
+    untried.remove_best(skipped)
+    budget.steps -= 1 + skipped / skips_per_step
   }
 }
 

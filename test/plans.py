@@ -1,8 +1,11 @@
 #!/usr/bin/env python3
 """Asks the built server for plans that take real time."""
 import concurrent.futures
+import time
 
-from harness import Client, clone, cross, founder, population, running_server, scored, selfed
+from harness import (
+    MAX_CANDIDATES, Client, clone, cross, founder, population, running_server, scored, selfed,
+)
 
 WIDE = population([300] * 40)
 SLOW_PAIR = [plant["name"] for plant in WIDE[-2:]]
@@ -75,6 +78,49 @@ def plans_that_race_with_corrections_from_several_tools_end_up_as_a_new_one_woul
     assert [last_reply(client) for client in clients] == [expected] * 3
 
 
+def plan_within_ten_seconds(**plan):
+    started = time.monotonic()
+    reply = Client().ask("plan", **plan)
+    assert time.monotonic() - started < 10
+    crosses = [(int(pair["a"]), int(pair["b"]), pair["kinship"]) for pair in reply["crosses"]]
+    return crosses, reply["missing"], reply["group_kinship"]
+
+
+def the_most_crosses_are_chosen_from_the_most_candidates():
+    Client().upload("founders", population([MAX_CANDIDATES]))
+    candidates = [{"name": str(n), "score": MAX_CANDIDATES - n} for n in range(MAX_CANDIDATES)]
+    found = plan_within_ten_seconds(
+        pedigree="founders", candidates=candidates, below="1/8", crosses=1_000, uses=1
+    )
+    assert found == ([(n, n + 1, "0/1") for n in range(0, 2_000, 2)], 0, "1/4000")
+
+
+def a_full_family_ends_a_plan_soon():
+    siblings = [cross(n, "A", "B") for n in range(MAX_CANDIDATES)]
+    Client().upload("siblings", BESIDE + siblings)
+    candidates = [{"name": plant["name"], "score": 1} for plant in siblings]
+    for family_uses in [4, 5]:  # With 5, each plant still has a place, but no pair has two.
+        found = plan_within_ten_seconds(
+            pedigree="siblings", candidates=candidates, below="1/2", crosses=30, uses=1,
+            family_uses=family_uses,
+        )
+        assert found == ([(0, 1, "1/4"), (2, 3, "1/4")], 28, "5/16")
+
+
+def questions_and_a_cancel_pass_a_plan_that_tries_every_pair():
+    client, candidates = Client(), scored(population([MAX_CANDIDATES]))
+    client.upload("siblings", [clone("C0", "A")] + [clone(f"C{n + 1}", f"C{n}") for n in range(5_000)])
+    client.send(1, "plan", pedigree="siblings", candidates=candidates, below="1/4", crosses=1, uses=1)
+    expect_silent_turns(client, "raced")
+    for plant in ["A", "C5000"]:  # quick, and medium
+        assert client.ask("kinship", pedigree="siblings", a=plant, b="B")["kinship"] == "0/1"
+    client.send(1, "cancel")
+    assert client.receive() == {"reply": "canceled", "id": 1}
+
+
 with running_server():
     a_plan_restarts_for_the_plants_that_it_names_and_their_ancestors_and_no_others()
     plans_that_race_with_corrections_from_several_tools_end_up_as_a_new_one_would()
+    the_most_crosses_are_chosen_from_the_most_candidates()
+    a_full_family_ends_a_plan_soon()
+    questions_and_a_cancel_pass_a_plan_that_tries_every_pair()
