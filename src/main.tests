@@ -836,6 +836,20 @@ test "a question passes a plan, which can be canceled, and ignores `more`" {
   })
 }
 
+test "a plan of a shallow pedigree is the same, however little memory it has" (seed: u64) {
+  with_server(() => {
+    (width, generations) = (120, 2 + Sim.below(3))
+    expect ask("tool", upload(1, mixed_population(seed, width, generations))) == saved(1, 1)
+    scores = List.filled_by(width, i => "G{generations}.{i} {i % 7}").join(", ")
+    request = plan(2, scores, `"crosses":200,"uses":4`, below: each("1/8", "0"))
+    with_plenty = send("tool", [request])
+    expect outline(with_plenty) == ["2 plan"]
+
+    start(["--port", "8090", "--call-memory", "1"])
+    expect send("frugal", [request]) == with_plenty
+  })
+}
+
 test "a plan that needs too much memory is refused" {
   sim.allow_panics(1)
   scenarios.run(main, settings: ["--port", "8090", "--call-memory", "1"], () => {

@@ -1,7 +1,10 @@
 #!/usr/bin/env python3
 """Asks the built server for plans that take real time."""
 import concurrent.futures
+import itertools
+import random
 import time
+from fractions import Fraction
 
 from harness import (
     MAX_CANDIDATES, Client, clone, cross, founder, population, running_server, scored, selfed,
@@ -107,10 +110,47 @@ def a_full_family_ends_a_plan_soon():
         assert found == ([(0, 1, "1/4"), (2, 3, "1/4")], 28, "5/16")
 
 
+def the_largest_request_is_answered():
+    def name(number):
+        return str(number).zfill(100)
+
+    plants, rng = population([60] * 40 + [MAX_CANDIDATES]), random.Random(1)
+    plants = [{k: v if k == "origin" else name(v) for k, v in plant.items()} for plant in plants]
+    Client().upload("long", plants)
+    candidates = [{**candidate, "uses": 1} for candidate in scored(plants[-MAX_CANDIDATES:])]
+    names = [candidate["name"] for candidate in candidates]
+    barred = [names[n : n + 2] for n in range(0, 200, 2)]
+    barred += [rng.sample(names[200:-2_000], 2) for _ in range(9_900)]
+    fixed = [names[n : n + 2] for n in range(8_000, 10_000, 2)]
+
+    for promised, rest in [(fixed, []), (fixed[2:], [[names[0], names[2]], [names[1], names[3]]])]:
+        reply = Client().ask(
+            "plan", pedigree="long", candidates=candidates, below="1", crosses=1_000, uses=1_000,
+            family_uses=2_000, fixed=promised, barred=barred,
+        )
+        assert [[pair["a"], pair["b"]] for pair in reply["crosses"]] == promised + rest
+
+
+def a_deep_group_kinship_is_the_mean_of_what_questions_give():
+    client, plants = Client(), population([20] * 60)
+    client.upload("deep", plants)
+    plan = client.ask(
+        "plan", pedigree="deep", candidates=scored(plants[-50:]), below="1", crosses=7, uses=2
+    )
+    places = [pair[side] for pair in plan["crosses"] for side in "ab"]
+    kinships = [
+        Fraction(client.ask("kinship", pedigree="deep", a=a, b=b)["kinship"])
+        for a, b in itertools.product(places, places)
+    ]
+    assert plan["group_kinship"] == str(sum(kinships) / 14**2)
+
+
 def questions_and_a_cancel_pass_a_plan_that_tries_every_pair():
     client, candidates = Client(), scored(population([MAX_CANDIDATES]))
-    client.upload("siblings", [clone("C0", "A")] + [clone(f"C{n + 1}", f"C{n}") for n in range(5_000)])
-    client.send(1, "plan", pedigree="siblings", candidates=candidates, below="1/4", crosses=1, uses=1)
+    clones = [clone("C0", "A")] + [clone(f"C{n + 1}", f"C{n}") for n in range(5_000)]
+    client.upload("siblings", clones)
+    plan = dict(pedigree="siblings", candidates=candidates, below="1/4", crosses=1, uses=1)
+    client.send(1, "plan", **plan)
     expect_silent_turns(client, "raced")
     for plant in ["A", "C5000"]:  # quick, and medium
         assert client.ask("kinship", pedigree="siblings", a=plant, b="B")["kinship"] == "0/1"
@@ -123,4 +163,6 @@ with running_server():
     plans_that_race_with_corrections_from_several_tools_end_up_as_a_new_one_would()
     the_most_crosses_are_chosen_from_the_most_candidates()
     a_full_family_ends_a_plan_soon()
+    the_largest_request_is_answered()
+    a_deep_group_kinship_is_the_mean_of_what_questions_give()
     questions_and_a_cancel_pass_a_plan_that_tries_every_pair()
