@@ -17,6 +17,7 @@ import ./search { Brief, Search, Suggestion }
 import ./session { Call, Session }
 import ./snapshot { Outdated, Snapshot }
 import ./state { State }
+import ./terms { Terms }
 import ./turns { Canceled, PlaceInMediumLane }
 
 // A connection's other slow kinship questions wait in line. If hundreds of them ran together, they
@@ -137,6 +138,16 @@ spec fn Outcome.answers(self, question: KinshipQuestion) -> Bool {
   }
 }
 
+// The same for a plan, whose snapshot has every plant that it names.
+spec fn Outcome.answers_plan(self, question: PlanQuestion) -> Bool {
+  terms = Terms { question, ancestry: @snapshot.ancestry }
+  @snapshot.is_for(question.pedigree, question.names()) and match @reply {
+    :plan(given) => terms.are_answered_by(given.plan.value)
+    :refused(refusal) => refusal.reason is :cannot_fix
+    else => false
+  }
+}
+
 fn work_out(call: Call, max_bytes: Int) -> Outcome {
   // A kinship is right for the two plants that this call named, as they were saved during it.
   claim if succeeds and result.reply is :kinship(given) {
@@ -147,6 +158,7 @@ fn work_out(call: Call, max_bytes: Int) -> Outcome {
   }
 
   claim if succeeds and call.question is :kinship(question) { result.answers(question) }
+  claim if succeeds and call.question is :plan(question) { result.answers_plan(question) }
 
   match call.question {
     :kinship(question) => answer_kinship(question)
@@ -372,6 +384,11 @@ fn pause(id: CallId, pairs: Int, edit snapshot: Snapshot) {
 
 // A plan takes its turns among the searches. It has only one reply, so it waits for room just once.
 fn answer_plan(question: PlanQuestion, max_bytes: Int) -> Outcome {
+  claim if succeeds { result.answers_plan(question) }
+  claim if succeeds {
+    any saved_state.Database<State>.state(_) returned state { result.snapshot.matches(state) }
+  }
+
   refusal.check_listed_once(question.candidates.map(candidate => candidate.name))
   var snapshot = snapshot_for_search(question.pedigree, question.names())
   wait_for_room()

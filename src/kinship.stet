@@ -132,6 +132,9 @@ pub fn Calculator.kinship_in_turns<E>(
   edit budget: Budget,
   next_turn: fn() -> Budget fails E,
 ) -> Fraction {
+  claim if succeeds { result.is_exactly(defined_kinship(@parents, a, b)) }
+  claim @parents == old @parents
+
   loop {
     budget.renew_if_spent(next_turn)
     return @kinship(a, b, edit budget) else continue

@@ -1,5 +1,7 @@
 // Chooses crosses that can all be made together. It takes the best pair that fits, again and again,
 // and undoes no choice.
+part proofs/plan
+
 import ./ancestry { Ancestry, Individual }
 import ./draft { Draft }
 import ./group
@@ -9,7 +11,8 @@ import ./pairings { Pairing, Pairings }
 import ./plant { Name }
 import ./protocol { NamedPair, Pair, Plan, PlanQuestion }
 import ./refusal { Obstacle, Refusal }
-import ./search { Entrant, Suggestion }
+import ./search { Candidate, Entrant, Suggestion }
+import ./terms { Terms }
 import ./turns { steps_per_pace }
 
 const skips_per_step = 16
@@ -30,39 +33,75 @@ pub fn make<E>(
   max_bytes: Int,
   next_turn: fn() -> Budget fails E,
 ) -> Plan {
-  var budget = next_turn(), calculator = Calculator(ancestry, max_bytes)
-  entrants = search.rank(question.search_candidates(), ancestry)
-  var draft = Draft(question, ancestry)
-  take_fixed(question, ancestry, entrants, edit draft, edit calculator, edit budget, next_turn)
-  take_best(question, entrants, edit draft, edit calculator, edit budget, next_turn)
+  claim if succeeds { Terms { question, ancestry }.are_answered_by(result) }
 
-  chosen = draft.crosses.flat_map(cross => [cross.a, cross.b])
+  var budget = next_turn(), calculator = Calculator(ancestry, max_bytes)
+  crosses = choose(question, ancestry, edit calculator, edit budget, next_turn)
+  chosen = crosses.flat_map(cross => [cross.a, cross.b])
   places = chosen.map(name => ancestry.plants[name].individual)
   group_kinship = group.mean_kinship(places, edit calculator, edit budget, next_turn)
   _ = take calculator  // The rest needs the memory that it holds.
 
   Plan {
-    crosses: written(draft.crosses, edit budget, next_turn),
-    missing: question.crosses - draft.crosses.size,
+    crosses: written(crosses, edit budget, next_turn),
+    missing: question.crosses - crosses.size,
     group_kinship,
     unknown_parents: unknown_parents(chosen, ancestry, edit budget, next_turn),
   }
 }
 
+fn choose<E>(
+  question: PlanQuestion,
+  ancestry: Frozen<Ancestry>,
+  edit calculator: Calculator,
+  edit budget: Budget,
+  next_turn: fn() -> Budget fails E,
+) -> List<Suggestion> {
+  proved require calculator.parents == ancestry.parents
+  claim calculator.parents == ancestry.parents
+  claim if succeeds { Terms { question, ancestry }.are_met_by(result) }
+
+  entrants = search.rank(question.search_candidates(), ancestry)
+  var draft = Draft(question, ancestry)
+  take_fixed(question, ancestry, entrants, edit draft, edit calculator, edit budget, next_turn)
+  take_best(question, entrants, edit draft, edit calculator, edit budget, next_turn)
+  draft.crosses
+}
+
 // Fails at the first that can't be taken.
 fn take_fixed<E>(
   question: PlanQuestion,
-  ancestry: Ancestry,
+  ancestry: Frozen<Ancestry>,
   entrants: [Entrant],
   edit draft: Draft,
   edit calculator: Calculator,
   edit budget: Budget,
   next_turn: fn() -> Budget fails E,
 ) {
-  var positions = Map<Individual, Size>()
-  for at, entrant in entrants { positions[entrant.individual] = at }
+  spec terms = Terms { question, ancestry }
+  proved require identical(draft.terms, terms) and draft.crosses.is_empty()
+  proved require calculator.parents == ancestry.parents
+  proved require search.are_entrants_of(entrants, terms.search())
+  claim identical(draft.terms, terms) and calculator.parents == ancestry.parents
+  claim if succeeds { terms.are_begun_by(draft.crosses) }
 
-  for pair in question.fixed_pairs() {
+  var positions = Map<Individual, Size>()
+  for at, entrant in entrants {
+    invariant every individual, known in positions {
+      known < at and entrants[known].individual == individual
+    }
+
+    positions[entrant.individual] = at
+  }
+
+  for at, pair in question.fixed_pairs() {
+    invariant identical(draft.terms, terms) and calculator.parents == ancestry.parents
+    invariant draft.crosses.size == at
+    invariant every cross in draft.crosses { terms.search().is_sound(cross) }
+    invariant every done, fixed in question.fixed_pairs()[..at] {
+      terms.search().is_pair_of(draft.crosses[done], fixed.0, fixed.1)
+    }
+
     (x, y) = (ancestry.plants[pair.0].individual, ancestry.plants[pair.1].individual)
     (some(i), some(j)) = (positions.get(x), positions.get(y))
       else fail CannotFix { pair, obstacle: :not_a_candidate }
@@ -76,7 +115,10 @@ fn take_fixed<E>(
       fail CannotFix { pair, obstacle }
     }
 
-    draft.add(Suggestion.of(a, b, kinship), a.individual, b.individual)
+    cross = Suggestion.of(a, b, kinship)
+    proof search.has_their_scores(cross, entrants, min(i, j), max(i, j), terms.search())
+    prove terms.search().is_sound(cross)
+    draft.add(cross, a.individual, b.individual)
   }
 }
 
@@ -89,8 +131,22 @@ fn take_best<E>(
   edit budget: Budget,
   next_turn: fn() -> Budget fails E,
 ) {
+  proved require identical(draft.terms.question, question)
+  proved require calculator.parents == draft.terms.ancestry.parents
+  proved require search.are_entrants_of(entrants, draft.terms.search())
+  proved require pairings.is_best_first(entrants.map(entrant => entrant.score))
+  proved require draft.terms.are_begun_by(draft.crosses)
+  claim calculator.parents == old calculator.parents
+  claim if succeeds { (old draft).terms.are_met_by(draft.crosses) }
+
+  spec terms: Terms = draft.terms
   var untried = Pairings(entrants.map(entrant => entrant.score))
   while draft.crosses.size < question.crosses {
+    invariant identical(draft.terms, terms) and calculator.parents == terms.ancestry.parents
+    invariant terms.are_begun_by(draft.crosses) and has_scores_of(untried, entrants)
+    invariant has_passed_over_nothing(untried, entrants, terms, draft.crosses)
+
+    proof nothing_beats_the_next(untried, entrants, terms, draft.crosses)
     Pairing { first, second, .. } = untried.best() else break
     a = entrants[first]
     b = entrants[second]
@@ -98,9 +154,14 @@ fn take_best<E>(
     if draft.obstacle(a.individual, b.individual) is none {
       kinship = calculator.kinship_in_turns(a.individual, b.individual, edit budget, next_turn)
       if question.below.allows(kinship) {
-        draft.add(Suggestion.of(a, b, kinship), a.individual, b.individual)
+        cross = Suggestion.of(a, b, kinship)
+        proof search.has_their_scores(cross, entrants, first, second, terms.search())
+        prove terms.search().is_sound(cross)
+        draft.add(cross, a.individual, b.individual)
       }
     }
+
+    prove not terms.can_add(draft.crosses, a.name, b.name)
 
     // Up to 50 million pairs have no room, and this is far quicker than taking each in its order.
     later = entrants[second + 1..]
@@ -117,8 +178,12 @@ fn written<E>(
   edit budget: Budget,
   next_turn: fn() -> Budget fails E,
 ) -> List<Pair> {
+  claim if succeeds { terms.are_written_as(crosses, result) }
+
   var pairs = List<Pair>()
-  for cross in crosses {
+  for at, cross in crosses {
+    invariant terms.are_written_as(crosses[..at], pairs)
+
     budget.renew_if_spent(next_turn)
     budget.spend(protocol.steps_to_write_pair, cross.kinship)
     pairs.push(Pair.of(cross))
@@ -134,6 +199,8 @@ fn unknown_parents<E>(
   edit budget: Budget,
   next_turn: fn() -> Budget fails E,
 ) -> List<Name> {
+  claim if succeeds { terms.are_the_unknown(result, chosen, ancestry) }
+
   traced = lineage.trace(chosen, name => ancestry.plants.get(name)?.origin, none, () => {
     budget.renew_if_spent(next_turn)
     budget.steps -= steps_per_pace

@@ -69,6 +69,9 @@ pub fn PlanQuestion.barred_pairs(self) -> [NamedPair] { @barred else [] }
 
 // Every plant that it names.
 pub fn PlanQuestion.names(self) -> List<Name> {
+  claim every candidate in @candidates { result.has(candidate.name) }
+  claim every pair in @fixed_pairs() + @barred_pairs() { result.has(pair.0) and result.has(pair.1) }
+
   var names = @candidates.map(candidate => candidate.name)
   for (a, b) in @fixed_pairs() { names.extend([a, b]) }
   for (a, b) in @barred_pairs() { names.extend([a, b]) }
@@ -77,6 +80,10 @@ pub fn PlanQuestion.names(self) -> List<Name> {
 
 // The candidates as a search would have them.
 pub fn PlanQuestion.search_candidates(self) -> List<Candidate> {
+  claim result.size == @candidates.size and every at, sent in @candidates {
+    result[at].name == sent.name and result[at].score == sent.score.score
+  }
+
   @candidates.map(candidate => Candidate { name: candidate.name, score: candidate.score.score })
 }
 

@@ -1,7 +1,7 @@
 // What a Search keeps true of its entrants, and why that's enough for its candidates.
 part of search
 
-spec fn are_entrants_of(entrants: [Entrant], brief: Brief) -> Bool {
+pub spec fn are_entrants_of(entrants: [Entrant], brief: Brief) -> Bool {
   are_distinct_members(entrants, brief.ancestry)
     and (every entrant in entrants {
       brief.candidates.has(Candidate { name: entrant.name, score: entrant.score })
@@ -22,7 +22,7 @@ spec fn is_represented(candidate: Candidate, entrants: [Entrant], ancestry: Ance
   any entrant in entrants { entrant.represents(candidate, ancestry) }
 }
 
-spec fn Entrant.represents(self, candidate: Candidate, ancestry: Ancestry) -> Bool {
+pub spec fn Entrant.represents(self, candidate: Candidate, ancestry: Ancestry) -> Bool {
   ancestry.plants.get(candidate.name)?.individual == @individual and @score >= candidate.score
 }
 
@@ -61,7 +61,7 @@ spec fn has_offered_no_untried(
   }
 }
 
-proof fn has_their_scores(
+pub proof fn has_their_scores(
   suggestion: Suggestion,
   entrants: [Entrant],
   first: Size,
