@@ -143,7 +143,9 @@ spec fn Outcome.answers_plan(self, question: PlanQuestion) -> Bool {
   terms = Terms { question, ancestry: @snapshot.ancestry }
   @snapshot.is_for(question.pedigree, question.names()) and match @reply {
     :plan(given) => terms.are_answered_by(given.plan.value)
-    :refused(refusal) => refusal.reason is :cannot_fix
+    :refused(refusal) => any problem: CannotFix {
+      terms.cannot_fix(problem.pair, problem.obstacle) and refusal == problem.refusal()
+    }
     else => false
   }
 }

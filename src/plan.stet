@@ -34,6 +34,9 @@ pub fn make<E>(
   next_turn: fn() -> Budget fails E,
 ) -> Plan {
   claim if succeeds { Terms { question, ancestry }.are_answered_by(result) }
+  claim if fails CannotFix(problem) {
+    Terms { question, ancestry }.cannot_fix(problem.pair, problem.obstacle)
+  }
 
   var budget = next_turn(), calculator = Calculator(ancestry, max_bytes)
   crosses = choose(question, ancestry, edit calculator, edit budget, next_turn)
@@ -60,6 +63,9 @@ fn choose<E>(
   proved require calculator.parents == ancestry.parents
   claim calculator.parents == ancestry.parents
   claim if succeeds { Terms { question, ancestry }.are_met_by(result) }
+  claim if fails CannotFix(problem) {
+    Terms { question, ancestry }.cannot_fix(problem.pair, problem.obstacle)
+  }
 
   entrants = search.rank(question.search_candidates(), ancestry)
   var draft = Draft(question, ancestry)
@@ -84,6 +90,9 @@ fn take_fixed<E>(
   proved require search.are_entrants_of(entrants, terms.search())
   claim identical(draft.terms, terms) and calculator.parents == ancestry.parents
   claim if succeeds { terms.are_begun_by(draft.crosses) }
+  claim if fails CannotFix(problem) {
+    terms.cannot_fix_after(draft.crosses, problem.pair, problem.obstacle)
+  }
 
   var positions = Map<Individual, Size>()
   for at, entrant in entrants {
@@ -91,18 +100,17 @@ fn take_fixed<E>(
       known < at and entrants[known].individual == individual
     }
 
+    invariant every done in entrants[..at] { positions.has(done.individual) }
+
     positions[entrant.individual] = at
   }
 
   for at, pair in question.fixed_pairs() {
     invariant identical(draft.terms, terms) and calculator.parents == ancestry.parents
-    invariant draft.crosses.size == at
-    invariant every cross in draft.crosses { terms.search().is_sound(cross) }
-    invariant every done, fixed in question.fixed_pairs()[..at] {
-      terms.search().is_pair_of(draft.crosses[done], fixed.0, fixed.1)
-    }
+    invariant draft.crosses.size == at and terms.are_first_fixed(draft.crosses)
 
     (x, y) = (ancestry.plants[pair.0].individual, ancestry.plants[pair.1].individual)
+    prove positions.has(x) == terms.is_candidate(x) and positions.has(y) == terms.is_candidate(y)
     (some(i), some(j)) = (positions.get(x), positions.get(y))
       else fail CannotFix { pair, obstacle: :not_a_candidate }
     if x == y { fail CannotFix { pair, obstacle: :same_plant } }
@@ -110,6 +118,9 @@ fn take_fixed<E>(
     a = entrants[min(i, j)]
     b = entrants[max(i, j)]
     kinship = calculator.kinship_in_turns(a.individual, b.individual, edit budget, next_turn)
+    prove terms.search().wants(pair.0, pair.1) == terms.search().wants(a.name, b.name)
+    prove terms.obstacle(draft.crosses, x, y)
+      == terms.obstacle(draft.crosses, a.individual, b.individual)
     if not question.below.allows(kinship) { fail CannotFix { pair, obstacle: :too_related } }
     if draft.obstacle(a.individual, b.individual) is some(obstacle) {
       fail CannotFix { pair, obstacle }

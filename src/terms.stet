@@ -4,7 +4,7 @@ import ./ancestry { Ancestry, Individual }
 import ./lineage { Lineage }
 import ./pairings { Points }
 import ./plant { Name }
-import ./protocol { Pair, Plan, PlanCandidate, PlanQuestion }
+import ./protocol { NamedPair, Pair, Plan, PlanCandidate, PlanQuestion }
 import ./refusal { Obstacle }
 import ./search { Brief, Suggestion }
 
@@ -100,6 +100,45 @@ pub spec fn Terms.can_add_no_better(self, crosses: [Suggestion], score: Points) 
 pub spec fn Terms.can_add(self, crosses: [Suggestion], a: Name, b: Name) -> Bool {
   (some(x), some(y)) = (@individual(a), @individual(b)) else return false
   @search().wants(a, b) and @obstacle(crosses, x, y) is none
+}
+
+// ## Fixed crosses
+
+// The fixed crosses ahead of this pair can be taken, and then this is what keeps it out.
+pub spec fn Terms.cannot_fix(self, pair: NamedPair, obstacle: Obstacle) -> Bool {
+  any crosses: List<Suggestion> { @cannot_fix_after(crosses, pair, obstacle) }
+}
+
+pub spec fn Terms.cannot_fix_after(
+  self,
+  crosses: [Suggestion],
+  pair: NamedPair,
+  obstacle: Obstacle,
+) -> Bool {
+  @question.fixed_pairs().get(crosses.size) == pair
+    and @are_first_fixed(crosses)
+    and @are_kept_by(crosses)
+    and @reason_against(crosses, pair.0, pair.1) == obstacle
+}
+
+pub spec fn Terms.are_first_fixed(self, crosses: [Suggestion]) -> Bool {
+  every at, cross in crosses {
+    @search().is_sound(cross)
+      and @question.fixed_pairs().get(at) is some(pair)
+      and @search().is_pair_of(cross, pair.0, pair.1)
+  }
+}
+
+pub spec fn Terms.reason_against(self, crosses: [Suggestion], a: Name, b: Name) -> Obstacle? {
+  (some(x), some(y)) = (@individual(a), @individual(b)) else return :not_a_candidate
+  if not @is_candidate(x) or not @is_candidate(y) { return :not_a_candidate }
+  if x == y { return :same_plant }
+  if not @search().wants(a, b) { return :too_related }
+  @obstacle(crosses, x, y)
+}
+
+pub spec fn Terms.is_candidate(self, plant: Individual) -> Bool {
+  any candidate in @search().candidates { @individual(candidate.name) == plant }
 }
 
 // ## The limits
