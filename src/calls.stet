@@ -313,6 +313,11 @@ fn answer_search(id: CallId, question: SearchQuestion, max_bytes: Int) -> Outcom
 }
 
 fn snapshot_for_search(pedigree: Name, names: [Name]) -> Snapshot {
+  claim if succeeds { result.is_for(pedigree, names) }
+  claim if succeeds {
+    any saved_state.Database<State>.state(_) returned state { result.is_at(state) }
+  }
+
   Snapshot.if_small(pedigree, names) else turns.leaving_a_helper(() => Snapshot.of(pedigree, names))
 }
 

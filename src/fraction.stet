@@ -37,31 +37,81 @@ pub fn Fraction.mean(self, other: Fraction) -> Fraction {
 pub fn Fraction.is_zero(self) -> Bool { @numerator.is_zero() }
 
 pub fn Fraction.plus(self, other: Fraction) -> Fraction {
+  claim every a: Ratio {
+    every b: Ratio {
+      if @is_exactly(a) and other.is_exactly(b) and a.bottom == b.bottom {
+        result.is_exactly(Ratio { top: a.top + b.top, bottom: a.bottom })
+      }
+    }
+  }
+
   halvings = max(@halvings, other.halvings)
   reduced(@numerator_over(halvings).add(other.numerator_over(halvings)), halvings)
 }
 
 pub fn Fraction.times(self, other: Fraction) -> Fraction {
+  claim every a: Ratio {
+    every b: Ratio {
+      if @is_exactly(a) and other.is_exactly(b) {
+        result.is_exactly(Ratio { top: a.top * b.top, bottom: a.bottom * b.bottom })
+      }
+    }
+  }
+
+  proof big.exponents_add(2, @halvings, other.halvings)
   reduced(@numerator.mul(other.numerator), @halvings + other.halvings)
 }
 
-pub fn Fraction.half(self) -> Fraction { reduced(@numerator, @halvings + 1) }
+pub fn Fraction.half(self) -> Fraction {
+  claim every ratio: Ratio {
+    if @is_exactly(ratio) { result.is_exactly(ratio.over(2)) }
+  }
+
+  reduced(@numerator, @halvings + 1)
+}
 
 // One minus this number, or none if it's over 1.
 pub fn Fraction.complement(self) -> Fraction? {
+  claim every ratio: Ratio {
+    if @is_exactly(ratio) and result is some(rest) {
+      rest.is_exactly(Ratio { top: ratio.bottom - ratio.top, bottom: ratio.bottom })
+    }
+  }
+
   reduced(try Nat.from_u64(1).shl(@halvings).checked_sub(@numerator), @halvings)
 }
 
 // Writes this number divided by another, in lowest terms. That may not be a Fraction.
 pub fn Fraction.text_over(self, divisor: Int) -> Text {
   require divisor > 0
+  claim every ratio: Ratio {
+    if @is_exactly(ratio) { ratio.over(divisor).is_spelled_by(result) }
+  }
 
   // The numerator already shares no factor with `2^halvings`.
   remainder = divided(@numerator, divisor).remainder.to_u64()
     else panic("a remainder is less than its divisor")
   common = divisor.gcd(Int(remainder))
   top = divided(@numerator, common).quotient
-  "{top.decimal()}/{Nat.from_u64(u64(divisor / common)).shl(@halvings).decimal()}"
+  bottom = Nat.from_u64(u64(divisor / common)).shl(@halvings)
+  proof divides_the_dividend(@numerator.value(), divisor, common)
+  prove @numerator.value() == top.value() * common
+  prove divisor * power(2, @halvings) == bottom.value() * common
+  text = "{top.decimal()}/{bottom.decimal()}"
+  prove every ratio: Ratio {
+    if @is_exactly(ratio) { ratio.over(divisor).is_spelled_by(text) }
+  } by {
+    cancels(
+      ratio,
+      divisor,
+      power(2, @halvings),
+      common,
+      Ratio { top: top.value(), bottom: bottom.value() },
+      text,
+    )
+  }
+
+  text
 }
 
 fn divided(number: Nat, divisor: Int) -> big.NatDivision {
@@ -102,6 +152,14 @@ pub spec fn Ratio.mean(self, other: Ratio) -> Ratio {
   Ratio { top: @top * other.bottom + other.top * @bottom, bottom: 2 * @bottom * other.bottom }
 }
 
+pub spec fn Ratio.plus(self, other: Ratio) -> Ratio {
+  Ratio { top: @top * other.bottom + other.top * @bottom, bottom: @bottom * other.bottom }
+}
+
+pub spec fn Ratio.over(self, divisor: Int) -> Ratio {
+  Ratio { top: @top, bottom: @bottom * divisor }
+}
+
 pub spec fn Ratio.equals(self, top: Int, bottom: Int) -> Bool {
   @bottom > 0 and @top * bottom == top * @bottom
 }
@@ -119,7 +177,39 @@ pub spec fn Ratio.is_written_as(self, text: [u8]) -> Bool {
   any fraction: Fraction { fraction.is_exactly(self) and text == fraction.written() }
 }
 
+// Whether the text is this number, in any terms.
+pub spec fn Ratio.is_spelled_by(self, text: [u8]) -> Bool {
+  any written: Ratio {
+    written.top >= 0
+      and written.bottom > 0
+      and @equals(written.top, written.bottom)
+      and text == decimal(written.top) + "/" + decimal(written.bottom)
+  }
+}
+
 // ## Proofs
+
+pub proof fn restate(fraction: Fraction, ratio: Ratio, same: Ratio) {
+  require fraction.is_exactly(ratio), same.equals(ratio.top, ratio.bottom)
+  claim fraction.is_exactly(same)
+}
+
+proof fn divides_the_dividend(dividend: Int, divisor: Int, factor: Int) {
+  require dividend >= 0, divisor > 0, factor > 0
+  require divisor % factor == 0, dividend % divisor % factor == 0
+  claim dividend == dividend / factor * factor
+
+  prove dividend == (dividend / divisor * (divisor / factor) + dividend % divisor / factor) * factor
+}
+
+proof fn cancels(ratio: Ratio, divisor: Int, bottom: Int, common: Int, written: Ratio, text: [u8]) {
+  require divisor > 0, bottom > 0, common > 0, written.top >= 0
+  require ratio.equals(written.top * common, bottom), divisor * bottom == written.bottom * common
+  require text == decimal(written.top) + "/" + decimal(written.bottom)
+  claim ratio.over(divisor).is_spelled_by(text)
+
+  prove written.bottom > 0 and ratio.over(divisor).equals(written.top, written.bottom)
+}
 
 // Equal kinships can be compared as text.
 pub proof fn is_written_only_one_way(ratio: Ratio, text: [u8], other_text: [u8]) {

@@ -1,6 +1,7 @@
 // What a plan was asked to keep to, in the ticket's words. Nothing here runs. It's what plans are
 // proved against, so it counts everything afresh from the crosses.
 import ./ancestry { Ancestry, Individual }
+import ./group
 import ./lineage { Lineage }
 import ./pairings { Points }
 import ./plant { Name }
@@ -24,6 +25,7 @@ pub spec fn Terms.search(self) -> Brief {
 // ## The reply
 
 pub spec fn Terms.are_answered_by(self, plan: Plan) -> Bool {
+  opaque
   any crosses: List<Suggestion> { @are_met_by(crosses) and @is_reported_in(crosses, plan) }
 }
 
@@ -31,6 +33,15 @@ pub spec fn Terms.is_reported_in(self, crosses: [Suggestion], plan: Plan) -> Boo
   are_written_as(crosses, plan.crosses)
     and plan.missing == @question.crosses - crosses.size
     and are_the_unknown(plan.unknown_parents, places_of(crosses), @ancestry)
+    and @is_group_kinship(plan.group_kinship, places_of(crosses))
+}
+
+pub spec fn Terms.is_group_kinship(self, text: Text?, chosen: [Name]) -> Bool {
+  any places: List<Individual> {
+    places.size == chosen.size
+      and (every at, name in chosen { @individual(name) == places[at] })
+      and group.is_mean_kinship(text, @ancestry.parents, places)
+  }
 }
 
 pub spec fn places_of(crosses: [Suggestion]) -> [Name] {
@@ -106,6 +117,7 @@ pub spec fn Terms.can_add(self, crosses: [Suggestion], a: Name, b: Name) -> Bool
 
 // The fixed crosses ahead of this pair can be taken, and then this is what keeps it out.
 pub spec fn Terms.cannot_fix(self, pair: NamedPair, obstacle: Obstacle) -> Bool {
+  opaque
   any crosses: List<Suggestion> { @cannot_fix_after(crosses, pair, obstacle) }
 }
 
