@@ -95,8 +95,6 @@ pub fn Fraction.text_over(self, divisor: Int) -> Text {
   top = divided(@numerator, common).quotient
   bottom = Nat.from_u64(u64(divisor / common)).shl(@halvings)
   proof divides_the_dividend(@numerator.value(), divisor, common)
-  prove @numerator.value() == top.value() * common
-  prove divisor * power(2, @halvings) == bottom.value() * common
   text = "{top.decimal()}/{bottom.decimal()}"
   prove every ratio: Ratio {
     if @is_exactly(ratio) { ratio.over(divisor).is_spelled_by(text) }
@@ -207,8 +205,6 @@ proof fn cancels(ratio: Ratio, divisor: Int, bottom: Int, common: Int, written: 
   require ratio.equals(written.top * common, bottom), divisor * bottom == written.bottom * common
   require text == decimal(written.top) + "/" + decimal(written.bottom)
   claim ratio.over(divisor).is_spelled_by(text)
-
-  prove written.bottom > 0 and ratio.over(divisor).equals(written.top, written.bottom)
 }
 
 // Equal kinships can be compared as text.

@@ -153,7 +153,6 @@ fn take_best<E>(
   spec terms: Terms = draft.terms
   var untried = Pairings(entrants.map(entrant => entrant.score))
   while draft.crosses.size < question.crosses {
-    invariant identical(draft.terms, terms) and calculator.parents == terms.ancestry.parents
     invariant terms.are_begun_by(draft.crosses) and has_scores_of(untried, entrants)
     invariant has_passed_over_nothing(untried, entrants, terms, draft.crosses)
 
@@ -192,9 +191,7 @@ fn written<E>(
   claim if succeeds { terms.are_written_as(crosses, result) }
 
   var pairs = List<Pair>()
-  for at, cross in crosses {
-    invariant terms.are_written_as(crosses[..at], pairs)
-
+  for cross in crosses {
     budget.renew_if_spent(next_turn)
     budget.spend(protocol.steps_to_write_pair, cross.kinship)
     pairs.push(Pair.of(cross))

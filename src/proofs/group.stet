@@ -47,13 +47,6 @@ proof fn doubling_is_exact(parents: [Parents], a: Individual?, b: Individual?, t
     spec (older, half) = (min(x, y), power(2, times - 1))
     if x == y {
       doubling_is_exact(parents, own.seed, own.pollen, times - 1)
-      means_add(
-        Ratio.whole(1),
-        half,
-        defined_kinship(parents, own.seed, own.pollen),
-        doubled(parents, own.seed, own.pollen, times - 1),
-        half,
-      )
     } else {
       doubling_is_exact(parents, own.seed, older, times - 1)
       doubling_is_exact(parents, own.pollen, older, times - 1)
@@ -101,8 +94,6 @@ proof fn splits(parents: [Parents], younger: Individual, older: Individual) {
   doubling_is_exact(parents, seed, pollen, 2 * parents.size - 1)
   doubling_is_exact(parents, seed, older, 2 * parents.size - 1)
   doubling_is_exact(parents, pollen, older, 2 * parents.size - 1)
-  is_symmetric(parents, older, seed)
-  is_symmetric(parents, older, pollen)
 }
 
 // ## Sums over weighted individuals
@@ -140,10 +131,6 @@ spec fn twice(weights: [Int]) -> [Int] {
   twice(weights[..weights.size - 1]) + [2 * last]
 }
 
-proof fn nobody_is_related_to_none(parents: [Parents], weights: [Int]) {
-  claim with_one(parents, weights, none) == 0
-}
-
 proof fn adding_changes_one(
   parents: [Parents],
   weights: [Int],
@@ -157,14 +144,7 @@ proof fn adding_changes_one(
   decreases weights.size
 
   spec last = weights.size - 1
-  if to is some(at) {
-    if at < last {
-      adding_changes_one(parents, weights[..last], to, more, one)
-      prove added(weights, to, more)[..last] == added(weights[..last], to, more)
-    } else {
-      prove added(weights, to, more)[..last] == weights[..last]
-    }
-  }
+  if to is some(at) and at < last { adding_changes_one(parents, weights[..last], to, more, one) }
 }
 
 proof fn adding_changes_all(parents: [Parents], weights: [Int], to: Individual?, more: Int) {
@@ -176,17 +156,10 @@ proof fn adding_changes_all(parents: [Parents], weights: [Int], to: Individual?,
   decreases weights.size
 
   spec last = weights.size - 1
-  if to is some(at) {
-    if at < last {
-      adding_changes_all(parents, weights[..last], to, more)
-      adding_changes_one(parents, weights[..last], to, more, Individual(last))
-      is_symmetric(parents, to, Individual(last))
-      prove added(weights, to, more)[..last] == added(weights[..last], to, more)
-    } else {
-      prove added(weights, to, more)[..last] == weights[..last]
-    }
-  } else {
-    nobody_is_related_to_none(parents, weights)
+  if to is some(at) and at < last {
+    adding_changes_all(parents, weights[..last], to, more)
+    adding_changes_one(parents, weights[..last], to, more, Individual(last))
+    is_symmetric(parents, to, Individual(last))
   }
 }
 
@@ -196,7 +169,6 @@ proof fn doubling_changes_one(parents: [Parents], weights: [Int], one: Individua
 
   if weights.size > 0 {
     doubling_changes_one(parents, weights[..weights.size - 1], one)
-    prove twice(weights)[..weights.size - 1] == twice(weights[..weights.size - 1])
   }
 }
 
@@ -207,7 +179,6 @@ proof fn doubling_changes_all(parents: [Parents], weights: [Int]) {
   if Individual.of(weights.size - 1) is some(last) {
     doubling_changes_all(parents, weights[..last])
     doubling_changes_one(parents, weights[..last], last)
-    prove twice(weights)[..last] == twice(weights[..last])
   }
 }
 
@@ -238,14 +209,6 @@ spec fn are_within(places: [Individual], size: Int) -> Bool {
   every place in places { place < size }
 }
 
-proof fn zeros_sum_to_zero(parents: [Parents], weights: [Int], one: Individual?) {
-  require every weight in weights { weight == 0 }
-  claim with_one(parents, weights, one) == 0 and with_all(parents, weights) == 0
-  decreases weights.size
-
-  if weights.size > 0 { zeros_sum_to_zero(parents, weights[..weights.size - 1], one) }
-}
-
 proof fn counts_give_a_row(parents: [Parents], places: [Individual], one: Individual) {
   require parents.size <= Size.max_items(), are_within(places, parents.size), one < parents.size
   claim kinships_with(parents, one, places)
@@ -264,8 +227,6 @@ proof fn counts_give_a_row(parents: [Parents], places: [Individual], one: Indivi
       whole_kinship(parents, last, one),
       unit(parents),
     )
-  } else {
-    zeros_sum_to_zero(parents, counted(parents.size, places), one)
   }
 }
 
@@ -290,13 +251,6 @@ proof fn counts_give_the_rows(parents: [Parents], rows: [Individual], places: [I
     spec rest = rows[..rows.size - 1]
     counts_give_the_rows(parents, rest, places)
     counts_give_a_row(parents, places, last)
-    means_add(
-      kinships_between(parents, rest, places),
-      with_each(parents, counts, rest),
-      kinships_with(parents, last, places),
-      with_one(parents, counts, last),
-      unit(parents),
-    )
   }
 }
 
@@ -317,9 +271,6 @@ proof fn adding_changes_each(
     adding_changes_each(parents, weights, to, rest)
     adding_changes_one(parents, weights, to, 1, last)
     adding_changes_one(parents, counted(parents.size, rest), last, 1, to)
-    is_symmetric(parents, to, last)
-  } else {
-    zeros_sum_to_zero(parents, counted(parents.size, rows), to)
   }
 }
 
@@ -337,8 +288,6 @@ proof fn the_rows_are_all_pairs(parents: [Parents], places: [Individual]) {
     adding_changes_each(parents, counted(parents.size, rest), last, rest)
     adding_changes_one(parents, counted(parents.size, rest), last, 1, last)
     adding_changes_all(parents, counted(parents.size, rest), last, 1)
-  } else {
-    zeros_sum_to_zero(parents, counts, none)
   }
 }
 
@@ -418,9 +367,4 @@ proof fn nothing_is_left(sweep: Sweep, parents: [Parents], places: [Individual],
   the_rows_are_all_pairs(parents, places)
   counts_give_the_rows(parents, places, places)
   fraction.restate(sum, sweep.sum(parents), Ratio { top: total, bottom: unit(parents) })
-  fraction.restate(
-    sum,
-    Ratio { top: total, bottom: unit(parents) },
-    kinships_between(parents, places, places),
-  )
 }

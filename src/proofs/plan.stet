@@ -66,6 +66,5 @@ proof fn is_still_to_come(
     spec (first, second) = (min(i, j), max(i, j))
     prove first < second
     prove terms.can_add(crosses, entrants[first].name, entrants[second].name)
-    prove untried.has(first, second)
   }
 }
