@@ -48,39 +48,25 @@ fn summed_kinship<E>(
     budget.steps -= 1
     share = shares.remove(shares.size - 1)
     own = calculator.parents[shares.size]
-    spec weight = sweep.weights[shares.size]
-    spec rest = sweep.weights[..shares.size]
+
+    spec (rest, weight) = (sweep.weights[..shares.size], sweep.weights[shares.size])
+    spec bottom = sweep.next(parents).sum(parents).bottom
     proof swapping_keeps_the_total(sweep, parents, places)
     proof shares_rescale(shares, rest, sweep.scale)
     prove share.is_exactly(Ratio { top: weight, bottom: sweep.scale })
-    prove sum.is_exactly(Ratio {
-      top: 4 * sweep.lost,
-      bottom: sweep.next(parents).sum(parents).bottom,
-    })
+    prove share.is_zero() == (weight == 0) and sum.is_exactly(Ratio { top: 4 * sweep.lost, bottom })
 
     if not share.is_zero() {
-      in_seed = diversity(own.seed, edit calculator, edit budget, next_turn)
-      in_pollen = diversity(own.pollen, edit calculator, edit budget, next_turn)
       half = share.half()
+      lost = lost_by_swapping(half, own, edit calculator, edit budget, next_turn)
       prove half.is_exactly(Ratio { top: weight, bottom: 2 * sweep.scale })
-      square = half.times(half)
-      prove square.is_exactly(Ratio { top: weight * weight, bottom: 4 * sweep.scale * sweep.scale })
-      both = in_seed.plus(in_pollen)
-      prove both.is_exactly(Ratio { top: both_diversities(parents, own), bottom: unit(parents) })
-      lost = square.times(both)
-      prove lost.is_exactly(Ratio {
-        top: weight * weight * both_diversities(parents, own),
-        bottom: sweep.next(parents).sum(parents).bottom,
-      })
+      prove lost.is_exactly(Ratio { top: weight * weight * both_diversities(parents, own), bottom })
 
       sum = sum.plus(lost)
       budget.spend(steps_per_ancestor, if sum.halvings > lost.halvings { sum } else { lost })
-
       give(edit shares, own.seed, half)
       prove are_shares(shares, added(twice(rest), own.seed, weight), 2 * sweep.scale)
       give(edit shares, own.pollen, half)
-    } else {
-      prove weight == 0
     }
 
     spec sweep = sweep.next(parents)
@@ -116,6 +102,39 @@ fn give(edit shares: List<Fraction>, to: Individual?, more: Fraction) {
   }
 
   if to is some(known) { shares[known] = shares[known].plus(more) }
+}
+
+// What the sum over all pairs loses when each of these parents takes `half` of their child's share.
+fn lost_by_swapping<E>(
+  half: Fraction,
+  own: Parents,
+  edit calculator: Calculator,
+  edit budget: Budget,
+  next_turn: fn() -> Budget fails E,
+) -> Fraction {
+  spec parents = (old calculator).parents
+  proved require own.are_before(calculator.parents.size)
+  claim calculator.parents == old calculator.parents
+  claim every part: Ratio {
+    if succeeds and half.is_exactly(part) {
+      result.is_exactly(Ratio {
+        top: part.top * part.top * both_diversities(parents, own),
+        bottom: part.bottom * part.bottom * unit(parents),
+      })
+    }
+  }
+
+  in_seed = diversity(own.seed, edit calculator, edit budget, next_turn)
+  in_pollen = diversity(own.pollen, edit calculator, edit budget, next_turn)
+  (square, both) = (half.times(half), in_seed.plus(in_pollen))
+  prove both.is_exactly(Ratio { top: both_diversities(parents, own), bottom: unit(parents) })
+  prove every part: Ratio {
+    if half.is_exactly(part) {
+      square.is_exactly(Ratio { top: part.top * part.top, bottom: part.bottom * part.bottom })
+    }
+  }
+
+  square.times(both)
 }
 
 // One minus a parent's kinship with itself. A parent that is none has no kinship with anything.

@@ -1,4 +1,4 @@
-// Compares plans with a slow model, taken from the ticket's words. The model sorts a real search's
+// Compares plans with a slow model, taken from README.md's words. The model sorts a real search's
 // pairs out by hand, by the plants' names and records, and counts everything again for each pair.
 import sim
 import ./limit { Limit }

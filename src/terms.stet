@@ -1,5 +1,5 @@
-// What a plan was asked to keep to, in the ticket's words. Nothing here runs. It's what plans are
-// proved against, so it counts everything afresh from the crosses.
+// What a plan was asked to keep to, as a breeder would check it. Nothing here runs. It's what plans
+// are proved against, so it counts everything afresh from the crosses.
 import ./ancestry { Ancestry, Individual }
 import ./group
 import ./lineage { Lineage }
