@@ -63,9 +63,17 @@ pub data PlanQuestion {
   barred: BarredPairs?,
 } where (fixed?.size else 0) <= crosses, "has more fixed pairs than crosses"
 
-pub fn PlanQuestion.fixed_pairs(self) -> [NamedPair] { @fixed else [] }
+pub fn PlanQuestion.fixed_pairs(self) -> [NamedPair] {
+  claim if @fixed is some(pairs) { result == pairs } else { result.is_empty() }
 
-pub fn PlanQuestion.barred_pairs(self) -> [NamedPair] { @barred else [] }
+  @fixed else []
+}
+
+pub fn PlanQuestion.barred_pairs(self) -> [NamedPair] {
+  claim if @barred is some(pairs) { result == pairs } else { result.is_empty() }
+
+  @barred else []
+}
 
 // Every plant that it names.
 pub fn PlanQuestion.names(self) -> List<Name> {
