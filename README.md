@@ -1,6 +1,6 @@
 # Grass Pedigree Questions
 
-A TCP server that helps turfgrass breeders cross good plants that aren't too closely related. It keeps pedigrees with self-pollinated plants and clones, gives the kinship of any two plants as an exact fraction, and streams the best pairs below a limit. Parentage can be corrected at any time, which restarts only the calls that it affects.
+A TCP server that helps turfgrass breeders cross good plants that aren't too closely related. It keeps pedigrees with self-pollinated plants and clones, gives the kinship of any two plants as an exact fraction, streams the best pairs below a limit, and plans crosses that can be made together. Parentage can be corrected at any time, which restarts only the calls that it affects.
 
     stet build
     tmp/main --port 7400 --data data
@@ -43,6 +43,16 @@ A plant can't be its own ancestor.
     > {"id":5,"call":"correct","pedigree":"rye","plants":[{"name":"Ace","origin":"selfed","parent":"Cove 2"}]}
     < {"reply":"refused","id":5,"reason":"own_ancestor","plants":["Ace","Cove 2","Cove"]}
 
+Plan two crosses that use no plant twice. Taking the best pair leaves Bay with its own offspring, so the plan is one short.
+
+    > {"id":6,"call":"plan","pedigree":"rye","below":"1/4","crosses":2,"uses":1,"candidates":[{"name":"Ace","score":9},{"name":"Fen","score":8},{"name":"Bay","score":7},{"name":"Cove 2","score":6}]}
+    < {"reply":"plan","id":6,"crosses":[{"a":"Ace","b":"Fen","score":17.000000,"kinship":"0/1","has_unknown_parents":false}],"missing":1,"group_kinship":"1/4","unknown_parents":[],"revision":2}
+
+Fixing another cross first makes it full.
+
+    > {"id":7,"call":"plan","pedigree":"rye","below":"1/4","crosses":2,"uses":1,"fixed":[["Cove","Fen"]],"candidates":[{"name":"Ace","score":9},{"name":"Fen","score":8},{"name":"Bay","score":7},{"name":"Cove 2","score":6}]}
+    < {"reply":"plan","id":7,"crosses":[{"a":"Fen","b":"Cove 2","score":14.000000,"kinship":"0/1","has_unknown_parents":false},{"a":"Ace","b":"Bay","score":16.000000,"kinship":"0/1","has_unknown_parents":false}],"missing":0,"group_kinship":"3/16","unknown_parents":[],"revision":2}
+
 ## The protocol
 
 | `call` | Fields | Replies |
@@ -51,6 +61,7 @@ A plant can't be its own ancestor.
 | `correct` | `pedigree`, and `plants` with their new origins | `saved`, likewise |
 | `kinship` | `pedigree`, `a`, `b` | `kinship` |
 | `search` | `pedigree`, `candidates`, `below`, and optionally `count` | Each `pair`, highest total score first, and then `done`. After `count` pairs it says `paused`, and stays open |
+| `plan` | `pedigree`, `candidates`, `below`, `crosses`, `uses`, and optionally `family_uses`, `fixed` and `barred` | `plan` |
 | `more` | `count`, with an open search's `id` | That search carries on |
 | `cancel` | An open call's `id` | That call ends with `canceled`, unless it finishes first |
 
@@ -65,6 +76,30 @@ A plant can't be its own ancestor.
 
 `count` is optional. A search without one streams as fast as you read, so a quick answer arrives behind whatever the network already holds. A client that reads slowly should give a `count`.
 
+## Plans
+
+A plan has a search's `pedigree`, `candidates` and `below`, and these:
+
+| Field | Meaning | Range |
+|-|-|-|
+| `crosses` | How many you want | 1 to 1,000 |
+| `uses` | The most crosses that one plant may be in | 1 to 1,000 |
+| A candidate's own `uses` | Replaces that, for this plant | 0 to 1,000 |
+| `family_uses` | The most places that one family may fill. A cross has two places | 1 to 2,000 |
+| `fixed` | Pairs that you've promised, as in `[["A","B"]]` | At most `crosses` |
+| `barred` | Pairs that you don't want, of any of the pedigree's plants | At most 10,000 |
+
+A family is one recorded plant's offspring, by seed, pollen or selfing, so a plant may be in two. An unknown parent makes no family. A pair is the same either way round. Clones are one plant, whether or not they're candidates: they share their uses, families, offspring, and fixed and barred pairs. If several have their own `uses`, the lowest counts.
+
+The plan takes the fixed crosses first, in your order, and they count toward every limit. Then it goes through the pairs in a search's order. It takes each that isn't barred or already taken, and keeps within the plants' and families' uses, until it's full. **No choice is undone, so a plan may be short where another would be full,** as the two in the conversation above show.
+
+- **`crosses`** are in the order taken, each as the search would give it, and **`missing`** is how many the plan is short.
+- **`group_kinship`** is the mean kinship over all ordered pairs of the plan's places, including each place with itself. The lower it is, the more diversity you keep. It's an exact fraction in lowest terms, or null if there are no crosses.
+- **`unknown_parents`** names the plants that lack a parent, among the chosen ones and their ancestors.
+- **`cannot_fix`** refuses a plan at the first fixed cross that can't be taken. `plants` has its two names as you sent them, and `detail` is the first that applies of `not_a_candidate`, `same_plant`, `too_related`, `barred`, `repeated`, `uses` and `family_uses`. Before that, a plan is refused wherever a search would be, and as `no_such_plant` for an unrecorded name in any pair.
+
+A plan runs as a search does, with the same memory limit, and can be canceled. It never pauses, and ignores `more`. It says `restarted` and begins again if any plant that it names is corrected, even in a barred pair, or an ancestor of one.
+
 ## Limits
 
 | What | At most |
@@ -76,15 +111,17 @@ A plant can't be its own ancestor.
 | `below` | 5,000 digits in each number |
 | Plants | 10,000 in a change, and 200,000 in a pedigree |
 | Candidates | 10,000 |
-| Open calls on a connection | 16 searches, and 256 kinship questions, of which 8 have their medium try at a time, and 8 slow ones run |
+| Open calls on a connection | 16 searches and plans together, and 256 kinship questions, of which 8 have their medium try at a time, and 8 slow ones run |
 | Silence with no call open | 10 minutes |
 | Memory for one call | 1,024 MiB, or what `--call-memory` says |
 
 A kinship's memory grows with the square of the number of ancestors in a generation. With 30 generations of 300, a kinship took under a second. With 100 generations of 2,000, it was refused as `too_large`. A search remembers the ancestors' kinships until they fill about two thirds of its memory, and then forgets them, so a wide and deep one is faster with more. Calculations share one core. A search of 10,000 candidates sent its best 20 pairs in 50 ms, and took about 50 s to try all 50 million, while quick questions typically took under 2 ms.
 
+A plan of 1,000 crosses from 10,000 candidates took 0.1 s, or 1 s with 30 generations of 300 behind them. One that ran out of families' places took 0.3 s. But if nearly all pairs are too related, it has to try them all as a search does, which took 50 s.
+
 A kinship question is quick if it involves at most 1,000 plants, ancestors included, and about 2 ms of arithmetic. Each question gets that much as it arrives, without waiting for a turn. A quick one took under 0.1 s behind a burst of 40 slow ones, or behind 16 searches that each traced 190,000 plants.
 
-A question that isn't quick is medium if it's within ten times those limits: 10,000 plants, ancestors included, and about 20 ms of arithmetic. Each such question gets a try of that size, in short turns that quick questions pass. So a medium one waits for the others' tries, but never for a slow question or a search to finish. Slow questions and searches keep getting their turns meanwhile. A question of 4 ms took 2 to 3 s behind a burst of 40 slow ones, which took 9 to 13 s, and 20 s behind 255.
+A question that isn't quick is medium if it's within ten times those limits: 10,000 plants, ancestors included, and about 20 ms of arithmetic. Each such question gets a try of that size, in short turns that quick questions pass. So a medium one waits for the others' tries, but never for a slow question, a search or a plan to finish. Those keep getting their turns meanwhile. A question of 4 ms took 2 to 3 s behind a burst of 40 slow ones, which took 9 to 13 s, and 20 s behind 255.
 
 Any other question is slow. It passes searches too, but starts afresh after its medium try, and waits in line with its connection's slow questions.
 
@@ -99,8 +136,11 @@ The numbers are those of the rules in [NOTES.md](NOTES.md). The proofs are about
 - **A kinship (1, 2, 5)** in a reply is the textbook kinship of the two plants that the call named, as they were saved during it, written in lowest terms. [src/textbook.stet](src/textbook.stet) defines that from the records alone, and the order in which plants are traced or numbered makes no difference. On the same records, the text is the same in either direction, and the same for a clone as for its source. `unknown_parents` has just the plants that lack a parent, among the two and their ancestors. An unknown parent is never taken for a recorded plant, or for another plant's parent.
 - **The saved pedigrees (3)** start with no cycle and no named parent that's missing, and no change that the server can make brings one in. A new kind of change has to be proved to keep that too. A trace that reports a cycle or a missing plant has found a real one.
 - **A search (2, 4, 5)** that's done has found every pair of candidates below the limit, once and best first, and no other pair. One that has paused has skipped no better pair. Clones count as one plant, under a name with their best score. Each pair has its own plants' kinship and total score, and is flagged exactly when one of them rests on an unknown parent. Each batch of pairs is handed on for writing once, and `done` counts them.
+- **A plan (9, 10)** begins with every fixed cross, in order. None of its crosses is barred, repeated, or at or above the limit, and no plant or family is overused, under any clone's name. Each cross after the fixed ones scored as well as any that could have been added then. It's short only if no pair of candidates could be added, and `missing` says by how many. [src/terms.stet](src/terms.stet) defines all that, by counting afresh from the crosses.
+- **A plan's figures (5, 11):** each cross has its plants' exact kinship, score and flag, as a search's pair does. `group_kinship` is a fraction equal to the mean over all ordered pairs of places, or null just when there are none. `unknown_parents` has just the plants that lack a parent, among the chosen ones and their ancestors.
+- **A `cannot_fix`** names a fixed cross that really can't be taken after those ahead of it, which can, and gives the first reason that applies.
 - **A change (6)** that's accepted gives its plants the origins that it lists, and alters no other plant's record.
-- **A correction (6)** is looked for just before each kinship, batch of pairs or `done` is queued for the client, with no wait in between. If the call's plants or their ancestors have changed, that check stops the reply. It calls for a restart only if one of those plants is marked as corrected since the call last looked.
+- **A correction (6, 11)** is looked for just before each kinship, batch of pairs, `done`, plan or `cannot_fix` is queued for the client, with no wait in between. If the call's plants or their ancestors have changed, that check stops the reply. It calls for a restart only if one of those plants is marked as corrected since the call last looked.
 - **A question (7)** joins the slow ones' line only after its medium try has ended without an answer. That try has a fixed number of turns of arithmetic, and never waits in the slow questions' line, in their lane of turns or for a helper thread. How long it takes is only tested.
 
 **Where the proofs stop:** they begin at a request that has been parsed, and end at the reply that's given to the JSON writer, or for a search at each batch of pairs. They don't cover the socket or the disk.
@@ -110,10 +150,11 @@ The numbers are those of the rules in [NOTES.md](NOTES.md). The proofs are about
 **Only tested:**
 - That the textbook kinship is the chance of passing on the same gene copy. A model counts every way of passing them down, and the server's replies are compared with it.
 - That valid uploads, corrections and questions are accepted, that calls end, and that a refused change leaves nothing behind.
-- That a quick or medium question passes searches and slow questions, and a quick one passes medium ones (7), in a simulation and on the built server at its largest sizes.
+- That a quick or medium question passes searches, plans and slow questions, and a quick one passes medium ones (7), in a simulation and on the built server at its largest sizes.
 - That a search's memory doesn't keep growing with the pairs that it has tried, and that calls stop once their client has gone.
 - That an affected call says `restarted` promptly and begins again, and pauses and cancels.
 - That a score is rounded correctly (8), which is compared with a long division on drawn numbers. The proofs of a search begin at the rounded scores.
-- The order of pairs with equal scores, and the `revision` in a reply.
+- The order of pairs with equal scores, and so which of them a plan takes, and which of a cross's plants is `a`. Plans are compared with a model that sorts a search's pairs out by hand.
+- That `group_kinship` is in lowest terms, and the `revision` in a reply.
 - Reading requests and limits, passing each request to its code, and writing replies.
 - That a confirmed change survives a crash, and that none is half saved.

@@ -654,6 +654,15 @@ test "a plan takes the best pairs that keep within the plants' uses, and may be 
   })
 }
 
+test "a plan undoes no choice, so it may be short where another is full" {
+  with_season(() => {
+    (scores, fields) = ("A 9, X 8, B 7, E 6", `"crosses":2,"uses":1`)
+    expect planned(scores, fields) == ["A-X 17.000000 0/1", "missing 1, group 1/4"]
+    expect planned(scores, fields + `,"fixed":[["E","X"]]`)
+      == ["X-E 14.000000 0/1", "A-B 16.000000 0/1", "missing 0, group 3/16"]
+  })
+}
+
 test "clones share their uses, and the lowest of their own replaces the plan's" {
   with_season(() => {
     expect planned("A 9 uses 1, A2 10 uses 3, B 8, C 7, D 6 uses 0", `"crosses":3,"uses":2`)
