@@ -1,7 +1,7 @@
 # Notes
 
 ## Open questions
-None.
+- What should removing a parent, or a clone's source, do when its offspring or clone stays? The ticket for `remove` lists no refusal for that, and says that no other plant's record changes, which would leave a record naming a missing plant. Rule 3 forbids that, so the removal is refused as `still_needed`, even if the parent is itself a clone. Remove them together, or correct the one that stays first.
 
 ## Rules that must always hold
 1. A kinship is the exact fraction that the pedigree gives, selfing included, and is the same in either direction, whether its question is quick, medium or slow.
@@ -15,6 +15,8 @@ None.
 9. A plan has every fixed cross. It has none that's barred, repeated or at or above my limit, and overuses no plant or family, under any clone's name.
 10. A plan is short only if no further cross could be added to it.
 11. A plan's kinships are exact, its group's included, and neither a plan nor a `cannot_fix` comes from old parentage.
+12. Once a removal is confirmed, it's kept, even after a crash, and no answer offers that plant unless I upload it again.
+13. A removal takes all of its plants or none.
 
 ## Other rules
 - There's no sign-in, so every client may read and correct every pedigree. The server listens only on the loopback address.
@@ -26,8 +28,11 @@ None.
 - An upload may repeat a recorded plant, but only with the same origin, so an old upload can't undo a correction.
 - A change that alters nothing keeps the revision, and restarts nothing. If two tools correct one plant, the later correction stands.
 - A correction affects a call if the plant is in that call's ancestry, even if the answer comes out the same.
-- A question that's waiting in line has begun nothing, so a correction doesn't restart it. It's answered from the new parentage.
-- Plants and pedigrees are never renamed or removed.
+- A question that's waiting in line has begun nothing, so a correction or a removal doesn't restart it. It's answered, or refused, from the new records.
+- Nothing is ever renamed, and a pedigree is never removed.
+- A removal is `still_needed` only if no other reason applies. Of the plants that would stay and that name a removed one, it gives the first in byte order, and its seed ahead of its pollen.
+- A removal restarts a call that's working from the plant even if it has been uploaded again, with the same origin, by the time that the call looks.
+- Sending an old upload again brings back any of its plants that were removed.
 - A score that's over the limit or isn't a number refuses its search or plan as `invalid`. `detail` gives the first such candidate by its position from 0, as in `candidates[2].score`.
 - Clones enter a search once, under the name with the best score. A plant is never paired with itself or its clone.
 - Candidates whose scores round alike keep the order of the request. Pairs with equal totals go in the order of their better plants.
