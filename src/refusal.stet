@@ -10,6 +10,7 @@ pub type Reason =
   | listed_twice      // The request lists the plant in `plants` more than once.
   | conflict          // An upload gives the plant in `plants` another origin than it has.
   | own_ancestor      // Each of `plants` would come from the next, and the last from the first.
+  | still_needed      // The second of `plants` would stay, and comes from the first.
   | pedigree_full     // The pedigree would have too many plants.
   | cannot_fix        // A plan can't have the fixed cross in `plants`. `detail` is an Obstacle.
   | too_many_calls    // The connection has too many calls of this kind open.

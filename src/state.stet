@@ -26,9 +26,21 @@ PlantIndexes is store.Indexes<PlantKey, PlantRow> {
   }
 }
 
+data RemovalIndexes { by_revision: store.Index<(Name, Revision)> }
+
+RemovalIndexes is store.Indexes<PlantKey, Revision> {
+  fn add_keys(edit self, key: PlantKey, removed_at: Revision) {
+    (pedigree, _) = key
+    @by_revision.add((pedigree, removed_at))
+  }
+}
+
 pub type State {
   revisions: store.Table<Name, Revision> = store.Table(),
   plants: store.Table<PlantKey, PlantRow, store.InMemory, PlantIndexes> = store.Table(),
+
+  // When each name was last removed. Only open calls need that, and none outlives the process.
+  removals: store.Table<PlantKey, Revision, store.Unsaved, RemovalIndexes> = store.Table(),
 }
 
 pub State is store.Tables
@@ -36,13 +48,18 @@ pub State is store.Tables
 pub State is saved_state.Stored {
   // Open calls rely on this rule to find out that they're affected.
   fn rules(before: State, after: State, edit tx: saved_state.Tx) {
-    are_marked = after.plants.all_changes(before.plants, ((pedigree, _), old_row, new_row) => {
+    are_marked = after.plants.all_changes(before.plants, (key, old_row, new_row) => {
       if old_row is none { return true }
-      revision = new_row?.corrected_at else return false
+      (pedigree, _) = key
+      mark = if new_row is some(row) { row.corrected_at } else { after.removals.get(key) }
+      revision = mark else return false
       after.revisions.get(pedigree) == revision and before.revisions.get(pedigree) == revision - 1
     })
 
-    tx.guard_rule("a recorded plant changes only by a correction at the next revision", are_marked)
+    tx.guard_rule(
+      "a plant that's corrected or removed is marked with the next revision",
+      are_marked,
+    )
 
     // These never run. They have to be proved of every change, including any that's added later.
     if not tx.skips_proof {
@@ -83,7 +100,7 @@ pub fn State.correct(edit self, pedigree: Name, plants: [Plant]) -> Revision fai
   @record(pedigree, plants)
 }
 
-// Every change to a plant goes through here.
+// Every upload and correction goes through here.
 fn State.record(edit self, pedigree: Name, plants: [Plant]) -> Revision fails Refusal {
   claim if succeeds and (old self).is_sound() { @is_sound() }
   claim if succeeds { @follows(old self) }
@@ -121,6 +138,38 @@ fn State.record(edit self, pedigree: Name, plants: [Plant]) -> Revision fails Re
   traced = @trace(pedigree, changed.map(plant => plant.name))
   proof tracing_the_changes_is_enough(old self, self, pedigree, traced)
   revision
+}
+
+// Takes plants out of a pedigree, unless one that stays comes from any of them.
+pub fn State.remove(edit self, pedigree: Name, names: [Name]) -> Revision fails Refusal {
+  revision = @revision(pedigree) + 1
+  for name in names {
+    if not @plants.has((pedigree, name)) { fail Refusal.about(:no_such_plant, name) }
+  }
+
+  refusal.check_listed_once(names)
+  @check_not_needed(pedigree, names)
+
+  @revisions.put(pedigree, revision)
+  for name in names {
+    @plants.remove((pedigree, name))
+    @removals.put((pedigree, name), revision)
+  }
+
+  revision
+}
+
+// This reads the whole pedigree. Removals are rare, and an index of offspring would slow every
+// upload.
+fn State.check_not_needed(self, pedigree: Name, names: [Name]) fails Refusal {
+  leaving = Set.of(names)
+  for row in @plants.all().under(pedigree) {
+    (_, child) = row.key()
+    if leaving.has(child) { continue }
+    if row.value().origin.forebears().first_where(name => leaving.has(name)) is some(needed) {
+      fail Refusal { reason: :still_needed, plants: [needed, child] }
+    }
+  }
 }
 
 // ## Reading

@@ -89,3 +89,100 @@ test "the store refuses an edit that open calls wouldn't notice" {
   saved_state.run_rules(before, after, edit tx)
   expect tx.broken_rule is not none
 }
+
+// ## Removals
+
+test "a plant can't be removed while one that comes from it stays, but they can go together" {
+  origin = each("A x ?", "? x A", "B x A", "self A", "clone A")
+  var state = state_with("B; {each("A", "A = clone B")}; C = {origin}")
+  expect state.remove("rye", ["A"]) fails Refusal {
+    reason: :still_needed,
+    plants: some(["A", "C"]),
+    ..,
+  }
+
+  expect state.remove("rye", each(["A", "C"], ["C", "A"])) == 2
+}
+
+test "a removal neither heeds nor touches another pedigree's plants" {
+  var state = state_with("A; B")
+  other: Name = each("ry", "ryegrass")
+  expect state.upload(other, plants("A; B = self A")) == 1
+  expect state.remove("rye", ["A"]) == 2
+  expect state.origin(other, "A") == :founder and state.revision(other) == 1
+}
+
+type Step = upload(Letter, Letter?) | correct(Letter, Letter?) | remove(Letter, List<Letter>)
+
+// Why the ticket and NOTES.md refuse a removal, where each recorded plant has at most one parent.
+fn objection(parents: Map<Letter, Letter?>, listed: [Letter]) -> Refusal? {
+  if listed.first_where(plant => not parents.has(plant)) is some(plant) {
+    return Refusal.about(:no_such_plant, plant.name)
+  }
+
+  for at, plant in listed {
+    if listed[..at].has(plant) { return Refusal.about(:listed_twice, plant.name) }
+  }
+
+  for child in Letter.all.filter(plant => not listed.has(plant)) {
+    if parents.get(child) is some(some(parent)) and listed.has(parent) {
+      return Refusal { reason: :still_needed, plants: [parent.name, child.name] }
+    }
+  }
+
+  none
+}
+
+fn selfing(child: Letter, parent: Letter?) -> List<Plant> {
+  plants("{child.name} = self {parent?.name else "?"}")
+}
+
+test "among any uploads and corrections, a removal takes just its plants, or is rightly refused" (
+  steps: List<Step>,
+) {
+  var state = state_with("a = self ?; b = self a; c = self b; d = self ?")
+  var parents: Map<Letter, Letter?> = Map.of_pairs([(:a, none), (:b, :a), (:c, :b), (:d, none)])
+  for step in steps {
+    var draft = copy state
+    match step {
+      :upload(child, parent) => {
+        if parents.has(child) or (parent is some(named) and not parents.has(named)) { continue }
+        expect draft.upload("rye", selfing(child, parent)) == state.revision("rye") + 1
+        parents[child] = parent
+      }
+      :correct(child, parent) => {
+        _ = draft.correct("rye", selfing(child, parent)) catch _ { continue }
+        parents[child] = parent
+      }
+      :remove(first, rest) => {
+        listed = [first] + rest
+        names: List<Name> = listed.map(plant => Name(plant.name))
+        revision = draft.remove("rye", names) catch refused {
+          expect objection(parents, listed) == refused
+          continue
+        }
+
+        expect objection(parents, listed) is none and revision == state.revision("rye") + 1
+        parents.retain((plant, _) => not listed.has(plant))
+      }
+    }
+
+    state = draft
+    for plant in Letter.all {
+      expect state.origin("rye", plant.name)
+        == parents.get(plant).map(parent => selfing(plant, parent)[0].origin.value)
+    }
+  }
+}
+
+test "the store refuses a removal that open calls wouldn't notice" {
+  before = state_with("A; B")
+  var after = copy before, tx = saved_state.fake_tx("", Moment.epoch())
+  mark: Revision? = each(none, 1, 2)
+  revision = each(1, 2)
+  after.plants.remove(("rye", "B"))
+  after.revisions.put("rye", revision)
+  if mark is some(removed_at) { after.removals.put(("rye", "B"), removed_at) }
+  saved_state.run_rules(before, after, edit tx)
+  expect (tx.broken_rule is none) == (mark == 2 and revision == 2)
+}
