@@ -36,6 +36,8 @@ pub fn correct(id: Int, text: Str) -> Text {
   call(id, "correct").put("plants", plants(text)).finish()
 }
 
+pub fn remove(id: Int, names: [Name]) -> Text { call(id, "remove").put("plants", names).finish() }
+
 pub fn kinship(id: Int, a: Str, b: Str) -> Text {
   call(id, "kinship").put("a", a).put("b", b).finish()
 }

@@ -4,10 +4,11 @@ import random
 import sim
 import tasks
 import server/scenarios {
-  checkpoint, power_loss, send_sigterm, set_disk_fault, start, wait, write_bytes,
+  checkpoint, kill, power_loss, send_sigterm, set_disk_fault, start, wait, write_bytes,
 }
 import ./client {
-  ask, cancel, correct, kinship, more, outline, plan, saved, scored_search, search, send, upload,
+  ask, cancel, correct, kinship, more, outline, plan, remove, saved, scored_search, search, send,
+  upload,
 }
 import ./genes { counted_kinship }
 import ./plant { Name }
@@ -882,6 +883,124 @@ test "a plan or a `cannot_fix` that arrives after a correction's confirmation ha
     expect before.contains(old_reply) and after.contains(new_reply)
     expect after.ends_with(`"group_kinship":"1/8","unknown_parents":[],"revision":2}`)
     expect replies == [before, saved(3, 2)] or after_last_restart(replies, 2) == [after]
+  })
+}
+
+// ## Removals
+
+fn with_tray(scenario: fn()) {
+  with_server(() => {
+    expect ask("owner", upload(1, "A; B; C; D; A2 = clone A; E = A x B; F = B x A")) == saved(1, 1)
+    scenario()
+  })
+}
+
+fn refused(id: Int, reason: Str, names: [Name]) -> Text {
+  json.object()
+    .put("reply", "refused")
+    .put("id", id)
+    .put("reason", reason)
+    .put("plants", names)
+    .finish()
+}
+
+// Asks for a kinship, and gives it with its revision, as in "1/4 at 2".
+fn kinship_of(a: Str, b: Str) -> Text {
+  reply = json.parse(ask("reader", kinship(9, a, b)))
+  "{reply.at("kinship").text()} at {reply.at("revision").int()}"
+}
+
+test "every call treats a removed plant as one that was never uploaded" {
+  with_tray(() => {
+    expect ask("tool", remove(2, ["F"])) == saved(2, 2)
+    for request in [
+      kinship(3, "E", "F"),
+      correct(3, "F"),
+      correct(3, "D = clone F"),
+      upload(3, "G = self F"),
+      search(3, ["A", "F"], "1"),
+      plan(3, the_four, `"crosses":1,"uses":1,"barred":[["A","F"]]`),
+      remove(3, ["F"]),
+    ] {
+      expect ask("tool", request) == refused(3, "no_such_plant", ["F"])
+    }
+
+    expect kinship_of("E", "A") == "1/4 at 2"
+  })
+}
+
+test "removing a clone leaves its source, and frees its name for any origin" {
+  with_tray(() => {
+    expect ask("tool", remove(2, ["A2", "D"])) == saved(2, 2)
+    expect kinship_of("A", "E") == "1/4 at 2"
+    expect ask("tool", upload(3, "A2 = B x C")) == saved(3, 3)
+    expect kinship_of("A2", "A") == "0/1 at 3"
+    expect kinship_of("A2", "E") == "1/8 at 3"
+  })
+}
+
+test "a removal is refused for the first reason that applies, and takes none of its plants" {
+  with_tray(() => {
+    too_many = json.encode(List.filled_by(10_001, n => "P{n}"))
+    for names in ["[]", `[""]`, `[{"name":"F"}]`, too_many] {
+      request = remove(2, []).replace("[]", names)
+      expect outline(send("tool", [request, request.replace("rye", "fescue")]))
+        == ["2 refused invalid", "2 refused invalid"]
+    }
+
+    expect outline(send("tool", [remove(2, ["F"]).replace("rye", "fescue")]))
+      == ["2 refused no_such_pedigree"]
+    for (request, reply) in [
+      (remove(2, ["F", "Z", "Y"]), refused(2, "no_such_plant", ["Z"])),
+      (remove(2, ["A", "A", "Z"]), refused(2, "no_such_plant", ["Z"])),
+      (remove(2, ["F", "D", "F"]), refused(2, "listed_twice", ["F"])),
+      (remove(2, ["A", "A"]), refused(2, "listed_twice", ["A"])),
+      (remove(2, ["F", "B"]), refused(2, "still_needed", ["B", "E"])),
+      (remove(2, ["E", "F", "A"]), refused(2, "still_needed", ["A", "A2"])),
+    ] {
+      expect ask("tool", request) == reply
+    }
+
+    expect kinship_of("E", "F") == "1/4 at 1"
+  })
+}
+
+test "a pedigree that's left empty still exists, and its revisions carry on" {
+  with_server(() => {
+    expect send("owner", [upload(1, "X"), remove(2, ["X"])]) == [saved(1, 1), saved(2, 2)]
+    if each(false, true) { start([]) }
+    expect ask("tool", kinship(3, "X", "X")) == refused(3, "no_such_plant", ["X"])
+    expect ask("tool", upload(4, "X")) == saved(4, 3)
+  })
+}
+
+test "a confirmed removal is kept through a crash" {
+  with_tray(() => {
+    expect ask("owner", remove(2, ["F"])) == saved(2, 2)
+    if each(false, true) { power_loss() } else { kill() }
+    start([])
+    expect ask("tool", kinship(3, "E", "F")) == refused(3, "no_such_plant", ["F"])
+    expect kinship_of("E", "A") == "1/4 at 2"
+  })
+}
+
+// Leaves a search of this plant, B and C paused after its best pair.
+fn pause_search(id: Int, best: Str) {
+  request = scored_search(id, "{best} 9, B 8, C 7").replace(`"count":null`, `"count":1`)
+  expect outline(send("tool", [request])) == ["{id} pair", "{id} paused"]
+}
+
+test "a removal restarts only the search that has the plant, which is then refused" {
+  with_tray(() => {
+    pause_search(2, "D")
+    pause_search(3, "A")
+    expect ask("owner", remove(4, each(["D"], ["A2", "D", "E"]))) == saved(4, 2)
+    expect send("tool", []) == [`{"reply":"restarted","id":2}`, refused(2, "no_such_plant", ["D"])]
+    expect send("tool", [more(3, 10)]) == [
+      `{"reply":"pair","id":3,"a":"A","b":"C","score":16.000000,"kinship":"0/1","has_unknown_parents":false}`,
+      `{"reply":"pair","id":3,"a":"B","b":"C","score":15.000000,"kinship":"0/1","has_unknown_parents":false}`,
+      `{"reply":"done","id":3,"pairs":3,"revision":2}`,
+    ]
   })
 }
 

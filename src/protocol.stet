@@ -24,6 +24,7 @@ pub type CallId = Int where 0 <= it <= max_exact_number
 pub type Request =
   | upload(Change)
   | correct(Change)
+  | remove(Removal)
   | kinship(KinshipQuestion)
   | search(SearchQuestion)
   | plan(PlanQuestion)
@@ -34,6 +35,8 @@ Request is Json { tag = :member("call") }
 
 pub type Plants = List<Plant> where 1 <= it.size <= max_plants_in_change
 pub data Change { pedigree: Name, plants: Plants }
+pub type Names = List<Name> where 1 <= it.size <= max_plants_in_change
+pub data Removal { pedigree: Name, plants: Names }
 pub data KinshipQuestion { pedigree: Name, a: Name, b: Name }
 
 pub type Candidates = List<Candidate> where it.size <= max_candidates

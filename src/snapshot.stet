@@ -1,5 +1,5 @@
-// The part of a pedigree that one call works from. A call is affected by a correction only if the
-// corrected plant is in its snapshot.
+// The part of a pedigree that one call works from. A call is affected by a correction or a removal
+// only if that plant is in its snapshot.
 import cores
 import tasks
 import server/saved_state
@@ -21,7 +21,7 @@ pub type Snapshot {
 }
   claim @ancestry.is_of(@lineage)
 
-// A plant in the snapshot has been corrected.
+// A plant in the snapshot has been corrected or removed.
 pub data Outdated {}
 
 // Takes these plants and their ancestors, as they're saved now.
@@ -118,7 +118,8 @@ fn Snapshot.catch_up(edit self, state: State) fails Outdated | Refusal {
 
   revision = state.revision(@pedigree)
   if revision == @revision { return }
-  if state.has_corrected(@pedigree, @revision, name => @ancestry.plants.has(name)) {
+  if state.has_corrected(@pedigree, @revision, name => @ancestry.plants.has(name))
+      or state.has_removed(@pedigree, @revision, name => @ancestry.plants.has(name)) {
     fail Outdated {}
   }
 

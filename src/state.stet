@@ -219,6 +219,16 @@ pub fn State.has_corrected(
   false
 }
 
+// The same for removals, even of a name that has since been uploaded again.
+pub fn State.has_removed(self, pedigree: Name, since: Revision, matters: fn(Name) -> Bool) -> Bool {
+  for row in @removals.all_by(it => it.by_revision).after((pedigree, since)).through(pedigree) {
+    (_, name) = row.key()
+    if matters(name) { return true }
+  }
+
+  false
+}
+
 fn State.origin(self, pedigree: Name, name: Name) -> Origin? {
   claim result == @saved_origin(pedigree, name)
 

@@ -175,6 +175,17 @@ test "among any uploads and corrections, a removal takes just its plants, or is 
   }
 }
 
+test "a removal is found in its own pedigree by those who came before it, even once it's undone" {
+  var state = state_with("A; B")
+  _ = state.upload("ryegrass", plants("A; B"))
+  expect state.remove("ryegrass", ["B"]) == 2
+  if each(false, true) { expect state.upload("ryegrass", plants("B")) == 3 }
+  expect state.has_removed("ryegrass", 1, name => name == "B")
+  expect not state.has_removed("ryegrass", 1, name => name == "A")
+  expect not state.has_removed("ryegrass", 2, _ => true)
+  expect not state.has_removed("rye", 0, _ => true)
+}
+
 test "the store refuses a removal that open calls wouldn't notice" {
   before = state_with("A; B")
   var after = copy before, tx = saved_state.fake_tx("", Moment.epoch())

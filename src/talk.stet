@@ -97,6 +97,7 @@ fn handle_request(id: CallId, take request: protocol.Request) fails Refusal | Vi
   match take request {
     :upload(change) => save(id, state => state.upload(change.pedigree, change.plants))
     :correct(change) => save(id, state => state.correct(change.pedigree, change.plants))
+    :remove(removal) => save(id, state => state.remove(removal.pedigree, removal.plants))
     :kinship(question) => open(id, :kinship(question))
     :search(question) => open(id, :search(question))
     :plan(question) => open(id, :plan(question))
