@@ -1004,6 +1004,84 @@ test "a removal restarts only the search that has the plant, which is then refus
   })
 }
 
+test "a search that's waiting for a slow reader restarts, though its plant is back by then" {
+  with_server(() => {
+    founders = List<Name>.filled_by(70, i => "F{i}")
+    expect ask("owner", upload(1, founders.join("; "))) == saved(1, 1)
+    expect write_bytes("slow", "{search(2, founders, "1/4")}\n", 0s).bytes().is_empty()
+    wait(1s)
+    expect ask("owner", remove(3, ["F1"])) == saved(3, 2)
+    expect ask("owner", upload(4, each("F1", "F1 = self F0"))) == saved(4, 3)
+
+    replies = send("slow", [])
+    expect outline(replies).count(reply => reply == "2 restarted") == 1
+    expect after_last_restart(replies, 2) == send("owner", [search(2, founders, "1/4")])
+  })
+}
+
+test "a search of a plant that was uploaded again restarts only for its next removal" {
+  with_tray(() => {
+    expect send("owner", [remove(2, ["D"]), upload(3, "D")]) == [saved(2, 2), saved(3, 3)]
+    pause_search(2, "D")
+    expect send("tool", [remove(4, ["F"])]) == [saved(4, 4)]
+    expect ask("owner", remove(5, ["D"])) == saved(5, 5)
+    expect outline(send("tool", [])) == ["2 restarted", "2 refused no_such_plant"]
+  })
+}
+
+test "a removal that the disk has no room for restarts nothing, then or later" {
+  with_tray(() => {
+    pause_search(2, "D")
+    set_disk_fault(:full)
+    expect outline(send("tool", [remove(3, ["D"])])) == ["3 refused unavailable"]
+    set_disk_fault(:ok)
+    expect send("tool", [remove(4, ["F"])]) == [saved(4, 2)]
+    expect outline(send("tool", [more(2, 10)])) == ["2 pair", "2 pair", "2 done"]
+  })
+}
+
+test "whatever fails, a removal takes all of its plants or none, and a confirmed one is kept" {
+  with_tray(() => {
+    reply = simulate(() => ask("owner", remove(2, ["D", "F"])))
+    left = ["D", "F"].map(name => outline(send("reader", [kinship(3, "A", name)])).join(""))
+    was_saved = left == ["3 refused no_such_plant", "3 refused no_such_plant"]
+    expect was_saved or (left == ["3 kinship", "3 kinship"] and reply != saved(2, 2))
+    expect kinship_of("E", "A") == if was_saved { "1/4 at 2" } else { "1/4 at 1" }
+  })
+}
+
+test "when one tool removes a plant as another removes it or breeds from it, one is refused" {
+  with_tray(() => {
+    (rival, if_rival_wins) = each(
+      (remove(2, ["D"]), refused(2, "no_such_plant", ["D"])),
+      (upload(2, "G = self D"), refused(2, "still_needed", ["D", "G"])),
+      (correct(2, "C = clone D"), refused(2, "still_needed", ["D", "C"])),
+    )
+
+    requests = [remove(2, ["D"]), rival]
+    replies = simulate(only: [], () => tasks.map_index(2, i => ask("tool-{i}", requests[i])))
+    expect replies == [saved(2, 2), refused(2, "no_such_plant", ["D"])]
+      or replies == [if_rival_wins, saved(2, 2)]
+  })
+}
+
+test "no answer has a plant after its removal is confirmed" {
+  with_tray(() => {
+    request = each(
+      kinship(2, "A", "D"),
+      scored_search(2, the_four),
+      plan(2, the_four, `"crosses":2,"uses":1`),
+    )
+
+    replies = outline(simulate(only: [], () => send("tool", [request, remove(3, ["D"])])))
+    confirmed = replies.find("3 saved") else panic("the removal wasn't saved")
+    expect replies[confirmed + 1..].all(reply => reply is "2 restarted" | "2 refused no_such_plant")
+    expect replies.count(
+      reply => reply is "2 kinship" | "2 done" | "2 plan" | "2 refused no_such_plant"
+    ) == 1
+  })
+}
+
 // ## Connections
 
 test "using the id of an open call closes the connection" {
