@@ -107,13 +107,13 @@ pub fn Snapshot.check_current(edit self) fails Outdated | Refusal {
 }
 
 fn Snapshot.catch_up(edit self, state: State) fails Outdated | Refusal {
-  // No correction to one of its plants is missed, and no other change makes it outdated.
+  // No correction or removal of one of its plants is missed, and nothing else makes it outdated.
   claim every earlier: State {
     if succeeds and (old self).is_at(earlier) and state.follows(earlier) { @is_at(state) }
   }
 
   claim if fails Outdated(_) {
-    any name, _ in @lineage.plants { state.is_corrected_after(@pedigree, name, @revision) }
+    any name, _ in @lineage.plants { state.is_changed_after(@pedigree, name, @revision) }
   }
 
   revision = state.revision(@pedigree)
@@ -149,4 +149,12 @@ pub spec fn Snapshot.matches(self, state: State) -> Bool { state.has_recorded(@p
 
 pub spec fn Snapshot.is_at(self, state: State) -> Bool {
   @matches(state) and @revision == state.saved_revision(@pedigree)
+}
+
+// ## Proofs
+
+// So a reply that has passed `check_current` can't offer a plant that's gone.
+pub proof fn has_no_missing_plant(snapshot: Snapshot, state: State, name: Name) {
+  require snapshot.is_at(state), state.saved_origin(snapshot.pedigree, name) is none
+  claim not snapshot.ancestry.plants.has(name)
 }

@@ -142,6 +142,15 @@ fn State.record(edit self, pedigree: Name, plants: [Plant]) -> Revision fails Re
 
 // Takes plants out of a pedigree, unless one that stays comes from any of them.
 pub fn State.remove(edit self, pedigree: Name, names: [Name]) -> Revision fails Refusal {
+  claim succeeds == (old self).can_remove(pedigree, names)
+  claim if succeeds { @lacks_only(old self, pedigree, names) } else { identical(self, old self) }
+  claim if succeeds {
+    result == (old self).saved_revision(pedigree) + 1 and @revisions.row(pedigree) == result
+  }
+
+  claim if succeeds and (old self).is_sound() { @is_sound() }
+  claim if succeeds { @follows(old self) }
+
   revision = @revision(pedigree) + 1
   for name in names {
     if not @plants.has((pedigree, name)) { fail Refusal.about(:no_such_plant, name) }
@@ -151,7 +160,16 @@ pub fn State.remove(edit self, pedigree: Name, names: [Name]) -> Revision fails 
   @check_not_needed(pedigree, names)
 
   @revisions.put(pedigree, revision)
-  for name in names {
+  for at, name in names {
+    invariant every key: PlantKey {
+      if key.0 == pedigree and names[..at].has(key.1) {
+        @plants.row(key) is none and @removals.row(key) == revision
+      } else {
+        @plants.row(key) == (old self).plants.row(key)
+          and @removals.row(key) == (old self).removals.row(key)
+      }
+    }
+
     @plants.remove((pedigree, name))
     @removals.put((pedigree, name), revision)
   }
@@ -162,8 +180,16 @@ pub fn State.remove(edit self, pedigree: Name, names: [Name]) -> Revision fails 
 // This reads the whole pedigree. Removals are rare, and an index of offspring would slow every
 // upload.
 fn State.check_not_needed(self, pedigree: Name, names: [Name]) fails Refusal {
+  claim fails == @needs_any(pedigree, names)
+
   leaving = Set.of(names)
   for row in @plants.all().under(pedigree) {
+    invariant every child: Name {
+      _rest.rows_left().has((pedigree, child))
+        or names.has(child)
+        or every name in names { not @comes_from(pedigree, child, name) }
+    }
+
     (_, child) = row.key()
     if leaving.has(child) { continue }
     if row.value().origin.forebears().first_where(name => leaving.has(name)) is some(needed) {
@@ -221,6 +247,14 @@ pub fn State.has_corrected(
 
 // The same for removals, even of a name that has since been uploaded again.
 pub fn State.has_removed(self, pedigree: Name, since: Revision, matters: fn(Name) -> Bool) -> Bool {
+  claim if result {
+    any name: Name { @is_removed_after(pedigree, name, since) and matters(name) }
+  }
+
+  claim every name: Name {
+    if @is_removed_after(pedigree, name, since) and matters(name) { result }
+  }
+
   for row in @removals.all_by(it => it.by_revision).after((pedigree, since)).through(pedigree) {
     (_, name) = row.key()
     if matters(name) { return true }
@@ -267,16 +301,19 @@ pub spec fn State.comes_from(self, pedigree: Name, child: Name, forebear: Name) 
   @saved_origin(pedigree, child) is some(origin) and origin.has_forebear(forebear)
 }
 
-// Whether this state could come after that one: no plant is lost, and each that differs is marked
-// as corrected in between.
+// Whether this state could come after that one: each plant that differs or is gone is marked as
+// corrected or removed in between, and the mark of a removal gives way only to a new one.
 pub spec fn State.follows(self, earlier: State) -> Bool {
   every pedigree: Name {
     @saved_revision(pedigree) >= earlier.saved_revision(pedigree) and every name: Name {
-      if earlier.plants.row((pedigree, name)) is some(row)
-          and @plants.row((pedigree, name)) != row {
-        @is_corrected_after(pedigree, name, earlier.saved_revision(pedigree))
-          and @saved_revision(pedigree) > earlier.saved_revision(pedigree)
-      }
+      key = (pedigree, name)
+      since = earlier.saved_revision(pedigree)
+      (if earlier.plants.row(key) is some(row) and @plants.row(key) != row {
+        @is_changed_after(pedigree, name, since) and @saved_revision(pedigree) > since
+      })
+        and if @removals.row(key) != earlier.removals.row(key) {
+          @is_removed_after(pedigree, name, since)
+        }
     }
   }
 }
@@ -293,12 +330,47 @@ pub spec fn State.differs_by(self, earlier: State, pedigree: Name, plants: [Plan
     }
 }
 
+// These plants are gone, and every other row is as it was.
+spec fn State.lacks_only(self, earlier: State, pedigree: Name, names: [Name]) -> Bool {
+  every key: PlantKey {
+    if key.0 == pedigree and names.has(key.1) {
+      @plants.row(key) is none
+    } else {
+      @plants.row(key) == earlier.plants.row(key)
+    }
+  }
+}
+
+spec fn State.can_remove(self, pedigree: Name, names: [Name]) -> Bool {
+  @revisions.row(pedigree) is not none
+    and (every at, name in names {
+      @saved_origin(pedigree, name) is not none
+        and every earlier in 0..at { names[earlier] != name }
+    })
+    and not @needs_any(pedigree, names)
+}
+
+// A plant that isn't one of these comes from one that is.
+spec fn State.needs_any(self, pedigree: Name, names: [Name]) -> Bool {
+  any child: Name {
+    not names.has(child) and any name in names { @comes_from(pedigree, child, name) }
+  }
+}
+
 pub spec fn State.saved_revision(self, pedigree: Name) -> Revision {
   @revisions.row(pedigree) else 0
 }
 
 pub spec fn State.is_corrected_after(self, pedigree: Name, name: Name, since: Revision) -> Bool {
   @plants.row((pedigree, name))?.corrected_at is some(revision) and revision > since
+}
+
+pub spec fn State.is_removed_after(self, pedigree: Name, name: Name, since: Revision) -> Bool {
+  @removals.row((pedigree, name)) is some(revision) and revision > since
+}
+
+pub spec fn State.is_changed_after(self, pedigree: Name, name: Name, since: Revision) -> Bool {
+  @is_corrected_after(pedigree, name, since) or @is_removed_after(pedigree, name, since)
 }
 
 // ## Proofs
