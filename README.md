@@ -1,6 +1,6 @@
 # Grass Pedigree Questions
 
-A TCP server that helps turfgrass breeders cross good plants that aren't too closely related. It keeps pedigrees with self-pollinated plants and clones, gives the kinship of any two plants as an exact fraction, streams the best pairs below a limit, and plans crosses that can be made together. Parentage can be corrected at any time, which restarts only the calls that it affects.
+A TCP server that helps turfgrass breeders cross good plants that aren't too closely related. It keeps pedigrees with self-pollinated plants and clones, gives the kinship of any two plants as an exact fraction, streams the best pairs below a limit, and plans crosses that can be made together. Parentage can be corrected and plants removed at any time, which restarts only the calls that it affects.
 
     stet build
     tmp/main --port 7400 --data data
@@ -53,12 +53,25 @@ Fixing another cross first makes it full.
     > {"id":7,"call":"plan","pedigree":"rye","below":"1/4","crosses":2,"uses":1,"fixed":[["Cove","Fen"]],"candidates":[{"name":"Ace","score":9},{"name":"Fen","score":8},{"name":"Bay","score":7},{"name":"Cove 2","score":6}]}
     < {"reply":"plan","id":7,"crosses":[{"a":"Fen","b":"Cove 2","score":14.000000,"kinship":"0/1","has_unknown_parents":false},{"a":"Ace","b":"Bay","score":16.000000,"kinship":"0/1","has_unknown_parents":false}],"missing":0,"group_kinship":"3/16","unknown_parents":[],"revision":2}
 
+Dune was uploaded by mistake, but it can't be removed while its offspring stays.
+
+    > {"id":8,"call":"remove","pedigree":"rye","plants":["Dune"]}
+    < {"reply":"refused","id":8,"reason":"still_needed","plants":["Dune","Dune S1"]}
+
+They can go together.
+
+    > {"id":9,"call":"remove","pedigree":"rye","plants":["Dune","Dune S1"]}
+    < {"reply":"saved","id":9,"revision":3}
+    > {"id":10,"call":"kinship","pedigree":"rye","a":"Cove","b":"Dune"}
+    < {"reply":"refused","id":10,"reason":"no_such_plant","plants":["Dune"]}
+
 ## The protocol
 
 | `call` | Fields | Replies |
 |-|-|-|
 | `upload` | `pedigree`, and `plants` to add, in any order | `saved`, once they're all on disk |
 | `correct` | `pedigree`, and `plants` with their new origins | `saved`, likewise |
+| `remove` | `pedigree`, and `plants`, which are just names, in any order | `saved`, likewise |
 | `kinship` | `pedigree`, `a`, `b` | `kinship` |
 | `search` | `pedigree`, `candidates`, `below`, and optionally `count` | Each `pair`, highest total score first, and then `done`. After `count` pairs it says `paused`, and stays open |
 | `plan` | `pedigree`, `candidates`, `below`, `crosses`, `uses`, and optionally `family_uses`, `fixed` and `barred` | `plan` |
@@ -69,7 +82,9 @@ Fixing another cross first makes it full.
 - **Unknown parents are flagged,** since the true kinship may then be higher. `unknown_parents` names the plants that lack one, among the two and their ancestors. A pair has `has_unknown_parents`.
 - **A `score`** is any JSON number, and not one in quotes. It's rounded to six decimal places from its digits as written, and an exact half goes away from zero. Only the rounded score counts, for the limit on scores, the order, the choice among clones and a pair's total. Nothing else is rounded.
 - **`below`** is a string with a fraction or a decimal from 0 to 1. A pair at exactly that kinship is left out.
-- **`restarted`** means that one of the call's plants, or an ancestor of one, was corrected, on any connection. Discard the pairs that the call has sent. It begins again, and sends as many as you've asked for in all.
+- **A removed name** is as if it had never been uploaded. It doesn't count toward its pedigree's limit, and may be uploaded again with any origin. No other plant's record changes, so removing a clone removes only that name. A pedigree that's left empty still exists, and its revisions carry on.
+- **A removal is refused** for the first that applies of `invalid`, `no_such_pedigree`, `no_such_plant`, `listed_twice` and `still_needed`. The last means that a plant which would stay names a listed one as its parent or source. `plants` has the listed one, and then the one that would stay. Remove that one too, or correct it first.
+- **`restarted`** means that one of the call's plants, or an ancestor of one, was corrected or removed, on any connection. Discard the pairs that the call has sent. It begins again, and sends as many as you've asked for in all. If a name that it gave is still gone, it's refused as `no_such_plant`.
 - **`refused`** ends a call. [src/refusal.stet](src/refusal.stet) explains each reason. A refused change changes nothing, except that after `outcome_unknown` it may have been saved.
 - **`closing`** has no id, and ends the connection and its calls. Its reason is `not_a_call` (a line with no valid id), `id_in_use`, `line_too_long`, `idle`, `server_full` or `shutting_down`.
 - **A client may close its sending side** and still get its replies, but a search that pauses is then canceled. To find out whether that client is still there, the server writes a space after each second of silence, so a reply may begin with spaces.
@@ -98,7 +113,7 @@ The plan takes the fixed crosses first, in your order, and they count toward eve
 - **`unknown_parents`** names the plants that lack a parent, among the chosen ones and their ancestors.
 - **`cannot_fix`** refuses a plan at the first fixed cross that can't be taken. `plants` has its two names as you sent them, and `detail` is the first that applies of `not_a_candidate`, `same_plant`, `too_related`, `barred`, `repeated`, `uses` and `family_uses`. Before that, a plan is refused wherever a search would be, and as `no_such_plant` for an unrecorded name in any pair.
 
-A plan runs as a search does, with the same memory limit, and can be canceled. It never pauses, and ignores `more`. It says `restarted` and begins again if any plant that it names is corrected, even in a barred pair, or an ancestor of one.
+A plan runs as a search does, with the same memory limit, and can be canceled. It never pauses, and ignores `more`. It says `restarted` and begins again if any plant that it names is corrected or removed, even in a barred pair, or an ancestor of one.
 
 ## Limits
 
@@ -127,7 +142,7 @@ Any other question is slow. It passes searches too, but starts afresh after its 
 
 Memory that's grown or freed by a very large call can hold everything up for a few tenths of a second. There's no quota on the memory of all calls together.
 
-Changes wait in one queue and are saved one at a time, whichever pedigree they're for. One to the youngest plant of 100 generations of 2,000 took 0.1 s, or 0.3 s beside running searches.
+Changes wait in one queue and are saved one at a time, whichever pedigree they're for. One to the youngest plant of 100 generations of 2,000 took 0.1 s, or 0.3 s beside running searches. A removal reads its whole pedigree. Removing 10,000 of 200,000 plants took 0.1 s, or 0.4 s with the longest names. Each removed name stays in memory until the server stops, so that open calls can notice it, which took about 50 bytes for a short one.
 
 ## What's proved
 
@@ -139,8 +154,9 @@ The numbers are those of the rules in [NOTES.md](NOTES.md). The proofs are about
 - **A plan (9, 10)** begins with every fixed cross, in order. None of its crosses is barred, repeated, or at or above the limit, and no plant or family is overused, under any clone's name. Each cross after the fixed ones scored as well as any that could have been added then. It's short only if no pair of candidates could be added, and `missing` says by how many. [src/terms.stet](src/terms.stet) defines all that, by counting afresh from the crosses.
 - **A plan's figures (5, 11):** each cross has its plants' exact kinship, score and flag, as a search's pair does. `group_kinship` is a fraction equal to the mean over all ordered pairs of places, or null just when there are none. `unknown_parents` has just the plants that lack a parent, among the chosen ones and their ancestors.
 - **A `cannot_fix`** names a fixed cross that really can't be taken after those ahead of it, which can, and gives the first reason that applies.
-- **A change (6)** that's accepted gives its plants the origins that it lists, and alters no other plant's record.
-- **A correction (6, 11)** is looked for just before each kinship, batch of pairs, `done`, plan or `cannot_fix` is queued for the client, with no wait in between. If the call's plants or their ancestors have changed, that check stops the reply. It calls for a restart only if one of those plants is marked as corrected since the call last looked.
+- **An upload or a correction (6)** that's accepted gives its plants the origins that it lists, and alters no other plant's record.
+- **A removal (3, 13)** takes all of its plants at the next revision and alters no other plant's record, or else it's refused and changes nothing. Unless the store fails, it's accepted exactly when its pedigree exists, its plants are recorded and listed once, and no plant that stays comes from one of them.
+- **A correction or a removal (6, 11, 12)** is looked for just before each kinship, batch of pairs, `done`, plan or `cannot_fix` is queued for the client, with no wait in between. If the call's plants or their ancestors have changed or are gone, that check stops the reply. It calls for a restart only if one of those plants is marked as corrected or removed since the call last looked.
 - **A question (7)** joins the slow ones' line only after its medium try has ended without an answer. That try has a fixed number of turns of arithmetic, and never waits in the slow questions' line, in their lane of turns or for a helper thread. How long it takes is only tested.
 
 **Where the proofs stop:** they begin at a request that has been parsed, and end at the reply that's given to the JSON writer, or for a search at each batch of pairs. They don't cover the socket or the disk.
@@ -150,9 +166,10 @@ The numbers are those of the rules in [NOTES.md](NOTES.md). The proofs are about
 **Only tested:**
 - That the textbook kinship is the chance of passing on the same gene copy. A model counts every way of passing them down, and the server's replies are compared with it.
 - That valid uploads, corrections and questions are accepted, that calls end, and that a refused change leaves nothing behind.
+- Which reason and plants a refused removal gives, which are compared with a model.
 - That a quick or medium question passes searches, plans and slow questions, and a quick one passes medium ones (7), in a simulation and on the built server at its largest sizes.
 - That a search's memory doesn't keep growing with the pairs that it has tried, and that calls stop once their client has gone.
-- That an affected call says `restarted` promptly and begins again, and pauses and cancels.
+- That an affected call says `restarted` promptly and begins again, even if a removed plant is already back, and pauses and cancels.
 - That a score is rounded correctly (8), which is compared with a long division on drawn numbers. The proofs of a search begin at the rounded scores.
 - The order of pairs with equal scores, and so which of them a plan takes, and which of a cross's plants is `a`. Plans are compared with a model that sorts a search's pairs out by hand.
 - That `group_kinship` is in lowest terms, and the `revision` in a reply.

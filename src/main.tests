@@ -965,6 +965,20 @@ test "a removal is refused for the first reason that applies, and takes none of 
   })
 }
 
+test "a parent can go along with its offspring, as in README.md" {
+  with_server(() => {
+    rye = "Ace; Bay; Cove = Ace x Bay; Dune = Ace x ?; S1 = self Dune"
+    expect ask("tool", upload(1, rye).replace("S1", "Dune S1")) == saved(1, 1)
+    expect ask("tool", correct(4, "Dune = Ace x Bay")) == saved(4, 2)
+    expect ask("tool", `{"id":8,"call":"remove","pedigree":"rye","plants":["Dune"]}`)
+      == `{"reply":"refused","id":8,"reason":"still_needed","plants":["Dune","Dune S1"]}`
+    expect ask("tool", `{"id":9,"call":"remove","pedigree":"rye","plants":["Dune","Dune S1"]}`)
+      == `{"reply":"saved","id":9,"revision":3}`
+    expect ask("tool", `{"id":10,"call":"kinship","pedigree":"rye","a":"Cove","b":"Dune"}`)
+      == `{"reply":"refused","id":10,"reason":"no_such_plant","plants":["Dune"]}`
+  })
+}
+
 test "a pedigree that's left empty still exists, and its revisions carry on" {
   with_server(() => {
     expect send("owner", [upload(1, "X"), remove(2, ["X"])]) == [saved(1, 1), saved(2, 2)]
