@@ -92,6 +92,38 @@ test "whatever fails, a correction happens whole or not at all, and a confirmed 
   })
 }
 
+// Sends the plants just as they're written.
+fn change(call: Str, plants: Str) -> Text {
+  ask("tool", `{"id":1,"pedigree":"rye","call":"` + call + `","plants":[` + plants + "]}")
+}
+
+fn missing(field: Str) -> Text {
+  `{"reply":"refused","id":1,"reason":"invalid","detail":"\"` + field + `\": is needed"}`
+}
+
+test "a correction has to give every parent, and null makes one unknown" {
+  with_server(() => {
+    (ace, bay) = (`{"name":"Ace","origin":"founder"}`, `{"name":"Bay","origin":"founder"}`)
+    (dune, elm) = (`{"name":"Dune","origin":"cross"`, `{"name":"Elm","origin":"selfed"`)
+    plants = [ace, bay, dune + `,"seed":"Ace"}`, elm + `,"parent":"Ace"}`]
+    expect change("upload", plants.join(",")) == saved(1, 1)
+
+    expect change("correct", dune + `,"pollen":"Bay"}`) == missing("plants[0].seed")
+    expect change("correct", "{bay},{elm}}") == missing("plants[1].parent")
+    expect change("correct", dune + `,"seed":"Ace"}`) == missing("plants[0].pollen")
+    expect ask("tool", kinship(2, "Ace", "Dune"))
+      .ends_with(`"1/4","unknown_parents":["Dune"],"revision":1}`)
+    expect kinship_of("Ace", "Elm") == "1/2 at 1"
+
+    expect change("correct", dune + `,"seed":"Ace","pollen":"Bay"}`) == saved(1, 2)
+    expect ask("tool", kinship(2, "Ace", "Dune"))
+      .ends_with(`"1/4","unknown_parents":[],"revision":2}`)
+    expect change("correct", dune + `,"seed":null,"pollen":"Bay"}`) == saved(1, 3)
+    expect ask("tool", kinship(2, "Ace", "Dune"))
+      .ends_with(`"0/1","unknown_parents":["Dune"],"revision":3}`)
+  })
+}
+
 // ## Kinship
 
 test "a kinship names the plants with unknown parents, until they're corrected" {
