@@ -1,7 +1,8 @@
 import big { Integer, Nat }
 import sim
 import ./client { plan, scored_search }
-import ./samples { plants }
+import ./plant { Origin }
+import ./samples { plants, random_pedigree }
 
 fn upload_of(plant: Str) -> Text {
   `{"id":1,"call":"upload","pedigree":"rye","plants":[` + plant + "]}"
@@ -35,6 +36,42 @@ test "a malformed upload is told which field is wrong" {
     ("", "plants"),
   ] {
     expect problem(upload_of(plant)).starts_with(json.quote(field))
+  }
+}
+
+fn fields_of(origin: Origin) -> List<(Text, Text?)> {
+  match origin {
+    :founder => [("origin", "founder")]
+    :cross(cross) => [("origin", "cross"), ("seed", cross.seed), ("pollen", cross.pollen)]
+    :selfed(selfed) => [("origin", "selfed"), ("parent", selfed.parent)]
+    :clone(clone) => [("origin", "clone"), ("source", clone.source)]
+  }
+}
+
+test "a correction means just what it lists, and is refused for the first field that it lacks" (
+  seed: u64,
+) {
+  meant = plants(random_pedigree(seed, 8))
+  var written = List<Text>(), lacking = List<Text>()
+  for at, plant in meant {
+    var object = json.object().put("name", plant.name)
+    for (field, value) in fields_of(plant.origin.value) {
+      if field != "origin" and Sim.below(12) == 0 {
+        lacking.push("plants[{at}].{field}")
+      } else {
+        object = object.put(field, value)
+      }
+    }
+
+    written.push(object.finish())
+  }
+
+  line = upload_of(written.join(",")).replace("upload", "correct")
+  if lacking.first() is some(field) {
+    expect problem(line) == "{json.quote(field)}: is needed"
+  } else {
+    :correct(correction) = parse_request(line) else panic("it was sent as a correction")
+    expect correction.plants == meant
   }
 }
 
