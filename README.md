@@ -78,7 +78,8 @@ They can go together.
 | `more` | `count`, with an open search's `id` | That search carries on |
 | `cancel` | An open call's `id` | That call ends with `canceled`, unless it finishes first |
 
-- **Origins** are `founder`, `cross` (with `seed` and `pollen`), `selfed` (with `parent`) and `clone` (with `source`). A parent that is null or left out is unknown. Founders and unknown parents count as unrelated and not inbred.
+- **Origins** are `founder`, `cross` (with `seed` and `pollen`), `selfed` (with `parent`) and `clone` (with `source`). A parent that is null is unknown, and so is one that an upload leaves out. Founders and unknown parents count as unrelated and not inbred.
+- **A correction replaces a plant's whole origin,** so a `cross` has to give both `seed` and `pollen`, and a `selfed` its `parent`, each as a name or null. Otherwise the whole correction is `invalid`, whatever is recorded, and `detail` gives the first missing field, as in `plants[1].seed`.
 - **Unknown parents are flagged,** since the true kinship may then be higher. `unknown_parents` names the plants that lack one, among the two and their ancestors. A pair has `has_unknown_parents`.
 - **A `score`** is any JSON number, and not one in quotes. It's rounded to six decimal places from its digits as written, and an exact half goes away from zero. Only the rounded score counts, for the limit on scores, the order, the choice among clones and a pair's total. Nothing else is rounded.
 - **`below`** is a string with a fraction or a decimal from 0 to 1. A pair at exactly that kinship is left out.

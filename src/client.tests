@@ -2,7 +2,7 @@
 import json
 import server/scenarios { write_bytes }
 import ./pairings { Points }
-import ./plant { Name }
+import ./plant { Name, Origin }
 import ./samples { plants }
 import ./search as searches { Candidate }
 
@@ -33,7 +33,21 @@ pub fn upload(id: Int, text: Str) -> Text {
 }
 
 pub fn correct(id: Int, text: Str) -> Text {
-  call(id, "correct").put("plants", plants(text)).finish()
+  written = plants(text).map(plant => {
+    Map<Text, Text?>.of_pairs([("name", plant.name)] + fields_of(plant.origin.value))
+  })
+
+  call(id, "correct").put("plants", written).finish()
+}
+
+// Every field that a correction has to give, where none is sent as null.
+pub fn fields_of(origin: Origin) -> List<(Text, Text?)> {
+  match origin {
+    :founder => [("origin", "founder")]
+    :cross(cross) => [("origin", "cross"), ("seed", cross.seed), ("pollen", cross.pollen)]
+    :selfed(selfed) => [("origin", "selfed"), ("parent", selfed.parent)]
+    :clone(clone) => [("origin", "clone"), ("source", clone.source)]
+  }
 }
 
 pub fn remove(id: Int, names: [Name]) -> Text { call(id, "remove").put("plants", names).finish() }

@@ -1,6 +1,7 @@
 // The messages on the wire. Each is a JSON object on a line of its own, and README.md lists them.
 import format { Flat }
 import json { Json }
+import ./correction { CorrectedPlant }
 import ./limit { Limit }
 import ./pairings { Points }
 import ./plant { Name, Plant }
@@ -23,7 +24,7 @@ pub type CallId = Int where 0 <= it <= max_exact_number
 
 pub type Request =
   | upload(Change)
-  | correct(Change)
+  | correct(Correction)
   | remove(Removal)
   | kinship(KinshipQuestion)
   | search(SearchQuestion)
@@ -35,6 +36,8 @@ Request is Json { tag = :member("call") }
 
 pub type Plants = List<Plant> where 1 <= it.size <= max_plants_in_change
 pub data Change { pedigree: Name, plants: Plants }
+pub type CorrectedPlants = List<CorrectedPlant> where 1 <= it.size <= max_plants_in_change
+pub data Correction { pedigree: Name, plants: CorrectedPlants }
 pub type Names = List<Name> where 1 <= it.size <= max_plants_in_change
 pub data Removal { pedigree: Name, plants: Names }
 pub data KinshipQuestion { pedigree: Name, a: Name, b: Name }

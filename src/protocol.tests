@@ -1,7 +1,6 @@
 import big { Integer, Nat }
 import sim
-import ./client { plan, scored_search }
-import ./plant { Origin }
+import ./client { fields_of, plan, scored_search }
 import ./samples { plants, random_pedigree }
 
 fn upload_of(plant: Str) -> Text {
@@ -39,15 +38,6 @@ test "a malformed upload is told which field is wrong" {
   }
 }
 
-fn fields_of(origin: Origin) -> List<(Text, Text?)> {
-  match origin {
-    :founder => [("origin", "founder")]
-    :cross(cross) => [("origin", "cross"), ("seed", cross.seed), ("pollen", cross.pollen)]
-    :selfed(selfed) => [("origin", "selfed"), ("parent", selfed.parent)]
-    :clone(clone) => [("origin", "clone"), ("source", clone.source)]
-  }
-}
-
 test "a correction means just what it lists, and is refused for the first field that it lacks" (
   seed: u64,
 ) {
@@ -71,7 +61,7 @@ test "a correction means just what it lists, and is refused for the first field 
     expect problem(line) == "{json.quote(field)}: is needed"
   } else {
     :correct(correction) = parse_request(line) else panic("it was sent as a correction")
-    expect correction.plants == meant
+    expect correction.plants.map(corrected => corrected.plant()) == meant
   }
 }
 

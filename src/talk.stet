@@ -96,7 +96,10 @@ fn handle_request(id: CallId, take request: protocol.Request) fails Refusal | Vi
   if request is not :more(_) | :cancel { check_id_is_free(id) }
   match take request {
     :upload(change) => save(id, state => state.upload(change.pedigree, change.plants))
-    :correct(change) => save(id, state => state.correct(change.pedigree, change.plants))
+    :correct(correction) => {
+      plants = correction.plants.map(corrected => corrected.plant())
+      save(id, state => state.correct(correction.pedigree, plants))
+    }
     :remove(removal) => save(id, state => state.remove(removal.pedigree, removal.plants))
     :kinship(question) => open(id, :kinship(question))
     :search(question) => open(id, :search(question))
