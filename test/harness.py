@@ -19,8 +19,9 @@ LAST_REPLIES = {"kinship", "done", "plan", "canceled", "refused"}
 
 
 @contextlib.contextmanager
-def running_server(**settings):
+def running_server(call_memory=None, **settings):
     command = [os.environ["PROGRAM"], "--port", str(PORT)]
+    command += ["--call-memory", str(call_memory)] if call_memory else []
     server = subprocess.Popen(command, stdout=subprocess.PIPE, env={**os.environ, **settings})
     try:
         assert server.stdout.readline().startswith(b"listening")
@@ -59,6 +60,14 @@ class Client:
             assert replies[-1]["reply"] != "refused", replies[-1]
             replies.append(self.receive())
         return replies
+
+    def ask_for_all(self, call, **fields):
+        """Returns a search's pairs, and the reply that follows them."""
+        pairs, reply = [], self.ask(call, **fields)
+        while reply["reply"] == "pair":
+            pairs.append(reply)
+            reply = self.receive()
+        return pairs, reply
 
     def cancel_after_reply_to(self, id, others):
         """Waits for a kinship, ends the other calls, and counts those that had yet to reply."""
@@ -111,3 +120,12 @@ def population(generation_sizes):
 
 def scored(plants):
     return [{"name": plant["name"], "score": -rank} for rank, plant in enumerate(plants)]
+
+
+def scored_at_random(plants):
+    rng = random.Random(1)
+    return [{"name": plant["name"], "score": rng.randint(100, 900) / 100} for plant in plants]
+
+
+def renamed(plants, prefix):
+    return [{k: v if k == "origin" else prefix + v for k, v in plant.items()} for plant in plants]
