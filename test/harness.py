@@ -31,6 +31,12 @@ def running_server(call_memory=None, **settings):
         server.wait()
 
 
+def ticks_used(server):
+    """Its time on the processor, which other scripts affect far less than they do the clock."""
+    with open(f"/proc/{server.pid}/stat") as stat:
+        return sum(map(int, stat.read().rpartition(")")[2].split()[11:13]))
+
+
 def request_line(id, call, **fields):
     return json.dumps({"id": id, "call": call, **fields}).encode() + b"\n"
 

@@ -13,7 +13,7 @@ from fractions import Fraction
 from harness import (
     MAX_CANDIDATES, MAX_LINE_SIZE, MAX_OPEN_KINSHIPS, MAX_OPEN_SEARCHES, MAX_PLANTS_IN_PEDIGREE,
     MAX_RUNNING_KINSHIPS, Client, clone, cross, founder, population, request_line, running_server,
-    scored, selfed,
+    scored, selfed, ticks_used,
 )
 
 RYE = population([60] * 40 + [MAX_CANDIDATES])
@@ -170,15 +170,10 @@ def a_line_may_be_as_long_as_the_limit_and_no_longer():
 
 def goes_idle(server):
     """Whether it stops using the processor within ten seconds."""
-
-    def ticks_used():
-        with open(f"/proc/{server.pid}/stat") as stat:
-            return stat.read().rpartition(")")[2].split()[11:13]
-
     for _ in range(20):
-        before = ticks_used()
+        before = ticks_used(server)
         time.sleep(0.5)
-        if ticks_used() == before:
+        if ticks_used(server) == before:
             return True
     return False
 
