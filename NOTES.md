@@ -18,6 +18,7 @@
 12. Once a removal is confirmed, it's kept, even after a crash, and no answer offers that plant unless I upload it again.
 13. A removal takes all of its plants or none.
 14. A correction never makes a known parent unknown just because I left a field out.
+15. How much memory a call has never changes its pairs, their order or a kinship.
 
 ## Other rules
 - There's no sign-in, so every client may read and correct every pedigree. The server listens only on the loopback address.

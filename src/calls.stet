@@ -70,13 +70,11 @@ fn run(call: Call, limits: tasks.Limits) {
 
 fn attempt(call: Call, limits: tasks.Limits) -> Outcome {
   claim if succeeds {
-    any work_out(asked, _) returned outcome {
-      identical(asked, call) and identical(outcome, result)
-    }
+    any work_out(asked) returned outcome { identical(asked, call) and identical(outcome, result) }
   }
 
   tasks.cancel_when(
-    () => tasks.isolated(limits: limits, () => work_out(call, limits.memory)),
+    () => tasks.isolated(limits: limits, () => work_out(call)),
     () => wait_for_cancel(call.id),
   )
 }
@@ -150,7 +148,7 @@ spec fn Outcome.answers_plan(self, question: PlanQuestion) -> Bool {
   }
 }
 
-fn work_out(call: Call, max_bytes: Int) -> Outcome {
+fn work_out(call: Call) -> Outcome {
   // A kinship is right for the two plants that this call named, as they were saved during it.
   claim if succeeds and result.reply is :kinship(given) {
     call.question is :kinship(question)
@@ -164,8 +162,8 @@ fn work_out(call: Call, max_bytes: Int) -> Outcome {
 
   match call.question {
     :kinship(question) => answer_kinship(question)
-    :search(question) => answer_search(call.id, question, max_bytes)
-    :plan(question) => answer_plan(question, max_bytes)
+    :search(question) => answer_search(call.id, question)
+    :plan(question) => answer_plan(question)
   }
 }
 
@@ -283,7 +281,7 @@ fn calculate(
   answer.of(question, snapshot, try calculator.kinship(a, b, edit budget))
 }
 
-fn answer_search(id: CallId, question: SearchQuestion, max_bytes: Int) -> Outcome {
+fn answer_search(id: CallId, question: SearchQuestion) -> Outcome {
   // The search is the one that was asked for, among the plants as they were saved.
   claim before stream_pairs(to, search, snapshot) {
     to == id
@@ -307,7 +305,7 @@ fn answer_search(id: CallId, question: SearchQuestion, max_bytes: Int) -> Outcom
   names = question.candidates.map(candidate => candidate.name)
   refusal.check_listed_once(names)
   var snapshot = snapshot_for_search(question.pedigree, names)
-  var search = Search(snapshot.ancestry, question.candidates, question.below, max_bytes)
+  var search = Search(snapshot.ancestry, question.candidates, question.below)
   pairs = stream_pairs(id, edit search, edit snapshot)
   Outcome { reply: :done(SearchProgress { pairs, revision: snapshot.revision }), snapshot }
 }
@@ -390,7 +388,7 @@ fn pause(id: CallId, pairs: Int, edit snapshot: Snapshot) {
 }
 
 // A plan takes its turns among the searches. It has only one reply, so it waits for room just once.
-fn answer_plan(question: PlanQuestion, max_bytes: Int) -> Outcome {
+fn answer_plan(question: PlanQuestion) -> Outcome {
   claim if succeeds { result.answers_plan(question) }
   claim if succeeds {
     any saved_state.Database<State>.state(_) returned state { result.snapshot.matches(state) }
@@ -401,7 +399,7 @@ fn answer_plan(question: PlanQuestion, max_bytes: Int) -> Outcome {
   wait_for_room()
 
   ancestry = copy snapshot.ancestry
-  made = plan.make(question, ancestry, max_bytes, () => {
+  made = plan.make(question, ancestry, () => {
     budget = turns.wait(:searches)
     snapshot.check_current()
     budget

@@ -140,6 +140,44 @@ fn reduced(take numerator: Nat, take halvings: Size) -> Fraction {
   Fraction { numerator, halvings }
 }
 
+// ## Packing
+
+// A fraction under 1 in 64 bits, as `2^halvings + numerator`. It's in halves so that a record of it
+// and a u32 needs no padding.
+pub type Packed { high: u32, low: u32 }
+  // The fraction is in lowest terms.
+  claim @high * (1 << 32) + @low == 1 or (@high * (1 << 32) + @low > 2 and @low % 2 == 1)
+
+// Returns none if it doesn't fit.
+pub fn Fraction.packed(self) -> Packed? {
+  claim if result is some(packed) {
+    every fraction: Fraction { packed.stands_for(fraction) == (fraction == self) }
+  }
+
+  numerator = try @numerator.to_u64()
+  if @halvings >= 64 or numerator >= u64(1) << @halvings { return none }
+  prove every other: Nat { (other == @numerator) == (other.value() == numerator) } by {
+    other.equals_by_value(@numerator)
+  }
+
+  bits = (u64(1) << @halvings) + numerator
+  Packed { high: u32(bits >> 32), low: u32.wrap(bits) }
+}
+
+pub fn Fraction.unpacked(packed: Packed) -> Fraction {
+  claim packed.stands_for(result)
+
+  bits = (u64(packed.high) << 32) + packed.low
+  halvings = bits.bit_width() - 1
+  Fraction { numerator: Nat.from_u64(bits - (u64(1) << halvings)), halvings }
+}
+
+pub spec fn Packed.stands_for(self, fraction: Fraction) -> Bool {
+  fraction.halvings < 64
+    and fraction.numerator.value() < 1 << fraction.halvings
+    and (1 << fraction.halvings) + fraction.numerator.value() == @high * (1 << 32) + @low
+}
+
 // ## Schoolbook fractions, for claims
 
 pub spec data Ratio { top: Int, bottom: Int }

@@ -11,3 +11,17 @@ test "a fraction stays exact beyond 64 bits" {
   for _ in 0..70 { fraction = fraction.mean(Fraction.whole(1)) }
   expect "{fraction}" == "1180591620717411303423/1180591620717411303424"
 }
+
+test "a fraction under 1 is packed if its denominator is at most 2^63" {
+  (zero, one) = (Fraction.whole(0), Fraction.whole(1))
+  expect one.packed() is none
+
+  // The least and the greatest that have each denominator.
+  var fraction = zero
+  toward = each(zero, one)
+  for halvings in 0..70 {
+    expect fraction.packed().map(packed => Fraction.unpacked(packed))
+      == if halvings < 64 { some(fraction) } else { none }
+    fraction = fraction.mean(if halvings == 0 { one } else { toward })
+  }
+}

@@ -6,10 +6,10 @@ import ./samples { ancestry_of, plants, random_pedigree }
 // Takes a step at a time, so every test also shows that it can stop and carry on.
 fn of_group(pedigree: Str, places: [Name]) -> Text? {
   ancestry = ancestry_of(pedigree, plants(pedigree).map(plant => plant.name))
-  max_bytes = each(0, 1 << 30)  // It forgets all the time, or never.
-  var calculator = Calculator(ancestry, max_bytes), budget = Budget { steps: 0 }
+  bytes = each(0, 1 << 30)  // It forgets all the time, or never.
+  var calculator = Calculator(ancestry), budget = Budget { steps: 0 }
   individuals = places.map(name => ancestry.plants[name].individual)
-  mean_kinship(individuals, edit calculator, edit budget, () => Budget { steps: 1 })
+  mean_kinship(individuals, edit calculator, edit budget, () => Budget { steps: 1, bytes })
 }
 
 // The mean of these fractions, in lowest terms. No denominator may be over 2^40.

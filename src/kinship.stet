@@ -2,6 +2,7 @@
 // copy.
 import ./ancestry { Ancestry, Individual, Parents, parents_come_first }
 import ./fraction { Fraction, Ratio }
+import ./memo { Memo, Pair }
 
 // The textbook definition, which the Calculator is proved to follow.
 pub spec fn defined_kinship(parents: [Parents], a: Individual?, b: Individual?) -> Ratio {
@@ -44,8 +45,8 @@ pub proof fn is_at_least_half_with_itself(ancestry: Ancestry, a: Individual) {
 // ## Calculating
 
 // How much work a calculation may still do before it has to let others run. A step is the work of
-// one mean of short fractions.
-pub data Budget { steps: Int }
+// one mean of short fractions. `bytes` is what's left of its call's memory.
+pub data Budget { steps: Int, bytes: Int = Int.max_value() }
 
 const bits_per_step = 256
 
@@ -61,31 +62,34 @@ pub fn Budget.renew_if_spent<E>(edit self, next_turn: fn() -> Budget fails E) {
   if @is_spent() { self = next_turn() }
 }
 
-data Pair { younger: Individual, older: Individual } where older <= younger
+// What a call may need in one turn besides its kinships, as for a batch of pairs or a plan's
+// shares.
+const spare_bytes = 256 << 10
+const spare_bytes_per_individual = 128
 
-fn Pair.of(a: Individual, b: Individual) -> Pair { Pair { younger: max(a, b), older: min(a, b) } }
-
-// What it takes to remember a short kinship, including the map's room to grow.
-const bytes_per_kinship = 120
+// How much is remembered of what was worked out for earlier answers.
+type Leftovers = all | older_half | nothing
 
 // Works out kinships a little at a time, and remembers those of the ancestors for later questions.
 pub type Calculator {
   pub readonly parents: List<Parents>,
-  known: Map<Pair, Fraction> = Map(),
+  known: Memo,
+  leftovers: Leftovers = :nothing,
   needed: List<Pair> = [],  // Each is needed for the one before.
-  max_bytes: Int,
-  bytes_known: Int = 0,               // an estimate
-  bytes_for_one_answer: Int? = none,  // the first, since `known` was last empty
 }
   claim parents_come_first(@parents)
-  claim every pair, kinship in @known {
-    kinship.is_exactly(defined_kinship(@parents, pair.younger, pair.older))
+  claim every pair: Pair {
+    every kinship: Fraction {
+      if @known.has(pair, kinship) {
+        kinship.is_exactly(defined_kinship(@parents, pair.younger, pair.older))
+      }
+    }
   }
 
-pub fn Calculator.new(ancestry: Ancestry, max_bytes: Int = Int.max_value()) -> Calculator {
+pub fn Calculator.new(ancestry: Ancestry) -> Calculator {
   claim result.parents == ancestry.parents
 
-  Calculator { parents: ancestry.parents, max_bytes }
+  Calculator { parents: ancestry.parents, known: Memo(ancestry.parents.size) }
 }
 
 // Returns none if the budget runs out first. Asking again carries on from there.
@@ -113,12 +117,18 @@ pub fn Calculator.kinship(
     // The pair that was asked about isn't remembered, since a search asks about millions, once
     // each.
     if @needed.pop() is none {
-      @forget_if_full()
+      @leftovers = :all
       return kinship
     }
 
-    @bytes_known += bytes_per_kinship + kinship.numerator.bit_length() / 8
-    @known[pair] = kinship
+    budget.bytes -= @known.bytes_to_add(pair, kinship)
+    if budget.bytes < spare_bytes + spare_bytes_per_individual * @parents.size
+        and @leftovers is not :nothing {
+      @forget_leftovers()
+      budget.steps = 0  // The next turn's budget has the memory that this has freed.
+    }
+
+    @known.add(pair, kinship)
   }
 
   none
@@ -141,18 +151,16 @@ pub fn Calculator.kinship_in_turns<E>(
   }
 }
 
-// Runs between answers, so that memory doesn't grow with their number. It goes over `max_bytes` if
-// one answer takes most of that, or it would work out the same ancestors again for each.
-fn Calculator.forget_if_full(edit self) {
-  one_answer = @bytes_for_one_answer else @bytes_known
-  if @bytes_known <= max(@max_bytes, 2 * one_answer) {
-    @bytes_for_one_answer = one_answer
-    return
+// Makes way for the answer that's being worked out. After two of these, all that's remembered is
+// what that answer needs, so it's only ever short of memory if it would be by itself.
+fn Calculator.forget_leftovers(edit self) {
+  if @leftovers is :all {
+    @known.shrink_to(@known.size() / 2)
+    @leftovers = :older_half
+  } else {
+    @known.shrink_to(0)
+    @leftovers = :nothing
   }
-
-  @known.clear()
-  @bytes_known = 0
-  @bytes_for_one_answer = none
 }
 
 // The two chances whose mean is this pair's kinship. Fails with a pair that's needed first.

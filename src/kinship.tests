@@ -1,7 +1,7 @@
 import sim
 import ./genes { counted_kinship }
 import ./plant { Name }
-import ./samples { ancestry_of, closed_population, plants, random_pedigree }
+import ./samples { ancestry_of, closed_population, mixed_population, plants, random_pedigree }
 
 // Takes a step at a time, so every test also shows that a calculation can stop and carry on.
 fn calculated(pedigree: Str, a: Name, b: Name) -> Text {
@@ -69,8 +69,35 @@ test "the direction of a question and a clone in place of a plant make no differ
 test "what one answer needs is kept for the next, even if that's over the limit" {
   ancestry = ancestry_of(closed_population(10, 10), ["G10.0", "G10.1"])
   (a, b) = (ancestry.plants["G10.0"].individual, ancestry.plants["G10.1"].individual)
-  var calculator = Calculator(ancestry, max_bytes: 0)
-  var plenty = Budget { steps: 1_000_000 }, one_step = Budget { steps: 1 }
+  var calculator = Calculator(ancestry)
+  var plenty = Budget { steps: 1_000_000, bytes: 0 }, one_step = Budget { steps: 1, bytes: 0 }
   expect calculator.kinship(a, b, edit plenty) is not none
   expect calculator.kinship(a, b, edit one_step) is not none
+}
+
+test "forgetting changes no kinship, whether it's short or long" (seed: u64) {
+  names = List<Name>.filled_by(4, i => "G40.{i}")
+  ancestry = ancestry_of(mixed_population(seed, 4, 40), names)
+  var forgetful = Calculator(ancestry), retentive = Calculator(ancestry)
+  var scarce = Budget { steps: 0 }, plenty = Budget { steps: Int.max_value() }
+  for _ in 0..6 {
+    (a, b) = (Sim.below(ancestry.parents.size), Sim.below(ancestry.parents.size))
+    kinship = forgetful.kinship_in_turns(a, b, edit scarce, () => {
+      Budget { steps: 5, bytes: sim.one_of([0, 1 << 30, 1 << 30]) }
+    })
+
+    expect kinship == retentive.kinship(a, b, edit plenty)
+  }
+}
+
+test "with no memory to spare, nothing is kept that the answer wouldn't need by itself" {
+  ancestry = ancestry_of(closed_population(20, 10), ["G10.0", "G10.1", "G10.2", "G10.3"])
+  var after_others = Calculator(ancestry)
+  for (first, second) in [("G10.0", "G10.1"), ("G10.2", "G10.3")] {
+    (a, b) = (ancestry.plants[first].individual, ancestry.plants[second].individual)
+    var alone = Calculator(ancestry), budget = Budget { steps: 0 }
+    expect after_others.kinship_in_turns(a, b, edit budget, () => Budget { steps: 1, bytes: 0 })
+      == alone.kinship_in_turns(a, b, edit budget, () => Budget { steps: 1 })
+    expect after_others.known.size() == alone.known.size()
+  }
 }

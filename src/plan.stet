@@ -25,12 +25,11 @@ pub fn CannotFix.refusal(self) -> Refusal {
   Refusal { reason: :cannot_fix, plants: [@pair.0, @pair.1], detail: @obstacle.name }
 }
 
-// The ancestry has to have every plant that the question names. The plan remembers about
-// `max_bytes` of its work, and calls `next_turn` whenever it has spent a turn's budget.
+// The ancestry has to have every plant that the question names. The plan calls `next_turn` whenever
+// it has spent a turn's budget.
 pub fn make<E>(
   question: PlanQuestion,
   ancestry: Frozen<Ancestry>,
-  max_bytes: Int,
   next_turn: fn() -> Budget fails E,
 ) -> Plan {
   claim if succeeds { Terms { question, ancestry }.are_answered_by(result) }
@@ -38,7 +37,7 @@ pub fn make<E>(
     Terms { question, ancestry }.cannot_fix(problem.pair, problem.obstacle)
   }
 
-  var budget = next_turn(), calculator = Calculator(ancestry, max_bytes)
+  var budget = next_turn(), calculator = Calculator(ancestry)
   crosses = choose(question, ancestry, edit calculator, edit budget, next_turn)
   chosen = crosses.flat_map(cross => [cross.a, cross.b])
   places = chosen.map(name => ancestry.plants[name].individual)

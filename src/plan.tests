@@ -75,7 +75,7 @@ fn searched(pedigree: Str, question: PlanQuestion) -> List<Pair> {
   candidates =
     question.candidates.map(it => search.Candidate { name: it.name, score: it.score.score })
   ancestry = Frozen.of(ancestry_of(pedigree, candidates.map(candidate => candidate.name)))
-  var all = Search(ancestry, candidates, question.below, 1 << 30), found = List<Pair>()
+  var all = Search(ancestry, candidates, question.below), found = List<Pair>()
   var budget = Budget { steps: Int.max_value() }
   while all.next(edit budget) is some(suggestion) { found.push(Pair.of(suggestion)) }
   found
@@ -119,7 +119,8 @@ fn drawn_question() -> PlanQuestion {
 
 // Takes a step at a time, and forgets its work all the time.
 fn made(pedigree: Str, question: PlanQuestion) -> Plan {
-  make(question, Frozen.of(ancestry_of(pedigree, question.names())), 0, () => Budget { steps: 1 })
+  ancestry = Frozen.of(ancestry_of(pedigree, question.names()))
+  make(question, ancestry, () => Budget { steps: 1, bytes: 0 })
 }
 
 fn problem_with(pedigree: Str, question: PlanQuestion) -> CannotFix? {

@@ -60,13 +60,8 @@ pub type Search {
   claim has_offered_the_tried(@offered, @untried, @entrants, @brief)
   claim has_offered_no_untried(@offered, @untried, @entrants, @brief)
 
-// The ancestry has to have every candidate. The search remembers about `max_bytes` of its work.
-pub fn Search.new(
-  ancestry: Frozen<Ancestry>,
-  candidates: [Candidate],
-  limit: Limit,
-  max_bytes: Int,
-) -> Search {
+// The ancestry has to have every candidate.
+pub fn Search.new(ancestry: Frozen<Ancestry>, candidates: [Candidate], limit: Limit) -> Search {
   claim identical(result.brief, Brief { ancestry, candidates, limit }) and result.offered.is_empty()
 
   entrants = rank(candidates, ancestry)
@@ -76,7 +71,7 @@ pub fn Search.new(
     limit,
     entrants,
     untried,
-    calculator: Calculator(ancestry, max_bytes),
+    calculator: Calculator(ancestry),
   }
 }
 

@@ -5,10 +5,10 @@ fn limit_of(text: Str) -> Limit { Limit.read(text) else panic("a test has a malf
 
 fn suggestions(pedigree: Str, candidates: [Candidate], limit: Str) -> List<Suggestion> {
   ancestry = Frozen.of(ancestry_of(pedigree, candidates.map(candidate => candidate.name)))
-  max_bytes = each(0, 1 << 30)  // It forgets all the time, or never.
-  var search = Search(ancestry, candidates, limit_of(limit), max_bytes), found = List<Suggestion>()
+  bytes = each(0, 1 << 30)  // It forgets all the time, or never.
+  var search = Search(ancestry, candidates, limit_of(limit)), found = List<Suggestion>()
   while not search.is_finished() {
-    var budget = Budget { steps: 3 }
+    var budget = Budget { steps: 3, bytes }
     while search.next(edit budget) is some(suggestion) { found.push(suggestion) }
   }
 

@@ -1,6 +1,7 @@
 // Shares the core among long calculations. They run in short turns, and only one in each lane is
 // ready to run at a time. So however many there are, anything else waits for only a turn or two.
 import cores
+import runtime
 import semaphore { Semaphore }
 import tasks
 import server/slots
@@ -22,7 +23,7 @@ pub fn quick_budget() -> Budget { Budget { steps: turns_if_quick * steps_per_tur
 pub fn wait(lane: Lane) -> Budget fails Canceled {
   woke = slots.run_when_free(lane.name, () => 1, forever, () => tasks.sleep(0s))
   if woke != :woke { fail Canceled {} }
-  Budget { steps: steps_per_turn }
+  Budget { steps: steps_per_turn, bytes: runtime.read(:memory_left) else Int.max_value() }
 }
 
 // Each connection provides this, with one permit.
