@@ -1,6 +1,8 @@
 // Answers the calls that ask about a pedigree, each in a task of its own.
 import format { Flat }
+import net { ProcessCounters }
 import semaphore { Semaphore }
+import serving
 import tasks
 import server/saved_state
 import server/slots
@@ -54,11 +56,13 @@ fn run(call: Call, limits: tasks.Limits) {
   }
 
   loop {
+    shortages_before = shortages()
     return finish(call.id, attempt(call, limits)) catch failure {
       match failure {
         Refusal(refusal) => give_up(call.id, :refused(refusal))
         Canceled(_) | tasks.CancelReason(_) => give_up(call.id, :canceled)
-        tasks.StopReport(stop) => give_up(call.id, reply_to_stop(stop))
+        tasks.StopReport(stop) =>
+          give_up(call.id, reply_to_stop(stop, shortages() > shortages_before))
         Outdated(_) => {
           post(call.id, :restarted)
           continue
@@ -103,10 +107,16 @@ fn wait_for_cancel(id: CallId) {
   _ = Session.signals().call_changed.derive(id).wait_until(() => Session.is_canceled(id))
 }
 
-fn reply_to_stop(stop: tasks.StopReport) -> Reply {
+// How many tasks the server's memory limit has stopped, as opposed to their own. A StopReport only
+// tells the two apart if other work holds most of the memory.
+fn shortages() -> Int {
+  ProcessCounters.count(serving.counter_id(:memory_limit_stops))
+}
+
+fn reply_to_stop(stop: tasks.StopReport, was_server_short: Bool) -> Reply {
   reason: refusal.Reason = match stop.reason {
     :canceled | :shutdown => return :canceled
-    :memory => if stop.out_of_shared_memory { :unavailable } else { :too_large }
+    :memory => if stop.out_of_shared_memory or was_server_short { :unavailable } else { :too_large }
     :panic | :cpu => :internal_error
   }
 
