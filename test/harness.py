@@ -19,8 +19,9 @@ LAST_REPLIES = {"kinship", "done", "plan", "canceled", "refused"}
 
 
 @contextlib.contextmanager
-def running_server(call_memory=None, **settings):
+def running_server(call_memory=None, data=None, **settings):
     command = [os.environ["PROGRAM"], "--port", str(PORT)]
+    command += ["--data", data] if data else []
     command += ["--call-memory", str(call_memory)] if call_memory else []
     server = subprocess.Popen(command, stdout=subprocess.PIPE, env={**os.environ, **settings})
     try:
