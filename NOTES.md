@@ -19,6 +19,7 @@
 13. A removal takes all of its plants or none.
 14. A correction never makes a known parent unknown just because I left a field out.
 15. How much memory a call has never changes its pairs, their order or a kinship.
+16. A change that's refused as `unavailable` has changed nothing.
 
 ## Other rules
 - There's no sign-in, so every client may read and correct every pedigree. The server listens only on the loopback address.

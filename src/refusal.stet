@@ -17,7 +17,7 @@ pub type Reason =
   | too_large         // The answer needs more memory than the server can give one call.
   | internal_error    // The server has a bug, which it has logged.
   | unavailable       // The server is short of memory or disk, and nothing was changed.
-  | outcome_unknown   // The disk failed, and the change may or may not have been saved.
+  | outcome_unknown   // The change was cut short, as by the disk, and may have been saved.
 
 // Why a cross can't be added to a plan. If several apply, the first is given.
 pub type Obstacle =

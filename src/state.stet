@@ -204,6 +204,8 @@ pub fn State.revision(self, pedigree: Name) -> Revision fails Refusal {
   @revisions.get(pedigree) else fail Refusal { reason: :no_such_pedigree }
 }
 
+pub fn State.revision_if_any(self, pedigree: Name) -> Revision? { @revisions.get(pedigree) }
+
 pub fn State.is_past(self, pedigree: Name, revision: Revision) -> Bool {
   @revisions.get(pedigree) is some(latest) and latest > revision
 }

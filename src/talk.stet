@@ -1,10 +1,12 @@
 // Handles one connection. A change gets its reply only once it's on disk.
 import error
 import net
+import serving
 import tasks
 import server/listener
 import server/rules
 import ./calls
+import ./plant { Name }
 import ./protocol { CallId }
 import ./refusal { Refusal }
 import ./session { Session }
@@ -19,6 +21,9 @@ pub const options: listener.Options = listener.Options {
 }
 
 const probe_interval = 1s
+
+// It's 1 in `while_reading`, and outlasts a connection's task that is stopped there.
+const reading_note = serving.Note.new(:connection)
 
 // The client broke the protocol, so its later lines mustn't run as calls.
 data Violation { reason: protocol.Closing }
@@ -53,13 +58,19 @@ fn next_line(edit connection: listener.Connection) -> List<u8> {
       silence + options.idle_timeout
     }
 
-    return connection.read_line_or(
-      protocol.max_line_size,
-      Session.signals().output_posted,
-      () => Session.has_output(),
+    return while_reading(
+      () => connection.read_line_or(
+        protocol.max_line_size,
+        Session.signals().output_posted,
+        () => Session.has_output(),
+      )
     ) else continue
   }
 }
+
+// For work during which no reply is half written, and no change is waiting for its reply. If it
+// runs out of memory, the client can safely be told `server_full`.
+fn while_reading<R, E>(work: fn() -> R fails E) -> R fails E { reading_note.during(1, work) }
 
 // A client may close its sending side, and still read the replies. Only a write can tell that from
 // a client that has gone, whose calls should stop.
@@ -84,10 +95,20 @@ fn send_output(edit connection: listener.Connection) {
 }
 
 fn handle_line(line: [u8]) fails Violation {
-  id = protocol.parse_id(line) else fail Violation { reason: :not_a_call }
-  handle_request(id, protocol.parse_request(line)) catch Refusal(refusal) {
+  id = while_reading(() => protocol.parse_id(line)) else fail Violation { reason: :not_a_call }
+  handle_in_own_task(id, line) catch Refusal(refusal) {
     check_id_is_free(id)
     Session.post(protocol.reply_line(id, :refused(refusal)))
+  }
+}
+
+// A request can take many times its line's size to read and to save. If the server can't spare
+// that, only this task is stopped, and the connection carries on.
+fn handle_in_own_task(id: CallId, line: [u8]) fails Refusal | Violation {
+  tasks.isolated(
+    () => handle_request(id, protocol.parse_request(line))
+  ) catch tasks.StopReport(stop) {
+    fail refusal_for(stop, may_be_saved: stop.had_side_effect)
   }
 }
 
@@ -95,12 +116,14 @@ fn handle_line(line: [u8]) fails Violation {
 fn handle_request(id: CallId, take request: protocol.Request) fails Refusal | Violation {
   if request is not :more(_) | :cancel { check_id_is_free(id) }
   match take request {
-    :upload(change) => save(id, state => state.upload(change.pedigree, change.plants))
+    :upload(change) =>
+      save(id, change.pedigree, state => state.upload(change.pedigree, change.plants))
     :correct(correction) => {
       plants = correction.plants.map(corrected => corrected.plant())
-      save(id, state => state.correct(correction.pedigree, plants))
+      save(id, correction.pedigree, state => state.correct(correction.pedigree, plants))
     }
-    :remove(removal) => save(id, state => state.remove(removal.pedigree, removal.plants))
+    :remove(removal) =>
+      save(id, removal.pedigree, state => state.remove(removal.pedigree, removal.plants))
     :kinship(question) => open(id, :kinship(question))
     :search(question) => open(id, :search(question))
     :plan(question) => open(id, :plan(question))
@@ -118,17 +141,41 @@ fn open(id: CallId, take question: protocol.Question) fails Refusal {
   if not Session.open(session.Call { id, question }) { fail Refusal { reason: :too_many_calls } }
 }
 
-fn save(id: CallId, apply: pure fn(edit State) -> Revision fails Refusal uses nothing)
-    fails Refusal {
-  revision = database.change(
-    rules.no_caller(),
-    (state, _) => apply(edit state),
-  ) catch error.Error(failure) {
-    Log.line("can't save a change: {failure}")
-    fail Refusal { reason: if failure.had_no_effect() { :unavailable } else { :outcome_unknown } }
+fn save(
+  id: CallId,
+  pedigree: Name,
+  apply: pure fn(edit State) -> Revision fails Refusal uses nothing,
+) fails Refusal {
+  before = database.state().revision_if_any(pedigree)
+  revision = tasks.isolated(() => change_state(apply)) catch tasks.StopReport(stop) {
+    // The store reports a side effect even if it had no room to take the change.
+    fail refusal_for(stop, may_be_saved: stop.had_side_effect and not is_still_at(pedigree, before))
   }
 
   Session.post(protocol.reply_line(id, :saved(protocol.AtRevision { revision })))
+}
+
+fn change_state<R: Copy + Owned>(apply: pure fn(edit State) -> R fails Refusal uses nothing) -> R
+    fails Refusal {
+  database.change(rules.no_caller(), (state, _) => apply(edit state)) catch error.Error(failure) {
+    Log.line("can't save a change: {failure}")
+    fail Refusal { reason: if failure.had_no_effect() { :unavailable } else { :outcome_unknown } }
+  }
+}
+
+// It looks from inside a change, which runs after any that the store has already taken.
+fn is_still_at(pedigree: Name, revision: Revision?) -> Bool {
+  change_state(state => state.revision_if_any(pedigree) == revision) catch _ { false }
+}
+
+fn refusal_for(stop: tasks.StopReport, may_be_saved: Bool) -> Refusal {
+  if may_be_saved { return Refusal { reason: :outcome_unknown } }
+  reason: refusal.Reason = match stop.reason {
+    :memory | :canceled | :shutdown => :unavailable
+    :panic | :cpu => :internal_error
+  }
+
+  Refusal { reason }
 }
 
 pub fn send_goodbye(socket: net.Conn, reason: listener.EndReason) {
@@ -137,6 +184,7 @@ pub fn send_goodbye(socket: net.Conn, reason: listener.EndReason) {
     :idle => :idle
     :draining => :shutting_down
     :too_long => :line_too_long
+    :stopped(:memory) if reading_note.get() == 1 => :server_full
     :stopped(_) | :closed | :aborted => return
   }
 
