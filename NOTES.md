@@ -1,7 +1,7 @@
 # Notes
 
 ## Open questions
-- What should removing a parent, or a clone's source, do when its offspring or clone stays? The ticket for `remove` lists no refusal for that, and says that no other plant's record changes, which would leave a record naming a missing plant. Rule 3 forbids that, so the removal is refused as `still_needed`, even if the parent is itself a clone. Remove them together, or correct the one that stays first.
+None.
 
 ## Rules that must always hold
 1. A kinship is the exact fraction that the pedigree gives, selfing included, and is the same in either direction, whether its question is quick, medium or slow.
@@ -33,9 +33,9 @@
 - A correction affects a call if the plant is in that call's ancestry, even if the answer comes out the same.
 - A question that's waiting in line has begun nothing, so a correction or a removal doesn't restart it. It's answered, or refused, from the new records.
 - Nothing is ever renamed, and a pedigree is never removed.
-- A removal is `still_needed` only if no other reason applies. Of the plants that would stay and that name a removed one, it gives the first in byte order, and its seed ahead of its pollen.
+- A removal is `still_needed` even if the parent that's needed is a clone, but only if no other reason applies. Of the plants that would stay and that name a removed one, it gives the first in byte order, and its seed ahead of its pollen.
 - A removal restarts a call that's working from the plant even if it has been uploaded again, with the same origin, by the time that the call looks.
-- Sending an old upload again brings back any of its plants that were removed.
+- Sending an old upload again brings back any of its plants that were removed, with the origins that it gives.
 - A score that's over the limit or isn't a number refuses its search or plan as `invalid`. `detail` gives the first such candidate by its position from 0, as in `candidates[2].score`.
 - Clones enter a search once, under the name with the best score. A plant is never paired with itself or its clone.
 - Candidates whose scores round alike keep the order of the request. Pairs with equal totals go in the order of their better plants.
@@ -46,4 +46,5 @@
 - A call sees every change that was sent ahead of it on its connection, and may see later ones.
 - `more` and `cancel` for a call that isn't open are ignored. Any other line with an open call's id, even a malformed one, closes the connection.
 - A last line that has no line break may have been cut off, so it isn't run, and gets no reply.
+- A call that outgrows its own memory is `unavailable`, and not `too_large`, if the server ran short at any time while it ran. Asking again settles which it is.
 - A shutdown finishes a change that has begun, and drops the open questions.

@@ -5,7 +5,9 @@ A TCP server that helps turfgrass breeders cross good plants that aren't too clo
     stet build
     tmp/main --port 7400 --data data
 
-It listens on 127.0.0.1, has no sign-in, and saves its pedigrees in the `--data` folder.
+It listens on 127.0.0.1, has no sign-in, and saves its pedigrees in the `--data` folder. `STET_MEMORY`, as in `STET_MEMORY=2G`, limits the whole server's memory, which is otherwise the container's or the machine's.
+
+**To back up,** stop the server with SIGTERM, wait for it to exit, copy the whole data folder, and compare the copy with `diff -r`. To restore, start the server on a copy of that. Don't skip the comparison: a journal that has lost its end is taken for a crash, so the server starts without its last changes, and says so only in its log.
 
 ## A conversation
 
@@ -80,17 +82,18 @@ They can go together.
 
 - **Origins** are `founder`, `cross` (with `seed` and `pollen`), `selfed` (with `parent`) and `clone` (with `source`). A parent that is null is unknown, and so is one that an upload leaves out. Founders and unknown parents count as unrelated and not inbred.
 - **A correction replaces a plant's whole origin,** so a `cross` has to give both `seed` and `pollen`, and a `selfed` its `parent`, each as a name or null. Otherwise the whole correction is `invalid`, whatever is recorded, and `detail` gives the first missing field, as in `plants[1].seed`.
+- **Correcting a clone's origin separates it from its source.** To correct both, correct the source.
 - **Unknown parents are flagged,** since the true kinship may then be higher. `unknown_parents` names the plants that lack one, among the two and their ancestors. A pair has `has_unknown_parents`.
-- **A `score`** is any JSON number, and not one in quotes. It's rounded to six decimal places from its digits as written, and an exact half goes away from zero. Only the rounded score counts, for the limit on scores, the order, the choice among clones and a pair's total. Nothing else is rounded.
+- **A `score`** is any JSON number, and not one in quotes. `NaN` isn't JSON, so a line that has it closes the connection as `not_a_call`. A score is rounded to six decimal places from its digits as written, and an exact half goes away from zero. Only the rounded score counts, for the limit on scores, the order, the choice among clones and a pair's total. Nothing else is rounded.
 - **`below`** is a string with a fraction or a decimal from 0 to 1. A pair at exactly that kinship is left out.
 - **A removed name** is as if it had never been uploaded. It doesn't count toward its pedigree's limit, and may be uploaded again with any origin. No other plant's record changes, so removing a clone removes only that name. A pedigree that's left empty still exists, and its revisions carry on.
 - **A removal is refused** for the first that applies of `invalid`, `no_such_pedigree`, `no_such_plant`, `listed_twice` and `still_needed`. The last means that a plant which would stay names a listed one as its parent or source. `plants` has the listed one, and then the one that would stay. Remove that one too, or correct it first.
-- **`restarted`** means that one of the call's plants, or an ancestor of one, was corrected or removed, on any connection. Discard the pairs that the call has sent. It begins again, and sends as many as you've asked for in all. If a name that it gave is still gone, it's refused as `no_such_plant`.
+- **`restarted`** means that one of the call's plants, or an ancestor of one, was corrected or removed, on any connection. Discard the pairs that the call has sent. It begins again, and sends as many as you've asked for in all. If a name that it gave is still gone, it's refused as `no_such_plant`. Replies that were already queued still arrive ahead of it, even after another connection has its `saved`.
 - **`refused`** ends a call. [src/refusal.stet](src/refusal.stet) explains each reason. A refused change changes nothing, except that after `outcome_unknown` it may have been saved.
 - **`closing`** has no id, and ends the connection and its calls. Its reason is `not_a_call` (a line with no valid id), `id_in_use`, `line_too_long`, `idle`, `server_full` or `shutting_down`.
 - **A client may close its sending side** and still get its replies, but a search that pauses is then canceled. To find out whether that client is still there, the server writes a space after each second of silence, so a reply may begin with spaces.
 
-`count` is optional. A search without one streams as fast as you read, so a quick answer arrives behind whatever the network already holds. A client that reads slowly should give a `count`.
+`count` is optional. A search without one streams as fast as you read, so a quick answer arrives behind whatever the network already holds. A client that reads slowly should give a `count`. One that reads nothing for 60 s while replies are waiting is reset, with no `closing`, and loses all of its calls. The system only reports reading in steps of up to 360 KB, so keep to at least 6 KB a second.
 
 ## Plans
 
@@ -131,7 +134,7 @@ A plan runs as a search does, with the same memory limit, and can be canceled. I
 | Silence with no call open | 10 minutes |
 | Memory for one call | 1,024 MiB, or what `--call-memory` says |
 
-A kinship's memory grows with the square of the number of ancestors in a generation. With 30 generations of 300, a kinship took under a second. With 100 generations of 2,000, it was refused as `too_large`. A search remembers the ancestors' kinships until they fill about two thirds of its memory, and then forgets them, so a wide and deep one is faster with more. Calculations share one core. A search of 10,000 candidates sent its best 20 pairs in 50 ms, and took about 50 s to try all 50 million, while quick questions typically took under 2 ms.
+Calculations share one core. A search of 10,000 candidates sent its best 20 pairs in 50 ms, and took about 50 s to try all 50 million, while quick questions typically took under 2 ms.
 
 A plan of 1,000 crosses from 10,000 candidates took 0.1 s, or 1 s with 30 generations of 300 behind them. One that ran out of families' places took 0.3 s. But if nearly all pairs are too related, it has to try them all as a search does, which took 50 s.
 
@@ -141,9 +144,28 @@ A question that isn't quick is medium if it's within ten times those limits: 10,
 
 Any other question is slow. It passes searches too, but starts afresh after its medium try, and waits in line with its connection's slow questions.
 
-Memory that's grown or freed by a very large call can hold everything up for a few tenths of a second. There's no quota on the memory of all calls together.
-
 Changes wait in one queue and are saved one at a time, whichever pedigree they're for. One to the youngest plant of 100 generations of 2,000 took 0.1 s, or 0.3 s beside running searches. A removal reads its whole pedigree. Removing 10,000 of 200,000 plants took 0.1 s, or 0.4 s with the longest names. Each removed name stays in memory until the server stops, so that open calls can notice it, which took about 50 bytes for a short one.
+
+## Memory
+
+A kinship's memory grows with the square of the number of ancestors in a generation. With 30 generations of 300, a kinship took under a second. With 100 generations of 2,000, it was refused as `too_large`, after 35 s.
+
+A search or a plan remembers the ancestors' kinships, at about 17 bytes each, or over four times that beyond 32 generations. When its memory is nearly full it forgets what earlier pairs left. So it's `too_large` only if one kinship that it needs doesn't fit beside the records of its plants and their ancestors. That kinship may take more or less than it does as a question, since all of a call's plants decide the order in which ancestors are taken. Forgetting changes no answer, but it takes time:
+
+| Search | Default memory | `--call-memory 4096` |
+|-|-|-|
+| All of 30 generations of 300 | 53 s | |
+| The last 200 of 12 generations of 2,000 | 8 s | |
+| The last 200 of 25 generations of 2,000 | 28 s | |
+| **The last 200 of 30 generations of 2,000** | **11,900 of 19,862 pairs in 180 s** | 33 s |
+
+So searches still slow down from about 30 generations of 2,000. Memory that's grown or freed by a very large call can hold everything up for a few tenths of a second.
+
+**When the whole server is short,** which begins at three quarters of its limit, it answers `unavailable`, and you can try again later. There's no quota on the memory of all calls together.
+- A call that runs short while within its own limit is `unavailable`, even if it's alone. A search doesn't forget for the server's sake, so on a small server, set `--call-memory` lower too.
+- A paused search holds its memory, and can end as `unavailable`. Cancel one that you've finished with.
+- A change that runs short is `unavailable` and changes nothing, and its connection carries on. That can be so for a removal too, and then a smaller one, a restart or a higher limit may help. If the store had begun to take the change, and its pedigree's revision has moved, as by another tool's change, it's `outcome_unknown`.
+- A line that there's no room even to read gets `closing` with `server_full`, and isn't run.
 
 ## What's proved
 
@@ -151,6 +173,7 @@ The numbers are those of the rules in [NOTES.md](NOTES.md). The proofs are about
 
 - **A kinship (1, 2, 5)** in a reply is the textbook kinship of the two plants that the call named, as they were saved during it, written in lowest terms. [src/textbook.stet](src/textbook.stet) defines that from the records alone, and the order in which plants are traced or numbered makes no difference. On the same records, the text is the same in either direction, and the same for a clone as for its source. `unknown_parents` has just the plants that lack a parent, among the two and their ancestors. An unknown parent is never taken for a recorded plant, or for another plant's parent.
 - **The saved pedigrees (3)** start with no cycle and no named parent that's missing, and no change that the server can make brings one in. A new kind of change has to be proved to keep that too. A trace that reports a cycle or a missing plant has found a real one.
+- **Memory (15):** a kinship that's recalled is one that was worked out for that pair, however much has been forgotten. So what's proved here holds with any memory.
 - **A search (2, 4, 5)** that's done has found every pair of candidates below the limit, once and best first, and no other pair. One that has paused has skipped no better pair. Clones count as one plant, under a name with their best score. Each pair has its own plants' kinship and total score, and is flagged exactly when one of them rests on an unknown parent. Each batch of pairs is handed on for writing once, and `done` counts them.
 - **A plan (9, 10)** begins with every fixed cross, in order. None of its crosses is barred, repeated, or at or above the limit, and no plant or family is overused, under any clone's name. Each cross after the fixed ones scored as well as any that could have been added then. It's short only if no pair of candidates could be added, and `missing` says by how many. [src/terms.stet](src/terms.stet) defines all that, by counting afresh from the crosses.
 - **A plan's figures (5, 11):** each cross has its plants' exact kinship, score and flag, as a search's pair does. `group_kinship` is a fraction equal to the mean over all ordered pairs of places, or null just when there are none. `unknown_parents` has just the plants that lack a parent, among the chosen ones and their ancestors.
@@ -169,7 +192,9 @@ The numbers are those of the rules in [NOTES.md](NOTES.md). The proofs are about
 - That valid uploads, corrections and questions are accepted, that calls end, and that a refused change leaves nothing behind.
 - Which reason and plants a refused removal gives, which are compared with a model.
 - That a quick or medium question passes searches, plans and slow questions, and a quick one passes medium ones (7), in a simulation and on the built server at its largest sizes.
-- That a search's memory doesn't keep growing with the pairs that it has tried. A wide and deep one can still run out, as [REVIEWS.md](REVIEWS.md) shows.
+- That a correction which leaves a parent out is refused (14).
+- That a search or a plan finishes if each of its kinships fits, with its ties in the same order (15), and how long it takes.
+- That a server which is short of memory says `unavailable` or `server_full`, and has then changed nothing (16), on the built server.
 - That calls stop once their client has gone.
 - That an affected call says `restarted` promptly and begins again, even if a removed plant is already back, and that other calls carry on.
 - Pausing and canceling.
