@@ -128,11 +128,6 @@ fn lost_by_swapping<E>(
   in_pollen = diversity(own.pollen, edit calculator, edit budget, next_turn)
   (square, both) = (half.times(half), in_seed.plus(in_pollen))
   prove both.is_exactly(Ratio { top: both_diversities(parents, own), bottom: unit(parents) })
-  prove every part: Ratio {
-    if half.is_exactly(part) {
-      square.is_exactly(Ratio { top: part.top * part.top, bottom: part.bottom * part.bottom })
-    }
-  }
 
   square.times(both)
 }

@@ -113,8 +113,6 @@ proof fn either_goes_first(ancestry: Ancestry, x: Name, y: Name) {
     every b: Name? {
       numbered_kinship(ancestry, a, b) == numbered_kinship(ancestry, b, a)
     }
-  } by {
-    either_direction(ancestry, a, b)
   }
 
   spec (by_y, by_x) = (
@@ -156,10 +154,6 @@ proof fn with_itself(ancestry: Ancestry, x: Name) {
       numbered_kinship(ancestry, seed_of(origin), pollen_of(origin))
     }
   )
-}
-
-proof fn either_direction(ancestry: Ancestry, a: Name?, b: Name?) {
-  claim numbered_kinship(ancestry, a, b) == numbered_kinship(ancestry, b, a)
 }
 
 // ## Arithmetic
