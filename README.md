@@ -150,16 +150,9 @@ Changes wait in one queue and are saved one at a time, whichever pedigree they'r
 
 A kinship's memory grows with the square of the number of ancestors in a generation. With 30 generations of 300, a kinship took under a second. With 100 generations of 2,000, it was refused as `too_large`, after 35 s.
 
-A search or a plan remembers the ancestors' kinships, at about 17 bytes each, or over four times that beyond 32 generations. When its memory is nearly full it forgets what earlier pairs left. So it's `too_large` only if one kinship that it needs doesn't fit beside the records of its plants and their ancestors. That kinship may take more or less than it does as a question, since all of a call's plants decide the order in which ancestors are taken. Forgetting changes no answer, but it takes time:
+A search or a plan remembers the ancestors' kinships, at about 17 bytes each, or over four times that beyond 32 generations. When its memory is nearly full it forgets what earlier pairs left. So it's `too_large` only if one kinship that it needs doesn't fit beside the records of its plants and their ancestors. That kinship may take more or less than it does as a question, since all of a call's plants decide the order in which ancestors are taken. Forgetting changes no answer, but it takes time.
 
-| Search | Default memory | `--call-memory 4096` |
-|-|-|-|
-| All of 30 generations of 300 | 53 s | |
-| The last 200 of 12 generations of 2,000 | 8 s | |
-| The last 200 of 25 generations of 2,000 | 28 s | |
-| **The last 200 of 30 generations of 2,000** | **11,900 of 19,862 pairs in 180 s** | 33 s |
-
-So searches still slow down from about 30 generations of 2,000. Memory that's grown or freed by a very large call can hold everything up for a few tenths of a second.
+At the default memory, a search of all of 30 generations of 300 took 53 s. With generations of 2,000, a search of the last 200 plants took 8 s for 12 generations, and 28 s for 25. **Searches still slow down at 30 generations of 2,000,** where that one sent 11,900 of its 19,862 pairs in 180 s. With `--call-memory 4096` it was done in 33 s. Memory that's grown or freed by a very large call can hold everything up for a few tenths of a second.
 
 **When the whole server is short,** which begins at three quarters of its limit, it answers `unavailable`, and you can try again later. There's no quota on the memory of all calls together.
 - A call that runs short while within its own limit is `unavailable`, even if it's alone. A search doesn't forget for the server's sake, so on a small server, set `--call-memory` lower too.
@@ -173,7 +166,7 @@ The numbers are those of the rules in [NOTES.md](NOTES.md). The proofs are about
 
 - **A kinship (1, 2, 5)** in a reply is the textbook kinship of the two plants that the call named, as they were saved during it, written in lowest terms. [src/textbook.stet](src/textbook.stet) defines that from the records alone, and the order in which plants are traced or numbered makes no difference. On the same records, the text is the same in either direction, and the same for a clone as for its source. `unknown_parents` has just the plants that lack a parent, among the two and their ancestors. An unknown parent is never taken for a recorded plant, or for another plant's parent.
 - **The saved pedigrees (3)** start with no cycle and no named parent that's missing, and no change that the server can make brings one in. A new kind of change has to be proved to keep that too. A trace that reports a cycle or a missing plant has found a real one.
-- **Memory (15):** a kinship that's recalled is one that was worked out for that pair, however much has been forgotten. So what's proved here holds with any memory.
+- **Memory (15):** a kinship that's recalled is exactly that pair's, however much has been forgotten. So a call that ends with an answer has the same kinships with any memory.
 - **A search (2, 4, 5)** that's done has found every pair of candidates below the limit, once and best first, and no other pair. One that has paused has skipped no better pair. Clones count as one plant, under a name with their best score. Each pair has its own plants' kinship and total score, and is flagged exactly when one of them rests on an unknown parent. Each batch of pairs is handed on for writing once, and `done` counts them.
 - **A plan (9, 10)** begins with every fixed cross, in order. None of its crosses is barred, repeated, or at or above the limit, and no plant or family is overused, under any clone's name. Each cross after the fixed ones scored as well as any that could have been added then. It's short only if no pair of candidates could be added, and `missing` says by how many. [src/terms.stet](src/terms.stet) defines all that, by counting afresh from the crosses.
 - **A plan's figures (5, 11):** each cross has its plants' exact kinship, score and flag, as a search's pair does. `group_kinship` is a fraction equal to the mean over all ordered pairs of places, or null just when there are none. `unknown_parents` has just the plants that lack a parent, among the chosen ones and their ancestors.

@@ -10,7 +10,7 @@ pub fn Pair.of(a: Individual, b: Individual) -> Pair {
   Pair { younger: max(a, b), older: min(a, b) }
 }
 
-// One individual's kinships with older ones. Those of up to 31 generations are short.
+// One individual's kinships with older ones. Those of up to 32 generations are short.
 data Row { short: Table<Packed> = Table(), long: Table<Fraction> = Table() }
 
 const bytes_per_short_slot = 12
