@@ -1,5 +1,6 @@
 """What the scripts here share: the built server, a client and some pedigrees. The test runner sets
 PROGRAM and PORT."""
+import concurrent.futures
 import contextlib
 import json
 import os
@@ -97,6 +98,19 @@ class Client:
         for start in range(0, len(plants), MAX_PLANTS_IN_CHANGE):
             batch = plants[start : start + MAX_PLANTS_IN_CHANGE]
             assert self.ask("upload", pedigree=pedigree, plants=batch)["reply"] == "saved"
+
+
+def at_once(pedigree, calls):
+    """Each call has a connection of its own, which stays open until all have replied."""
+    clients = [Client() for _ in calls]
+    with concurrent.futures.ThreadPoolExecutor(len(calls)) as tools:
+        asked = [
+            tools.submit(client.ask_for_all, call, pedigree=pedigree, **fields)
+            for client, (call, fields) in zip(clients, calls)
+        ]
+    for client in clients:
+        client.close()
+    return [each.result() for each in asked]
 
 
 def founder(name):

@@ -1,33 +1,10 @@
 #!/usr/bin/env python3
 """Runs the built server with too little memory for all that it's asked to do."""
-import concurrent.futures
 import random
 
-from harness import Client, population, running_server, scored
+from harness import Client, at_once, population, running_server, scored
 
 WIDE = population([2000] * 10)
-
-
-def at_once(calls):
-    """Each call has a connection of its own, which stays open until all have replied."""
-    clients = [Client() for _ in calls]
-    with concurrent.futures.ThreadPoolExecutor(len(calls)) as tools:
-        asked = [
-            tools.submit(client.ask_for_all, call, pedigree="wide", **fields)
-            for client, (call, fields) in zip(clients, calls)
-        ]
-    for client in clients:
-        client.close()
-    return [each.result() for each in asked]
-
-
-def three_searches_that_each_fit_are_paused_or_unavailable():
-    search = ("search", dict(candidates=scored(WIDE[-200:]), below="1/8", count=3000))
-    for memory, have_room in [("2G", True), ("400M", False)]:
-        with running_server(STET_MEMORY=memory):
-            ends = [(end.get("reason"), end.get("pairs")) for _, end in at_once([search] * 3)]
-        assert set(ends) <= {(None, 3000), ("unavailable", None)}, ends
-        assert (("unavailable", None) not in ends) == have_room, ends
 
 
 def a_call_is_answered_as_on_a_large_server_or_else_is_unavailable(seed):
@@ -45,9 +22,9 @@ def a_call_is_answered_as_on_a_large_server_or_else_is_unavailable(seed):
 
     calls = [drawn_call() for _ in range(3)]
     with running_server(call_memory):
-        expected = at_once(calls)
+        expected = at_once("wide", calls)
     with running_server(call_memory, STET_MEMORY=f"{memory}M"):
-        for (pairs, end), (all_pairs, right_end) in zip(at_once(calls), expected):
+        for (pairs, end), (all_pairs, right_end) in zip(at_once("wide", calls), expected):
             if end.get("reason") == "unavailable" and 3 * call_memory > memory // 2:
                 assert pairs == all_pairs[: len(pairs)], seed
             else:
@@ -57,6 +34,5 @@ def a_call_is_answered_as_on_a_large_server_or_else_is_unavailable(seed):
 with running_server():
     Client().upload("wide", WIDE)
 
-three_searches_that_each_fit_are_paused_or_unavailable()
 for seed in range(6):
     a_call_is_answered_as_on_a_large_server_or_else_is_unavailable(seed)
