@@ -4,25 +4,21 @@
 None.
 
 ## Rules that must always hold
-1. A kinship is the exact fraction that the pedigree gives, selfing included, and is the same in either direction, whether its question is quick, medium or slow.
+1. Every kinship, a plan's group kinship included, is the exact fraction that the pedigree gives, with selfing counted. It's the same in either direction.
 2. A clone gets the same answers as the plant that it was taken from.
-3. No plant is ever its own ancestor, and every parent that a record names is in its pedigree. A change that would break that is refused, and changes nothing.
+3. No plant is ever its own ancestor, and every parent that a record names is in its pedigree. A change that would break that is refused.
 4. A search offers every pair below my limit, once and best first, and no pair at or above it.
 5. An answer that rests on an unknown parent says so.
-6. Once a correction is confirmed, it's kept, and no answer is worked out from the old parentage. Only the calls that it affects start again.
+6. Once a change is confirmed, it's kept, even after a crash, and no answer comes from the old records. So no kinship, pair, plan or `cannot_fix` rests on parentage that I've corrected, or on a plant that I've removed and not uploaded again. Only the calls that a change affects start again.
 7. A quick or medium question never waits for a slow question, a search or a plan to finish, and a quick one doesn't wait for medium ones. README.md gives the limits of each.
 8. A search gives just the replies that it would if I had rounded its scores myself.
 9. A plan has every fixed cross. It has none that's barred, repeated or at or above my limit, and overuses no plant or family, under any clone's name.
 10. A plan is short only if no further cross could be added to it.
-11. A plan's kinships are exact, its group's included, and neither a plan nor a `cannot_fix` comes from old parentage.
-12. Once a removal is confirmed, it's kept, even after a crash, and no answer offers that plant unless I upload it again.
-13. A removal takes all of its plants or none.
-14. A correction never makes a known parent unknown just because I left a field out.
-15. How much memory a call has never changes its pairs, their order or a kinship.
-16. A change that's refused as `unavailable` has changed nothing.
+11. An upload, a correction or a removal is saved whole or not at all. One that's refused has changed nothing, unless the reason is `outcome_unknown`.
+12. A correction never makes a known parent unknown just because I left a field out.
+13. How much memory a call has never changes its pairs, their order or a kinship.
 
 ## Other rules
-- There's no sign-in, so every client may read and correct every pedigree. The server listens only on the loopback address.
 - A `founder` is unrelated base stock, and isn't flagged. To have a plant flagged, upload it as a `cross` with no parents.
 - A pair's score is the sum of its two plants' scores.
 - Names are compared byte for byte, so "Ace" and "ace" are different plants.
@@ -32,7 +28,6 @@ None.
 - A change that alters nothing keeps the revision, and restarts nothing. If two tools correct one plant, the later correction stands.
 - A correction affects a call if the plant is in that call's ancestry, even if the answer comes out the same.
 - A question that's waiting in line has begun nothing, so a correction or a removal doesn't restart it. It's answered, or refused, from the new records.
-- Nothing is ever renamed, and a pedigree is never removed.
 - A removal is `still_needed` even if the parent that's needed is a clone, but only if no other reason applies. Of the plants that would stay and that name a removed one, it gives the first in byte order, and its seed ahead of its pollen.
 - A removal restarts a call that's working from the plant even if it has been uploaded again, with the same origin, by the time that the call looks.
 - Sending an old upload again brings back any of its plants that were removed, with the origins that it gives.

@@ -5,7 +5,7 @@ A TCP server that helps turfgrass breeders cross good plants that aren't too clo
     stet build
     tmp/main --port 7400 --data data
 
-It listens on 127.0.0.1, has no sign-in, and saves its pedigrees in the `--data` folder. `STET_MEMORY`, as in `STET_MEMORY=2G`, limits the whole server's memory, which is otherwise the container's or the machine's.
+It listens on 127.0.0.1, and saves its pedigrees in the `--data` folder. There's no sign-in, so every client may read and change every pedigree. `STET_MEMORY`, as in `STET_MEMORY=2G`, limits the whole server's memory, which is otherwise the container's or the machine's.
 
 **To back up,** stop the server with SIGTERM, wait for it to exit, copy the whole data folder, and compare the copy with `diff -r`. To restore, start the server on a copy of that. Don't skip the comparison: a journal that has lost its end is taken for a crash, so the server starts without its last changes, and says so only in its log.
 
@@ -166,14 +166,14 @@ The numbers are those of the rules in [NOTES.md](NOTES.md). The proofs are about
 
 - **A kinship (1, 2, 5)** in a reply is the textbook kinship of the two plants that the call named, as they were saved during it, written in lowest terms. [src/textbook.stet](src/textbook.stet) defines that from the records alone, and the order in which plants are traced or numbered makes no difference. On the same records, the text is the same in either direction, and the same for a clone as for its source. `unknown_parents` has just the plants that lack a parent, among the two and their ancestors. An unknown parent is never taken for a recorded plant, or for another plant's parent.
 - **The saved pedigrees (3)** start with no cycle and no named parent that's missing, and no change that the server can make brings one in. A new kind of change has to be proved to keep that too. A trace that reports a cycle or a missing plant has found a real one.
-- **Memory (15):** a kinship that's recalled is exactly that pair's, however much has been forgotten. So a call that ends with an answer has the same kinships with any memory.
+- **Memory (13):** a kinship that's recalled is exactly that pair's, however much has been forgotten. So a call that ends with an answer has the same kinships with any memory.
 - **A search (2, 4, 5)** that's done has found every pair of candidates below the limit, once and best first, and no other pair. One that has paused has skipped no better pair. Clones count as one plant, under a name with their best score. Each pair has its own plants' kinship and total score, and is flagged exactly when one of them rests on an unknown parent. Each batch of pairs is handed on for writing once, and `done` counts them.
 - **A plan (9, 10)** begins with every fixed cross, in order. None of its crosses is barred, repeated, or at or above the limit, and no plant or family is overused, under any clone's name. Each cross after the fixed ones scored as well as any that could have been added then. It's short only if no pair of candidates could be added, and `missing` says by how many. [src/terms.stet](src/terms.stet) defines all that, by counting afresh from the crosses.
-- **A plan's figures (5, 11):** each cross has its plants' exact kinship, score and flag, as a search's pair does. `group_kinship` is a fraction equal to the mean over all ordered pairs of places, or null just when there are none. `unknown_parents` has just the plants that lack a parent, among the chosen ones and their ancestors.
+- **A plan's figures (1, 5):** each cross has its plants' exact kinship, score and flag, as a search's pair does. `group_kinship` is a fraction equal to the mean over all ordered pairs of places, or null just when there are none. `unknown_parents` has just the plants that lack a parent, among the chosen ones and their ancestors.
 - **A `cannot_fix`** is for the first fixed cross that really can't be taken, and for the first reason that applies. Copying those into `plants` and `detail` is only tested.
 - **An upload or a correction (6)** that's accepted gives its plants the origins that it lists, and alters no other plant's record. That an old upload can't undo a correction is only tested.
-- **A removal (3, 13)** takes all of its plants at the next revision and alters no other plant's record, or else it's refused and changes nothing. Unless the store fails, it's accepted exactly when its pedigree exists, its plants are recorded and listed once, and no plant that stays comes from one of them.
-- **No answer from old records (6, 11, 12)** is queued for the client. A kinship, pair, `done`, plan or `cannot_fix` is queued only if the call's plants and their ancestors are still saved as it read them. Replies that were already queued still arrive, even after another connection has its `saved`. A call restarts only if the store lists one of those plants as corrected or removed since the call last looked.
+- **A removal (3, 11)** takes all of its plants at the next revision and alters no other plant's record, or else it's refused and changes nothing. Unless the store fails, it's accepted exactly when its pedigree exists, its plants are recorded and listed once, and no plant that stays comes from one of them.
+- **No answer from old records (6)** is queued for the client. A kinship, pair, `done`, plan or `cannot_fix` is queued only if the call's plants and their ancestors are still saved as it read them. Replies that were already queued still arrive, even after another connection has its `saved`. A call restarts only if the store lists one of those plants as corrected or removed since the call last looked.
 - **A question (7)** waits in line with the slow ones only after its medium try has ended without an answer. That try does a limited amount of arithmetic, and never waits in line with slow questions. That it's enough for a medium question, and how long it takes, are only tested.
 
 **Where the proofs stop:** they begin at a request that has been parsed, and end at the reply that's given to the JSON writer, or for a search at each batch of pairs. They don't cover the socket or the disk.
@@ -185,9 +185,9 @@ The numbers are those of the rules in [NOTES.md](NOTES.md). The proofs are about
 - That valid uploads, corrections and questions are accepted, that calls end, and that a refused change leaves nothing behind.
 - Which reason and plants a refused removal gives, which are compared with a model.
 - That a quick or medium question passes searches, plans and slow questions, and a quick one passes medium ones (7), in a simulation and on the built server at its largest sizes.
-- That a correction which leaves a parent out is refused (14).
-- That a search or a plan finishes if each of its kinships fits, with its ties in the same order (15), and how long it takes.
-- That a server which is short of memory says `unavailable` or `server_full`, and has then changed nothing (16), on the built server.
+- That a correction which leaves a parent out is refused (12).
+- That a search or a plan finishes if each of its kinships fits, with its ties in the same order (13), and how long it takes.
+- That a server which is short of memory says `unavailable` or `server_full`, and has then changed nothing (11), on the built server.
 - That calls stop once their client has gone.
 - That an affected call says `restarted` promptly and begins again, even if a removed plant is already back, and that other calls carry on.
 - Pausing and canceling.
