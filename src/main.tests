@@ -49,6 +49,19 @@ test "an upload may list its plants in any order, but can't have a cycle" {
   })
 }
 
+test "a name is measured, compared and sorted by its bytes" {
+  with_server(() => {
+    pedigree = "Ace; ace; bay = Ace x ?; Cove = ace x ?; Dune = bay x Cove; {"é".repeat(50)}"
+    expect ask("tool", upload(1, pedigree)) == saved(1, 1)
+    expect kinship_of("Ace", "ace") == "0/1 at 1"
+    expect ask("tool", kinship(2, "Dune", "Ace"))
+      == `{"reply":"kinship","id":2,"kinship":"1/8","unknown_parents":["Cove","bay"],"revision":1}`
+
+    reply = change("upload", `{"name":"` + "é".repeat(51) + `","origin":"founder"}`)
+    expect outline([reply]) == ["1 refused invalid"] and reply.contains("plants[0].name")
+  })
+}
+
 test "when two tools upload different origins for a plant at once, one is refused" {
   with_server(() => {
     uploads = [upload(1, "A"), upload(1, "A = self ?")]
@@ -121,6 +134,22 @@ test "a correction has to give every parent, and null makes one unknown" {
     expect change("correct", dune + `,"seed":null,"pollen":"Bay"}`) == saved(1, 3)
     expect ask("tool", kinship(2, "Ace", "Dune"))
       .ends_with(`"0/1","unknown_parents":["Dune"],"revision":3}`)
+  })
+}
+
+test "a clone follows a correction of its source, and is separated by one of its own" {
+  with_server(() => {
+    expect ask("tool", upload(1, "A; B; F; C = A x B; C2 = clone C")) == saved(1, 1)
+    expect ask("tool", correct(2, "C = A x F")) == saved(2, 2)
+    expect kinship_of("C2", "F") == "1/4 at 2"
+    request = search(3, ["C", "C2"], "1")
+    expect ask("tool", request) == `{"reply":"done","id":3,"pairs":0,"revision":2}`
+
+    expect ask("tool", correct(4, "C2 = A x B")) == saved(4, 3)
+    expect send("tool", [request]) == [
+      `{"reply":"pair","id":3,"a":"C","b":"C2","score":3.000000,"kinship":"1/8","has_unknown_parents":false}`,
+      `{"reply":"done","id":3,"pairs":1,"revision":3}`,
+    ]
   })
 }
 
@@ -231,6 +260,18 @@ test "a search may have too few candidates for a pair, but not bad ones or a bad
     ] {
       expect outline(send("tool", [request])) == [reply]
     }
+  })
+}
+
+test "a limit may have 5,000 digits in a number, and no more" {
+  with_server(() => {
+    expect ask("tool", upload(1, "A; B")) == saved(1, 1)
+    expect outline(send("tool", [search(2, ["A", "B"], "1/" + "9".repeat(5_000))]))
+      == ["2 pair", "2 done"]
+
+    reply = ask("tool", search(3, ["A", "B"], "1/" + "9".repeat(5_001)))
+    expect outline([reply]) == ["3 refused invalid"]
+    expect json.parse(reply).at("detail").text().starts_with(`"below"`)
   })
 }
 
@@ -559,6 +600,31 @@ test "correcting a candidate, a clone or an ancestor restarts only the search th
   })
 }
 
+// The replies to a search, with a pair as in "A-B" and any count as in "paused 3 at 2".
+fn progress(replies: [Text]) -> List<Text> {
+  replies.map(line => {
+    reply = json.parse(line)
+    match reply.at("reply").text() {
+      "pair" => "{reply.at("a").text()}-{reply.at("b").text()}"
+      "restarted" => "restarted"
+      kind => "{kind} {reply.at("pairs").int()} at {reply.at("revision").int()}"
+    }
+  })
+}
+
+test "a search that restarts sends as many pairs as it has been asked for in all" {
+  with_server(() => {
+    expect ask("owner", upload(1, "A; B; C; D")) == saved(1, 1)
+    request = scored_search(2, "A 8, B 4, C 2, D 1", "1/4").replace(`"count":null`, `"count":1`)
+    expect progress(send("tool", [request])) == ["A-B", "paused 1 at 1"]
+    expect progress(send("tool", [more(2, 2)])) == ["A-C", "A-D", "paused 3 at 1"]
+
+    expect ask("owner", correct(3, "B = self A")) == saved(3, 2)
+    expect progress(send("tool", [])) == ["restarted", "A-C", "A-D", "B-C", "paused 3 at 2"]
+    expect progress(send("tool", [more(2, 2)])) == ["B-D", "C-D", "done 5 at 2"]
+  })
+}
+
 test "no other change restarts a search" {
   with_server(() => {
     open_two_searches()
@@ -820,6 +886,20 @@ test "fixed crosses that are unrecorded, malformed or too many are refused befor
   })
 }
 
+test "a plan is refused for an unrecorded candidate, then a fixed plant, and then a barred one" {
+  with_server(() => {
+    expect ask("tool", upload(1, "A; B; Z = A x B; E = B x A")) == saved(1, 1)
+    (barring, fixing_too) = (`"crosses":1,"uses":1,"barred":[["A","P"]]`, `,"fixed":[["A","Q"]]`)
+    for (request, unrecorded) in [
+      (plan(2, "A 2, R 1", barring + fixing_too), Name("R")),
+      (plan(2, "A 2, B 1", barring + fixing_too), "Q"),
+      (plan(2, "A 2, B 1", barring), "P"),
+    ] {
+      expect ask("tool", request) == refused(2, "no_such_plant", [unrecorded])
+    }
+  })
+}
+
 test "a plan is refused wherever a search would be" {
   with_season(() => {
     for (scores, below, pedigree, reason) in [
@@ -997,6 +1077,24 @@ test "a removal is refused for the first reason that applies, and takes none of 
   })
 }
 
+test "`still_needed` names the first plant that would stay, and its seed ahead of its pollen" {
+  with_server(() => {
+    expect ask("tool", upload(1, "A; B; Z = A x B; E = B x A")) == saved(1, 1)
+    expect ask("tool", remove(2, ["A", "B"])) == refused(2, "still_needed", ["B", "E"])
+  })
+}
+
+test "an old upload can't undo a correction, but brings a removed plant back as it gives it" {
+  with_server(() => {
+    first = upload(1, "A; X")
+    expect send("tool", [first, correct(2, "X = self A")]) == [saved(1, 1), saved(2, 2)]
+    expect ask("tool", first) == refused(1, "conflict", ["X"])
+    expect send("tool", [remove(3, ["X"]), first]) == [saved(3, 3), saved(1, 4)]
+    expect ask("tool", kinship(4, "A", "X"))
+      == `{"reply":"kinship","id":4,"kinship":"0/1","unknown_parents":[],"revision":4}`
+  })
+}
+
 test "a parent can go along with its offspring, as in README.md" {
   with_server(() => {
     rye = "Ace; Bay; Cove = Ace x Bay; Dune = Ace x ?; S1 = self Dune"
@@ -1135,6 +1233,22 @@ test "using the id of an open call closes the connection" {
     upload_population()
     second = each(quick_question(1), `{"id":1,"call":"nonsense"}`)
     expect send("tool", [slow_question(1), second]) == [`{"reply":"closing","reason":"id_in_use"}`]
+  })
+}
+
+test "a malformed `more` for a paused search closes the connection" {
+  with_server(() => {
+    expect ask("tool", upload(1, "A; B; C")) == saved(1, 1)
+    expect outline(send("tool", [search(2, ["A", "B", "C"], "1", count: 1)]))
+      == ["2 pair", "2 paused"]
+    expect ask("tool", more(2, 0)) == `{"reply":"closing","reason":"id_in_use"}`
+  })
+}
+
+test "a score of NaN isn't JSON, so it closes the connection" {
+  with_server(() => {
+    expect ask("tool", scored_search(1, "A NaN, B 1"))
+      == `{"reply":"closing","reason":"not_a_call"}`
   })
 }
 

@@ -168,6 +168,14 @@ def a_line_may_be_as_long_as_the_limit_and_no_longer():
     assert client.receive() == {"reply": "closing", "reason": "line_too_long"}
 
 
+def a_last_line_with_no_line_break_is_not_run():
+    client, upload = Client(), request_line(1, "upload", pedigree="cut", plants=[founder("A")])
+    client.socket.sendall(upload.rstrip())
+    client.socket.shutdown(socket.SHUT_WR)
+    assert client.lines.read() == b""
+    assert Client().ask("kinship", pedigree="cut", a="A", b="A")["reason"] == "no_such_pedigree"
+
+
 def goes_idle(server):
     """Whether it stops using the processor within ten seconds."""
     for _ in range(20):
@@ -239,6 +247,7 @@ with running_server() as server:
     a_correction_restarts_a_slow_kinship()
     a_restart_is_prompt_and_spares_an_unaffected_kinship()
     a_line_may_be_as_long_as_the_limit_and_no_longer()
+    a_last_line_with_no_line_break_is_not_run()
     server.terminate()
     assert server.wait(30) == 0
 
