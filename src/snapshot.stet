@@ -59,6 +59,17 @@ pub fn Snapshot.if_medium(pedigree: Name, names: [Name]) -> Snapshot? {
   Snapshot.if_at_most(max_plants_if_medium, pedigree, names, () => pacer.step())
 }
 
+// Takes a small one at once. A large one waits until it can leave a helper thread for the
+// questions.
+pub fn Snapshot.for_search_or_plan(pedigree: Name, names: [Name]) -> Snapshot {
+  claim if succeeds { result.is_for(pedigree, names) }
+  claim if succeeds {
+    any saved_state.Database<State>.state(_) returned state { result.is_at(state) }
+  }
+
+  Snapshot.if_small(pedigree, names) else turns.leaving_a_helper(() => Snapshot.of(pedigree, names))
+}
+
 fn Snapshot.if_at_most<E>(
   max_plants: Size,
   pedigree: Name,
