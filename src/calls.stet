@@ -3,7 +3,8 @@ import net { ProcessCounters }
 import semaphore { Semaphore }
 import serving
 import tasks
-import ./kinship_call { max_running, MediumTries, RunningKinships }
+import ./effort
+import ./kinship_call { MediumTries, RunningKinships }
 import ./plan_call
 import ./protocol { CallId, Reply }
 import ./refusal { Refusal }
@@ -15,9 +16,9 @@ import ./turns { Canceled, PlaceInMediumLane }
 
 // Answers the session's calls as they're opened, until it's canceled.
 pub fn answer_all(limits: tasks.Limits) {
-  with MediumTries = Semaphore.new(max_running),
+  with MediumTries = Semaphore.new(effort.max_running),
       PlaceInMediumLane = Semaphore.new(1),
-      RunningKinships = Semaphore.new(max_running) {
+      RunningKinships = Semaphore.new(effort.max_running) {
     tasks.workers(
       max_tasks: tasks.unlimited,  // The session limits how many are open.
       () => Session.signals().call_opened.wait_for_item(() => Session.next_to_start()),

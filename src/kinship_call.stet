@@ -1,11 +1,12 @@
 // Answers a question about one pair. It gets a quick try and then a medium one, so that only slow
 // questions wait for others to finish. It starts afresh each time, and holds no memory while it
-// waits.
+// waits. effort.stet has the size of each try.
 import semaphore { Semaphore }
 import tasks
 import server/saved_state
 import server/slots
 import ./answer
+import ./effort
 import ./kinship { Budget, Calculator }
 import ./protocol { KinshipQuestion }
 import ./replies { Outcome, wait_for_room }
@@ -13,11 +14,7 @@ import ./snapshot { Snapshot }
 import ./state { State }
 import ./turns
 
-// A connection's other slow kinship questions wait in line. If hundreds of them ran together, they
-// would use up the memory, and none would finish. Medium tries have a line of their own, with the
-// same limit.
-pub const max_running = 8
-
+// Each connection provides these two lines, with `effort.max_running` permits each.
 pub shared port MediumTries = Semaphore
 pub shared port RunningKinships = Semaphore
 
@@ -46,7 +43,7 @@ fn answer_if_quick(question: KinshipQuestion) -> Outcome? {
   wait_for_room()
   snapshot = try Snapshot.if_small(question.pedigree, [question.a, question.b])
   var work = Calculation(question, snapshot)
-  work.calculate(turns.quick_budget())
+  work.calculate(Budget { steps: effort.quick.turns * effort.steps_per_turn })
 }
 
 // Returns none if the question has too many plants, or its turns run out.
@@ -55,7 +52,7 @@ fn answer_if_medium(question: KinshipQuestion) -> Outcome? {
 
   // It waits only for its client and for other tries, which are all this short. So it can't wait
   // in the slow questions' line or lane, or for a helper thread.
-  claim Calculation.calculate.calls.size <= turns.turns_if_medium
+  claim Calculation.calculate.calls.size <= effort.medium.turns
   claim never uses RunningKinships
   claim never uses tasks except [
     semaphore.with_permit,
@@ -70,9 +67,7 @@ fn answer_if_medium(question: KinshipQuestion) -> Outcome? {
     wait_for_room()
     snapshot = try Snapshot.if_medium(question.pedigree, [question.a, question.b])
     var work = Calculation(question, snapshot)
-    for _ in 0..turns.turns_if_medium {
-      return work.take_turn(turns.wait_as_medium()) else continue
-    }
+    for _ in 0..effort.medium.turns { return work.take_turn(turns.wait_as_medium()) else continue }
 
     none
   })

@@ -4,14 +4,12 @@ import cores
 import tasks
 import server/saved_state
 import ./ancestry { Ancestry }
+import ./effort
 import ./lineage { at_full_speed, Lineage }
 import ./plant { Name }
 import ./refusal { Refusal }
 import ./state { database, Revision, State }
 import ./turns { Canceled, Pacer }
-
-const max_plants_if_small = 1_000  // about a millisecond's work
-const max_plants_if_medium = 10 * max_plants_if_small
 
 pub type Snapshot {
   pub readonly pedigree: Name,
@@ -36,18 +34,18 @@ pub fn Snapshot.of(pedigree: Name, names: [Name]) -> Snapshot fails Refusal | Ca
     else fail Canceled {}
 }
 
-// Takes the same snapshot without waiting for a helper thread, or returns none if it would be
-// large.
+// Takes the same snapshot without waiting for a helper thread, or returns none if it has more
+// plants than a quick question may.
 pub fn Snapshot.if_small(pedigree: Name, names: [Name]) -> Snapshot? fails Refusal {
   claim if succeeds and result is some(snapshot) { snapshot.is_for(pedigree, names) }
   claim if succeeds and result is some(snapshot) {
     last saved_state.Database<State>.state(_) returned state and snapshot.is_at(state)
   }
 
-  Snapshot.if_at_most(max_plants_if_small, pedigree, names, at_full_speed)
+  Snapshot.if_at_most(effort.quick.plants, pedigree, names, at_full_speed)
 }
 
-// The same for ten times as many plants, which is too much work to do at once. So it takes turns on
+// The same for a medium question, whose plants are too many to trace at once. So it takes turns on
 // this core, since every helper thread may be tracing for a slow call.
 pub fn Snapshot.if_medium(pedigree: Name, names: [Name]) -> Snapshot? {
   claim if succeeds and result is some(snapshot) { snapshot.is_for(pedigree, names) }
@@ -56,7 +54,7 @@ pub fn Snapshot.if_medium(pedigree: Name, names: [Name]) -> Snapshot? {
   }
 
   var pacer = Pacer {}
-  Snapshot.if_at_most(max_plants_if_medium, pedigree, names, () => pacer.step())
+  Snapshot.if_at_most(effort.medium.plants, pedigree, names, () => pacer.step())
 }
 
 // Takes a small one at once. A large one waits until it can leave a helper thread for the

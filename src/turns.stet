@@ -5,19 +5,13 @@ import runtime
 import semaphore { Semaphore }
 import tasks
 import server/slots
+import ./effort { steps_per_turn }
 import ./kinship { Budget }
-
-const steps_per_turn = 2_000  // well under a millisecond
-const turns_if_quick = 8
-pub const turns_if_medium = 10 * turns_if_quick
 
 pub type Lane = medium_tries | slow_kinships | searches
 
 // The call was canceled, or its connection has ended.
 pub data Canceled {}
-
-// What a kinship question may do without waiting for a turn.
-pub fn quick_budget() -> Budget { Budget { steps: turns_if_quick * steps_per_turn } }
 
 // Waits in line, and returns how much the caller may do before it has to wait again.
 pub fn wait(lane: Lane) -> Budget fails Canceled {
