@@ -1,17 +1,16 @@
 // Runs each call that asks about a pedigree in a task of its own, and restarts or ends it.
-import net { ProcessCounters }
 import semaphore { Semaphore }
-import serving
 import tasks
 import ./effort
 import ./kinship_call { MediumTries, RunningKinships }
 import ./plan_call
-import ./protocol { CallId, Reply }
+import ./protocol { CallId }
 import ./refusal { Refusal }
 import ./replies { finish, give_up, Outcome, post, post_pairs }
 import ./search_call
 import ./session { Call, Session }
 import ./snapshot { Outdated }
+import ./stops
 import ./turns { Canceled, PlaceInMediumLane }
 
 // Answers the session's calls as they're opened, until it's canceled.
@@ -40,13 +39,12 @@ fn run(call: Call, limits: tasks.Limits) {
   }
 
   loop {
-    shortages_before = shortages()
+    shortages_before = stops.shortages()
     return finish(call.id, attempt(call, limits)) catch failure {
       match failure {
         Refusal(refusal) => give_up(call.id, :refused(refusal))
         Canceled(_) | tasks.CancelReason(_) => give_up(call.id, :canceled)
-        tasks.StopReport(stop) =>
-          give_up(call.id, reply_to_stop(stop, shortages() > shortages_before))
+        tasks.StopReport(stop) => give_up(call.id, stops.reply_to_call(stop, shortages_before))
         Outdated(_) => {
           post(call.id, :restarted)
           continue
@@ -69,22 +67,6 @@ fn attempt(call: Call, limits: tasks.Limits) -> Outcome {
 
 fn wait_for_cancel(id: CallId) {
   _ = Session.signals().call_changed.derive(id).wait_until(() => Session.is_canceled(id))
-}
-
-// How many tasks the server's memory limit has stopped, as opposed to their own. A StopReport only
-// tells the two apart if other work holds most of the memory.
-fn shortages() -> Int {
-  ProcessCounters.count(serving.counter_id(:memory_limit_stops))
-}
-
-fn reply_to_stop(stop: tasks.StopReport, was_server_short: Bool) -> Reply {
-  reason: refusal.Reason = match stop.reason {
-    :canceled | :shutdown => return :canceled
-    :memory => if stop.out_of_shared_memory or was_server_short { :unavailable } else { :too_large }
-    :panic | :cpu => :internal_error
-  }
-
-  :refused(Refusal { reason })
 }
 
 fn work_out(call: Call) -> Outcome {

@@ -1,7 +1,6 @@
 // Handles one connection. A change gets its reply only once it's on disk.
 import error
 import net
-import serving
 import tasks
 import server/listener
 import server/rules
@@ -11,6 +10,7 @@ import ./protocol { CallId }
 import ./refusal { Refusal }
 import ./session { Session }
 import ./state { database, Revision, State }
+import ./stops { while_reading }
 
 pub const options: listener.Options = listener.Options {
   idle_timeout: 10m,
@@ -21,9 +21,6 @@ pub const options: listener.Options = listener.Options {
 }
 
 const probe_interval = 1s
-
-// It's 1 in `while_reading`, and outlasts a connection's task that is stopped there.
-const reading_note = serving.Note.new(:connection)
 
 // The client broke the protocol, so its later lines mustn't run as calls.
 data Violation { reason: protocol.Closing }
@@ -68,10 +65,6 @@ fn next_line(edit connection: listener.Connection) -> List<u8> {
   }
 }
 
-// For work during which no reply is half written, and no change is waiting for its reply. If it
-// runs out of memory, the client can safely be told `server_full`.
-fn while_reading<R, E>(work: fn() -> R fails E) -> R fails E { reading_note.during(1, work) }
-
 // A client may close its sending side, and still read the replies. Only a write can tell that from
 // a client that has gone, whose calls should stop.
 fn finish_open_calls(edit connection: listener.Connection) {
@@ -108,7 +101,7 @@ fn handle_in_own_task(id: CallId, line: [u8]) fails Refusal | Violation {
   tasks.isolated(
     () => handle_request(id, protocol.parse_request(line))
   ) catch tasks.StopReport(stop) {
-    fail refusal_for(stop, may_be_saved: stop.had_side_effect)
+    fail stops.refusal_of_request(stop, may_be_saved: stop.had_side_effect)
   }
 }
 
@@ -149,7 +142,10 @@ fn save(
   before = database.state().revision_if_any(pedigree)
   revision = tasks.isolated(() => change_state(apply)) catch tasks.StopReport(stop) {
     // The store reports a side effect even if it had no room to take the change.
-    fail refusal_for(stop, may_be_saved: stop.had_side_effect and not is_still_at(pedigree, before))
+    fail stops.refusal_of_request(
+      stop,
+      may_be_saved: stop.had_side_effect and not is_still_at(pedigree, before),
+    )
   }
 
   Session.post(protocol.reply_line(id, :saved(protocol.AtRevision { revision })))
@@ -168,23 +164,13 @@ fn is_still_at(pedigree: Name, revision: Revision?) -> Bool {
   change_state(state => state.revision_if_any(pedigree) == revision) catch _ { false }
 }
 
-fn refusal_for(stop: tasks.StopReport, may_be_saved: Bool) -> Refusal {
-  if may_be_saved { return Refusal { reason: :outcome_unknown } }
-  reason: refusal.Reason = match stop.reason {
-    :memory | :canceled | :shutdown => :unavailable
-    :panic | :cpu => :internal_error
-  }
-
-  Refusal { reason }
-}
-
 pub fn send_goodbye(socket: net.Conn, reason: listener.EndReason) {
   closing: protocol.Closing = match reason {
     :full => :server_full
     :idle => :idle
     :draining => :shutting_down
     :too_long => :line_too_long
-    :stopped(:memory) if reading_note.get() == 1 => :server_full
+    :stopped(:memory) if stops.was_reading() => :server_full
     :stopped(_) | :closed | :aborted => return
   }
 
