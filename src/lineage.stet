@@ -24,12 +24,23 @@ pub type Lineage { pub readonly plants: Map<Name, Traced> = Map() }
 // or stop it. This is the `pace` of a caller that needs neither.
 pub fn at_full_speed() {}
 
-// Fails if one of these plants or their ancestors isn't recorded, or is its own ancestor. It gives
-// up with `too_large` as soon as it has met more than `max_plants`.
+// A trace has met more plants than its caller allowed. No client is told this.
+pub data TooManyPlants {}
+
+// The `check_size` of a caller that allows only so many plants.
+pub fn check_at_most(max_plants: Size, plants_met: Int) fails TooManyPlants {
+  if plants_met > max_plants { fail TooManyPlants {} }
+}
+
+// The `check_size` of a caller that allows any number.
+pub fn at_any_size(_plants_met: Int) {}
+
+// Fails if one of these plants or their ancestors isn't recorded, or is its own ancestor. Before it
+// looks a plant up, it tells `check_size` how many it has met, counting that one.
 pub fn trace<E>(
   names: [Name],
   origin_of: pure fn(Name) -> Origin?,
-  max_plants: Size? = none,
+  check_size: fn(Int) fails E = at_any_size,
   pace: fn() fails E = at_full_speed,
 ) -> Lineage fails Refusal | E {
   claim if succeeds { result.is_traced_from(names) }
@@ -37,14 +48,14 @@ pub fn trace<E>(
     every name, plant in result.plants { origin_of(name) == plant.origin }
   }
 
-  claim if fails Refusal(refusal) { is_justified(refusal, origin_of, max_plants) }
+  claim if fails Refusal(refusal) { is_justified(refusal, origin_of) }
 
   var lineage = Lineage {}
   for at, name in names {
     invariant every done in names[..at] { lineage.plants.has(done) }
     invariant lineage.has_only_ancestors_of(names)
 
-    lineage.add_with_ancestors(name, origin_of, max_plants, pace)
+    lineage.add_with_ancestors(name, origin_of, check_size, pace)
   }
 
   lineage
@@ -55,13 +66,13 @@ fn Lineage.add_with_ancestors<E>(
   edit self,
   start: Name,
   origin_of: pure fn(Name) -> Origin?,
-  max_plants: Size?,
+  check_size: fn(Int) fails E,
   pace: fn() fails E,
 ) fails Refusal | E {
   proved require every name, plant in @plants { origin_of(name) == plant.origin }
   claim every name, plant in @plants { origin_of(name) == plant.origin }
   claim every name, _ in old @plants { @plants.has(name) }
-  claim if fails Refusal(refusal) { is_justified(refusal, origin_of, max_plants) }
+  claim if fails Refusal(refusal) { is_justified(refusal, origin_of) }
   claim if succeeds { @plants.has(start) }
   claim if succeeds {
     every name, _ in @plants {
@@ -92,10 +103,7 @@ fn Lineage.add_with_ancestors<E>(
         or any waiting in path { comes_from(waiting, known, origin_of) }
     }
 
-    if max_plants is some(most) and @plants.size + path.size >= most {
-      fail Refusal { reason: :too_large }
-    }
-
+    check_size(@plants.size + path.size + 1)
     pace()
     origin = origin_of(name) else fail Refusal.about(:no_such_plant, name)
     if origin.forebears().first_where(forebear => not @plants.has(forebear)) is some(next) {
@@ -163,12 +171,8 @@ pub spec fn Lineage.has_child_of(self, name: Name) -> Bool {
 }
 
 // The plant that a refusal names is really missing, or its plants really make a cycle.
-pub spec fn is_justified(
-  refusal: Refusal,
-  origin_of: pure fn(Name) -> Origin?,
-  max_plants: Size?,
-) -> Bool {
-  plants = refusal.plants else return refusal.reason is :too_large and max_plants is not none
+pub spec fn is_justified(refusal: Refusal, origin_of: pure fn(Name) -> Origin?) -> Bool {
+  plants = refusal.plants else return false
   match refusal.reason {
     :no_such_plant => plants.size == 1 and origin_of(plants[0]) is none
     :own_ancestor => plants.size >= 1

@@ -36,15 +36,16 @@ test "a forebear that isn't recorded is named" {
   }
 }
 
-test "a trace may have as many plants as its limit, and no more" {
+fn traced_within(max_plants: Size, names: [Name]) -> Lineage {
   origins =
     Map.of(plants("A; B; C = A x B; D = self C; E"), plant => (plant.name, plant.origin.value))
-  expect trace(["D", "A"], name => origins.get(name), 4).plants.size == 4
-  expect trace(["D", "E"], name => origins.get(name), 4) fails Refusal { reason: :too_large, .. }
-  expect trace(["D"], name => origins.get(name), each(0..4)) fails Refusal {
-    reason: :too_large,
-    ..,
-  }
+  trace(names, name => origins.get(name), met => check_at_most(max_plants, met))
+}
+
+test "a trace may have as many plants as its limit, and no more" {
+  expect traced_within(4, ["D", "A"]).plants.size == 4
+  expect traced_within(4, ["D", "E"]) fails TooManyPlants {}
+  expect traced_within(each(0..4), ["D"]) fails TooManyPlants {}
 }
 
 test "a very deep pedigree doesn't overflow the stack" {

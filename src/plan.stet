@@ -208,7 +208,7 @@ fn unknown_parents<E>(
 ) -> List<Name> {
   claim if succeeds { terms.are_the_unknown(result, chosen, ancestry) }
 
-  traced = lineage.trace(chosen, name => ancestry.plants.get(name)?.origin, none, () => {
+  traced = lineage.trace(chosen, name => ancestry.plants.get(name)?.origin, pace: () => {
     budget.renew_if_spent(next_turn)
     budget.steps -= steps_per_pace
   })

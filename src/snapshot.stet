@@ -5,7 +5,7 @@ import tasks
 import server/saved_state
 import ./ancestry { Ancestry }
 import ./effort
-import ./lineage { at_full_speed, Lineage }
+import ./lineage { at_any_size, at_full_speed, check_at_most, Lineage, TooManyPlants }
 import ./plant { Name }
 import ./refusal { Refusal }
 import ./state { database, Revision, State }
@@ -30,7 +30,7 @@ pub fn Snapshot.of(pedigree: Name, names: [Name]) -> Snapshot fails Refusal | Ca
   }
 
   state = database.state()
-  cores.compute(() => Snapshot.from(state, pedigree, names, none, at_full_speed))
+  cores.compute(() => Snapshot.from(state, pedigree, names, at_any_size, at_full_speed))
     else fail Canceled {}
 }
 
@@ -80,7 +80,13 @@ fn Snapshot.if_at_most<E>(
   }
 
   state = database.state()
-  Snapshot.from(state, pedigree, names, max_plants, pace) catch Refusal { reason: :too_large, .. } {
+  Snapshot.from(
+    state,
+    pedigree,
+    names,
+    met => check_at_most(max_plants, met),
+    pace,
+  ) catch TooManyPlants(_) {
     return none
   }
 }
@@ -89,13 +95,13 @@ fn Snapshot.from<E>(
   state: State,
   pedigree: Name,
   names: [Name],
-  max_plants: Size?,
+  check_size: fn(Int) fails E,
   pace: fn() fails E,
 ) -> Snapshot fails Refusal | E {
   claim if succeeds { result.is_for(pedigree, names) and result.is_at(state) }
 
   revision = state.revision(pedigree)
-  lineage = state.trace(pedigree, names, max_plants, pace)
+  lineage = state.trace(pedigree, names, check_size, pace)
   Snapshot {
     pedigree,
     lineage: proof_only(lineage),

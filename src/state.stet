@@ -214,14 +214,14 @@ pub fn State.trace<E>(
   self,
   pedigree: Name,
   names: [Name],
-  max_plants: Size? = none,
+  check_size: fn(Int) fails E = lineage.at_any_size,
   pace: fn() fails E = lineage.at_full_speed,
 ) -> Lineage fails Refusal | E {
   claim if succeeds {
     @has_recorded(pedigree, result) and result.is_traced_from(names)
   }
 
-  lineage.trace(names, name => @origin(pedigree, name), max_plants, pace)
+  lineage.trace(names, name => @origin(pedigree, name), check_size, pace)
 }
 
 // Whether any of the plants that `matters` picks has been corrected after this revision.
