@@ -13,8 +13,14 @@ pub fn Pair.of(a: Individual, b: Individual) -> Pair {
 // One individual's kinships with older ones. Those of up to 32 generations are short.
 data Row { short: Table<Packed> = Table(), long: Table<Fraction> = Table() }
 
-const bytes_per_short_slot = 12
-const bytes_per_long_slot = 40
+// A calculation goes by these to forget in time, so they have to follow the layout of a Table's
+// slots.
+const bytes_per_short_slot = 12  // a u32 key, and the two u32s of a Packed
+const bytes_per_long_slot = 40   // a key padded to 8, a numerator's List of 24, and 8 for halvings
+
+// A long kinship's numerator also has a block of its own, with about a bit for each halving. Blocks
+// come in multiples of this size, so one more allows for the rounding.
+const bytes_per_block = 16
 
 pub type Memo { rows: List<Row> }
 
@@ -38,7 +44,7 @@ pub fn Memo.get(self, pair: Pair) -> Fraction? {
 pub fn Memo.bytes_to_add(self, pair: Pair, kinship: Fraction) -> Int {
   row = @rows[pair.younger]
   if kinship.packed() is not none { return row.short.growth() * bytes_per_short_slot }
-  row.long.growth() * bytes_per_long_slot + 16 + kinship.halvings / 8
+  row.long.growth() * bytes_per_long_slot + kinship.halvings / 8 + bytes_per_block
 }
 
 pub fn Memo.add(edit self, pair: Pair, take kinship: Fraction) {
