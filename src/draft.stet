@@ -1,17 +1,11 @@
 // A plan as it's being made: the crosses that have been taken, and what they leave room for.
 // Everything is counted by individual, so clones share it.
 import ./ancestry { Ancestry, Individual, Parents }
+import ./couple { Couple }
 import ./protocol { PlanQuestion }
 import ./refusal { Obstacle }
 import ./search { Suggestion }
 import ./terms { Terms }
-
-// Two individuals, whichever way round they were given.
-data Couple { lower: Individual, higher: Individual }
-
-fn Couple.of(a: Individual, b: Individual) -> Couple {
-  Couple { lower: min(a, b), higher: max(a, b) }
-}
 
 pub type Draft {
   pub readonly terms: ProofOnly<Terms>,

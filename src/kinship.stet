@@ -1,8 +1,9 @@
 // Kinship: the chance that a gene copy drawn from each of two individuals is the same ancestral
 // copy.
 import ./ancestry { Ancestry, Individual, Parents, parents_come_first }
+import ./couple { Couple }
 import ./fraction { Fraction, Ratio }
-import ./memo { Memo, Pair }
+import ./memo { Memo }
 
 // The textbook definition, which the Calculator is proved to follow.
 pub spec fn defined_kinship(parents: [Parents], a: Individual?, b: Individual?) -> Ratio {
@@ -75,13 +76,13 @@ pub type Calculator {
   pub readonly parents: List<Parents>,
   known: Memo,
   leftovers: Leftovers = :nothing,
-  needed: List<Pair> = [],  // Each is needed for the one before.
+  needed: List<Couple> = [],  // Each is needed for the one before.
 }
   claim parents_come_first(@parents)
-  claim every pair: Pair {
+  claim every couple: Couple {
     every kinship: Fraction {
-      if @known.has(pair, kinship) {
-        kinship.is_exactly(defined_kinship(@parents, pair.younger, pair.older))
+      if @known.has(couple, kinship) {
+        kinship.is_exactly(defined_kinship(@parents, couple.younger, couple.older))
       }
     }
   }
@@ -104,8 +105,8 @@ pub fn Calculator.kinship(
   claim @parents == old @parents
 
   while not budget.is_spent() {
-    pair = @needed.last() else Pair.of(a, b)
-    (first, second) = @halves(pair) catch missing {
+    couple = @needed.last() else Couple.of(a, b)
+    (first, second) = @halves(couple) catch missing {
       @needed.push(missing)
       budget.steps -= 1
       continue
@@ -114,21 +115,21 @@ pub fn Calculator.kinship(
     budget.spend(1, if first.halvings > second.halvings { first } else { second })
     kinship = first.mean(second)
 
-    // The pair that was asked about isn't remembered, since a search asks about millions, once
+    // The couple that was asked about isn't remembered, since a search asks about millions, once
     // each.
     if @needed.pop() is none {
       @leftovers = :all
       return kinship
     }
 
-    budget.bytes -= @known.bytes_to_add(pair, kinship)
+    budget.bytes -= @known.bytes_to_add(couple, kinship)
     if budget.bytes < spare_bytes + spare_bytes_per_individual * @parents.size
         and @leftovers is not :nothing {
       @forget_leftovers()
       budget.steps = 0  // The next turn's budget has the memory that this has freed.
     }
 
-    @known.add(pair, kinship)
+    @known.add(couple, kinship)
   }
 
   none
@@ -163,20 +164,20 @@ fn Calculator.forget_leftovers(edit self) {
   }
 }
 
-// The two chances whose mean is this pair's kinship. Fails with a pair that's needed first.
-fn Calculator.halves(self, pair: Pair) -> (Fraction, Fraction) fails Pair {
-  Parents { seed, pollen } = @parents[pair.younger]
-  if pair.younger == pair.older {
+// The two chances whose mean is this couple's kinship. Fails with a couple that's needed first.
+fn Calculator.halves(self, couple: Couple) -> (Fraction, Fraction) fails Couple {
+  Parents { seed, pollen } = @parents[couple.younger]
+  if couple.younger == couple.older {
     (Fraction.whole(1), @recall(seed, pollen))
   } else {
-    (@recall(seed, pair.older), @recall(pollen, pair.older))
+    (@recall(seed, couple.older), @recall(pollen, couple.older))
   }
 }
 
-fn Calculator.recall(self, a: Individual?, b: Individual?) -> Fraction fails Pair {
+fn Calculator.recall(self, a: Individual?, b: Individual?) -> Fraction fails Couple {
   claim if succeeds { result.is_exactly(defined_kinship(@parents, a, b)) }
 
   (some(x), some(y)) = (a, b) else return Fraction.whole(0)
-  pair = Pair.of(x, y)
-  @known.get(pair) else fail pair
+  couple = Couple.of(x, y)
+  @known.get(couple) else fail couple
 }

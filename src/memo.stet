@@ -1,14 +1,8 @@
 // The kinships that a calculation has worked out. A wide pedigree needs tens of millions, so each
 // is kept in as little memory as it can be.
-import ./ancestry { Individual }
+import ./couple { Couple }
 import ./fraction { Fraction, Packed }
 import ./table { Table }
-
-pub data Pair { younger: Individual, older: Individual } where older <= younger
-
-pub fn Pair.of(a: Individual, b: Individual) -> Pair {
-  Pair { younger: max(a, b), older: min(a, b) }
-}
 
 // One individual's kinships with older ones. Those of up to 32 generations are short.
 data Row { short: Table<Packed> = Table(), long: Table<Fraction> = Table() }
@@ -25,42 +19,42 @@ const bytes_per_block = 16
 pub type Memo { rows: List<Row> }
 
 pub fn Memo.new(individuals: Size) -> Memo {
-  claim every pair: Pair {
-    every kinship: Fraction { not result.has(pair, kinship) }
+  claim every couple: Couple {
+    every kinship: Fraction { not result.has(couple, kinship) }
   }
 
   Memo { rows: List.filled_by(individuals, _ => Row {}) }
 }
 
-pub fn Memo.get(self, pair: Pair) -> Fraction? {
-  claim if result is some(kinship) { @has(pair, kinship) }
+pub fn Memo.get(self, couple: Couple) -> Fraction? {
+  claim if result is some(kinship) { @has(couple, kinship) }
 
-  row = @rows[pair.younger]
-  if row.short.get(pair.older) is some(packed) { return Fraction.unpacked(packed) }
-  row.long.get(pair.older)
+  row = @rows[couple.younger]
+  if row.short.get(couple.older) is some(packed) { return Fraction.unpacked(packed) }
+  row.long.get(couple.older)
 }
 
 // The memory that `add` would allocate.
-pub fn Memo.bytes_to_add(self, pair: Pair, kinship: Fraction) -> Int {
-  row = @rows[pair.younger]
+pub fn Memo.bytes_to_add(self, couple: Couple, kinship: Fraction) -> Int {
+  row = @rows[couple.younger]
   if kinship.packed() is not none { return row.short.growth() * bytes_per_short_slot }
   row.long.growth() * bytes_per_long_slot + kinship.halvings / 8 + bytes_per_block
 }
 
-pub fn Memo.add(edit self, pair: Pair, take kinship: Fraction) {
-  claim every other: Pair {
+pub fn Memo.add(edit self, couple: Couple, take kinship: Fraction) {
+  claim every other: Couple {
     every its: Fraction {
       if @has(other, its) {
-        (old self).has(other, its) or (other == pair and its == old kinship)
+        (old self).has(other, its) or (other == couple and its == old kinship)
       }
     }
   }
 
-  edit row = @rows[pair.younger]
+  edit row = @rows[couple.younger]
   if kinship.packed() is some(packed) {
-    row.short.add(pair.older, packed, filler: packed)
+    row.short.add(couple.older, packed, filler: packed)
   } else {
-    row.long.add(pair.older, kinship, filler: Fraction.whole(0))
+    row.long.add(couple.older, kinship, filler: Fraction.whole(0))
   }
 }
 
@@ -68,9 +62,9 @@ pub fn Memo.size(self) -> Int { @rows.sum(row => row.short.size + row.long.size)
 
 // Forgets the youngest individuals' kinships first, since fewer others depend on them.
 pub fn Memo.shrink_to(edit self, size: Int) {
-  claim every pair: Pair {
+  claim every couple: Couple {
     every kinship: Fraction {
-      if @has(pair, kinship) { (old self).has(pair, kinship) }
+      if @has(couple, kinship) { (old self).has(couple, kinship) }
     }
   }
 
@@ -83,9 +77,9 @@ pub fn Memo.shrink_to(edit self, size: Int) {
 
 // ## Terms for the claims
 
-// Whether `get` may give this kinship for this pair.
-pub spec fn Memo.has(self, pair: Pair, kinship: Fraction) -> Bool {
-  row = @rows.get(pair.younger) else return false
-  row.long.added.has((pair.older, kinship))
-    or any entry in row.short.added { entry.0 == pair.older and entry.1.stands_for(kinship) }
+// Whether `get` may give this kinship for this couple.
+pub spec fn Memo.has(self, couple: Couple, kinship: Fraction) -> Bool {
+  row = @rows.get(couple.younger) else return false
+  row.long.added.has((couple.older, kinship))
+    or any entry in row.short.added { entry.0 == couple.older and entry.1.stands_for(kinship) }
 }
