@@ -4,12 +4,12 @@ import error
 import tasks
 import server/rules
 import ./plant { Name }
-import ./protocol { Change, Correction, Removal }
+import ./protocol { Upload, Correction, Removal }
 import ./refusal { Refusal }
 import ./state { database, Revision, State }
 import ./stops
 
-pub fn upload(upload: Change) -> Revision fails Refusal {
+pub fn upload(upload: Upload) -> Revision fails Refusal {
   save(upload.pedigree, state => state.upload(upload.pedigree, upload.plants))
 }
 

@@ -23,7 +23,7 @@ pub type CallId = Int where 0 <= it <= max_exact_number
 // ## Requests
 
 pub type Request =
-  | upload(Change)
+  | upload(Upload)
   | correct(Correction)
   | remove(Removal)
   | kinship(KinshipQuestion)
@@ -35,7 +35,7 @@ pub type Request =
 Request is Json { tag = :member("call") }
 
 pub type Plants = List<Plant> where 1 <= it.size <= max_plants_in_change
-pub data Change { pedigree: Name, plants: Plants }
+pub data Upload { pedigree: Name, plants: Plants }
 pub type CorrectedPlants = List<CorrectedPlant> where 1 <= it.size <= max_plants_in_change
 pub data Correction { pedigree: Name, plants: CorrectedPlants }
 pub type Names = List<Name> where 1 <= it.size <= max_plants_in_change

@@ -22,7 +22,7 @@ test "each kind of origin is read, and a parent that is null or left out is unkn
     (`{"name":"A","origin":"clone","source":"B"}`, "A = clone B"),
   ] {
     expect parse_request(upload_of(text))
-      == :upload(Change { pedigree: "rye", plants: plants(expected) })
+      == :upload(Upload { pedigree: "rye", plants: plants(expected) })
   }
 }
 
