@@ -5,7 +5,6 @@ import ./limit { Limit }
 import ./pairings { Points }
 import ./plant { Origin }
 import ./protocol { PlanCandidate }
-import ./rounding { Rounded }
 import ./samples { ancestry_of, plants, random_pedigree }
 import ./search { Search }
 
@@ -72,8 +71,7 @@ fn Model.crosses(self, offered: [Pair]) -> List<Pair> fails CannotFix {
 }
 
 fn searched(pedigree: Str, question: PlanQuestion) -> List<Pair> {
-  candidates =
-    question.candidates.map(it => search.Candidate { name: it.name, score: it.score.score })
+  candidates = question.candidates.map(it => search.Candidate { name: it.name, score: it.score })
   ancestry = Frozen.of(ancestry_of(pedigree, candidates.map(candidate => candidate.name)))
   var all = Search(ancestry, candidates, question.below), found = List<Pair>()
   var budget = Budget { steps: Int.max_value() }
@@ -95,7 +93,7 @@ fn drawn_question() -> PlanQuestion {
   var candidates = List<PlanCandidate>()
   for number in 0..pedigree_size {
     if Sim.below(5) == 0 { continue }
-    score = Rounded { score: Points.units(Sim.below(6) - 2) }
+    score = Points.units(Sim.below(6) - 2)
     uses: protocol.OwnUses? = if Sim.below(4) == 0 { Sim.below(4) } else { none }
     candidates.insert(Sim.below(candidates.size + 1), PlanCandidate {
       name: "P{number}",

@@ -3,7 +3,7 @@ import format { Flat }
 import json { Json }
 import ./correction { CorrectedPlant }
 import ./limit { Limit }
-import ./pairings { Points }
+import ./pairings { Points, Score }
 import ./plant { Name, Plant }
 import ./refusal { Refusal }
 import ./rounding { Rounded }
@@ -52,8 +52,21 @@ pub data More { count: PairCount }
 pub type CrossCount = Int where 1 <= it <= max_crosses
 pub type OwnUses = Int where 0 <= it <= max_crosses
 pub type FamilyUses = Int where 1 <= it <= 2 * max_crosses
-pub data PlanCandidate { name: Name, score: Rounded, uses: OwnUses? }
+pub data PlanCandidate { name: Name, score: Score, uses: OwnUses? }
 pub type PlanCandidates = List<PlanCandidate> where it.size <= max_candidates
+
+// As with a search's Candidate, its score is rounded as its request is read.
+pub data SentPlanCandidate is Json { name: Name, score: Rounded, uses: OwnUses? }
+
+pub PlanCandidate is StandIn {
+  fn stand_in(self) -> SentPlanCandidate {
+    SentPlanCandidate { name: @name, score: Rounded { nearest: @score }, uses: @uses }
+  }
+
+  fn from_stand_in(take sent: SentPlanCandidate) -> PlanCandidate? {
+    PlanCandidate { name: sent.name, score: sent.score.nearest, uses: sent.uses }
+  }
+}
 
 pub type NamedPair = (Name, Name)
 pub type BarredPairs = List<NamedPair> where it.size <= max_barred
@@ -95,10 +108,10 @@ pub fn PlanQuestion.names(self) -> List<Name> {
 // The candidates as a search would have them.
 pub fn PlanQuestion.search_candidates(self) -> List<Candidate> {
   claim result.size == @candidates.size and every at, sent in @candidates {
-    result[at].name == sent.name and result[at].score == sent.score.score
+    result[at].name == sent.name and result[at].score == sent.score
   }
 
-  @candidates.map(candidate => Candidate { name: candidate.name, score: candidate.score.score })
+  @candidates.map(candidate => Candidate { name: candidate.name, score: candidate.score })
 }
 
 // A request that stays open while later ones are read.

@@ -3,15 +3,16 @@ import decimal
 import json { RawJson }
 import ./pairings { Points, Score }
 
-pub data Rounded { score: Score }
+// Only a candidate as it's sent has one of these. Once that's read, it has a plain Score.
+pub data Rounded { nearest: Score }
 
 pub Rounded is StandIn {
   rejection = "must be a number from -1000000000 to 1000000000"
 
-  fn stand_in(self) -> RawJson { json.encode_raw(@score) }
+  fn stand_in(self) -> RawJson { json.encode_raw(@nearest) }
 
   fn from_stand_in(take value: RawJson) -> Rounded? {
-    Rounded { score: try Score.of(try nearest_points(value.text())) }
+    Rounded { nearest: try Score.of(try nearest_points(value.text())) }
   }
 }
 

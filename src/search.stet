@@ -19,11 +19,11 @@ pub data SentCandidate is Json { name: Name, score: Rounded }
 
 pub Candidate is StandIn {
   fn stand_in(self) -> SentCandidate {
-    SentCandidate { name: @name, score: Rounded { score: @score } }
+    SentCandidate { name: @name, score: Rounded { nearest: @score } }
   }
 
   fn from_stand_in(take sent: SentCandidate) -> Candidate? {
-    Candidate { name: sent.name, score: sent.score.score }
+    Candidate { name: sent.name, score: sent.score.nearest }
   }
 }
 
