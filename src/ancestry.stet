@@ -1,6 +1,6 @@
 // A lineage as genetics sees it: numbered individuals, which clones share.
 import ./lineage { at_full_speed, Lineage }
-import ./plant { Name, Origin }
+import ./plant { Name, Origin, with_unknown_parents }
 
 // An individual's position in its Ancestry.
 pub type Individual = Size
@@ -94,7 +94,7 @@ pub fn Ancestry.plants_with_unknown_parents(self) -> List<Name> {
     result.has(name) == (@plants.get(name) is some(plant) and plant.origin.lacks_parent())
   }
 
-  @plants.keys().filter(name => @plants[name].origin.lacks_parent()).sorted()
+  with_unknown_parents(@plants, member => member.origin)
 }
 
 // ## Terms for the claims

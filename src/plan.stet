@@ -8,7 +8,7 @@ import ./group
 import ./kinship { Budget, Calculator }
 import ./lineage
 import ./pairings { Pairing, Pairings }
-import ./plant { Name }
+import ./plant { Name, with_unknown_parents }
 import ./protocol { NamedPair, Pair, Plan, PlanQuestion }
 import ./refusal { Obstacle, Refusal }
 import ./search { Candidate, Entrant, Suggestion }
@@ -213,5 +213,5 @@ fn unknown_parents<E>(
     budget.steps -= steps_per_pace
   })
 
-  traced.plants.keys().filter(name => traced.plants[name].origin.lacks_parent()).sorted()
+  with_unknown_parents(traced.plants, plant => plant.origin)
 }

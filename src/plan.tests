@@ -70,6 +70,16 @@ fn Model.crosses(self, offered: [Pair]) -> List<Pair> fails CannotFix {
   taken
 }
 
+fn Model.is_or_descends_from(self, name: Name, ancestor: Name) -> Bool {
+  name == ancestor
+    or @origins[name].forebears().any(forebear => @is_or_descends_from(forebear, ancestor))
+}
+
+fn Model.unknown_parents(self, chosen: [Name]) -> List<Name> {
+  lacking = @origins.keys().sorted().filter(name => @origins[name].lacks_parent())
+  lacking.filter(name => chosen.any(place => @is_or_descends_from(place, name)))
+}
+
 fn searched(pedigree: Str, question: PlanQuestion) -> List<Pair> {
   candidates = question.candidates.map(it => search.Candidate { name: it.name, score: it.score })
   ancestry = Frozen.of(ancestry_of(pedigree, candidates.map(candidate => candidate.name)))
@@ -132,7 +142,8 @@ test "a plan is what sorting out a search's pairs by hand gives" (seed: u64) {
   for _ in 0..10 {
     question = drawn_question()
     offered = searched(pedigree, question)
-    expected = Model { origins, question }.crosses(offered) catch problem {
+    model = Model { origins, question }
+    expected = model.crosses(offered) catch problem {
       expect problem_with(pedigree, question) == problem
       continue
     }
@@ -140,7 +151,6 @@ test "a plan is what sorting out a search's pairs by hand gives" (seed: u64) {
     plan = made(pedigree, question)
     expect plan.crosses == expected
     expect plan.missing == question.crosses - expected.size
-    expect plan.unknown_parents
-      == ancestry_of(pedigree, places_of(expected)).plants_with_unknown_parents()
+    expect plan.unknown_parents == model.unknown_parents(places_of(expected))
   }
 }

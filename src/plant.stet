@@ -30,6 +30,18 @@ pub fn Origin.lacks_parent(self) -> Bool {
   }
 }
 
+// Those of these plants whose own records lack a parent, in order of name.
+pub fn with_unknown_parents<T>(
+  plants: Map<Name, T>,
+  origin_of: pure fn(T) -> read Origin,
+) -> List<Name> {
+  claim every name: Name {
+    result.has(name) == (plants.get(name) is some(plant) and origin_of(plant).lacks_parent())
+  }
+
+  plants.keys().filter(name => origin_of(plants[name]).lacks_parent()).sorted()
+}
+
 // The known plants that this one came from directly. A clone's source counts as one.
 pub fn Origin.forebears(self) -> List<Name> {
   claim every name: Name { result.has(name) == @has_forebear(name) }
