@@ -133,8 +133,7 @@ fn Snapshot.catch_up(edit self, state: State) fails Outdated | Refusal {
 
   revision = state.revision(@pedigree)
   if revision == @revision { return }
-  if state.has_corrected(@pedigree, @revision, name => @ancestry.plants.has(name))
-      or state.has_removed(@pedigree, @revision, name => @ancestry.plants.has(name)) {
+  if state.has_changed(@pedigree, @revision, name => @ancestry.plants.has(name)) {
     fail Outdated {}
   }
 

@@ -92,11 +92,7 @@ pub fn State.upload(edit self, pedigree: Name, plants: [Plant]) -> Revision fail
 pub fn State.correct(edit self, pedigree: Name, plants: [Plant]) -> Revision fails Refusal {
   claim if succeeds { @differs_by(old self, pedigree, plants) }
 
-  _ = @revision(pedigree)
-  for plant in plants {
-    if not @plants.has((pedigree, plant.name)) { fail Refusal.about(:no_such_plant, plant.name) }
-  }
-
+  @check_recorded(pedigree, plants.map(plant => plant.name))
   @record(pedigree, plants)
 }
 
@@ -151,14 +147,11 @@ pub fn State.remove(edit self, pedigree: Name, names: [Name]) -> Revision fails 
   claim if succeeds and (old self).is_sound() { @is_sound() }
   claim if succeeds { @follows(old self) }
 
-  revision = @revision(pedigree) + 1
-  for name in names {
-    if not @plants.has((pedigree, name)) { fail Refusal.about(:no_such_plant, name) }
-  }
-
+  @check_recorded(pedigree, names)
   refusal.check_listed_once(names)
   @check_not_needed(pedigree, names)
 
+  revision = @revision(pedigree) + 1
   @revisions.put(pedigree, revision)
   for at, name in names {
     invariant every key: PlantKey {
@@ -175,6 +168,14 @@ pub fn State.remove(edit self, pedigree: Name, names: [Name]) -> Revision fails 
   }
 
   revision
+}
+
+// A correction or a removal is only for plants that are there, in a pedigree that exists.
+fn State.check_recorded(self, pedigree: Name, names: [Name]) fails Refusal {
+  if not @revisions.has(pedigree) { fail Refusal { reason: :no_such_pedigree } }
+  for name in names {
+    if not @plants.has((pedigree, name)) { fail Refusal.about(:no_such_plant, name) }
+  }
 }
 
 // This reads the whole pedigree. Removals are rare, and an index of offspring would slow every
@@ -200,14 +201,15 @@ fn State.check_not_needed(self, pedigree: Name, names: [Name]) fails Refusal {
 
 // ## Reading
 
-pub fn State.revision(self, pedigree: Name) -> Revision fails Refusal {
-  @revisions.get(pedigree) else fail Refusal { reason: :no_such_pedigree }
-}
-
+// Returns none if there's no such pedigree.
 pub fn State.revision_if_any(self, pedigree: Name) -> Revision? { @revisions.get(pedigree) }
 
+pub fn State.revision(self, pedigree: Name) -> Revision fails Refusal {
+  @revision_if_any(pedigree) else fail Refusal { reason: :no_such_pedigree }
+}
+
 pub fn State.is_past(self, pedigree: Name, revision: Revision) -> Bool {
-  @revisions.get(pedigree) is some(latest) and latest > revision
+  @revision_if_any(pedigree) is some(latest) and latest > revision
 }
 
 pub fn State.trace<E>(
@@ -224,41 +226,39 @@ pub fn State.trace<E>(
   lineage.trace(names, name => @origin(pedigree, name), check_size, pace)
 }
 
-// Whether any of the plants that `matters` picks has been corrected after this revision.
-pub fn State.has_corrected(
-  self,
+// Whether any of the plants that `matters` picks has been corrected or removed after this revision,
+// even if it has since been uploaded again.
+pub fn State.has_changed(self, pedigree: Name, since: Revision, matters: fn(Name) -> Bool) -> Bool {
+  claim result == any name: Name { @is_changed_after(pedigree, name, since) and matters(name) }
+
+  has_marked(@plants, it => it.corrections, row => row.corrected_at, pedigree, since, matters)
+    or has_marked(
+      @removals,
+      it => it.by_revision,
+      removed_at => removed_at,
+      pedigree,
+      since,
+      matters,
+    )
+}
+
+// The same for one table, whose index has each row under the revision that it's marked with. Only
+// the claim uses `mark_of`, which gives that revision.
+fn has_marked<Row: Copy + Owned, In: store.Place<Row>, By: store.Indexes<PlantKey, Row>>(
+  table: store.Table<PlantKey, Row, In, By>,
+  index: pure fn(By) -> store.Index<(Name, Revision)>,
+  mark_of: pure fn(Row) -> Revision?,
   pedigree: Name,
   since: Revision,
   matters: fn(Name) -> Bool,
 ) -> Bool {
-  claim if result {
-    any name: Name { @is_corrected_after(pedigree, name, since) and matters(name) }
+  claim result == any name: Name {
+    is_marked_after(table.row((pedigree, name)), mark_of, since) and matters(name)
   }
 
-  claim every name: Name {
-    if @is_corrected_after(pedigree, name, since) and matters(name) { result }
-  }
-
-  for row in @plants.all_by(it => it.corrections).after((pedigree, since)).through(pedigree) {
+  for row in table.all_by(index).after((pedigree, since)).through(pedigree) {
     (_, name) = row.key()
-    if matters(name) { return true }
-  }
-
-  false
-}
-
-// The same for removals, even of a name that has since been uploaded again.
-pub fn State.has_removed(self, pedigree: Name, since: Revision, matters: fn(Name) -> Bool) -> Bool {
-  claim if result {
-    any name: Name { @is_removed_after(pedigree, name, since) and matters(name) }
-  }
-
-  claim every name: Name {
-    if @is_removed_after(pedigree, name, since) and matters(name) { result }
-  }
-
-  for row in @removals.all_by(it => it.by_revision).after((pedigree, since)).through(pedigree) {
-    (_, name) = row.key()
+    prove is_marked_after(table.row((pedigree, name)), mark_of, since)
     if matters(name) { return true }
   }
 
@@ -363,12 +363,20 @@ pub spec fn State.saved_revision(self, pedigree: Name) -> Revision {
   @revisions.row(pedigree) else 0
 }
 
-pub spec fn State.is_corrected_after(self, pedigree: Name, name: Name, since: Revision) -> Bool {
+spec fn State.is_corrected_after(self, pedigree: Name, name: Name, since: Revision) -> Bool {
   @plants.row((pedigree, name))?.corrected_at is some(revision) and revision > since
 }
 
-pub spec fn State.is_removed_after(self, pedigree: Name, name: Name, since: Revision) -> Bool {
+spec fn State.is_removed_after(self, pedigree: Name, name: Name, since: Revision) -> Bool {
   @removals.row((pedigree, name)) is some(revision) and revision > since
+}
+
+spec fn is_marked_after<Row>(
+  row: Row?,
+  mark_of: pure fn(Row) -> Revision?,
+  since: Revision,
+) -> Bool {
+  row is some(found) and mark_of(found) is some(mark) and mark > since
 }
 
 pub spec fn State.is_changed_after(self, pedigree: Name, name: Name, since: Revision) -> Bool {

@@ -76,10 +76,10 @@ test "a correction is found only in its own pedigree, and only by those who came
   var state = state_with("A; B")
   _ = state.upload("ryegrass", plants("A; B"))
   expect state.correct("ryegrass", plants("B = self A")) == 2
-  expect state.has_corrected("ryegrass", 1, name => name == "B")
-  expect not state.has_corrected("ryegrass", 1, name => name == "A")
-  expect not state.has_corrected("ryegrass", 2, _ => true)
-  expect not state.has_corrected("rye", 0, _ => true)
+  expect state.has_changed("ryegrass", 1, name => name == "B")
+  expect not state.has_changed("ryegrass", 1, name => name == "A")
+  expect not state.has_changed("ryegrass", 2, _ => true)
+  expect not state.has_changed("rye", 0, _ => true)
 }
 
 test "the store refuses an edit that open calls wouldn't notice" {
@@ -114,7 +114,7 @@ test "a removal neither heeds nor touches another pedigree's plants" {
 
 type Step = upload(Letter, Letter?) | correct(Letter, Letter?) | remove(Letter, List<Letter>)
 
-// Why the ticket and NOTES.md refuse a removal, where each recorded plant has at most one parent.
+// Why README.md and NOTES.md refuse a removal, where each recorded plant has at most one parent.
 fn objection(parents: Map<Letter, Letter?>, listed: [Letter]) -> Refusal? {
   if listed.first_where(plant => not parents.has(plant)) is some(plant) {
     return Refusal.about(:no_such_plant, plant.name)
@@ -180,10 +180,10 @@ test "a removal is found in its own pedigree by those who came before it, even o
   _ = state.upload("ryegrass", plants("A; B"))
   expect state.remove("ryegrass", ["B"]) == 2
   if each(false, true) { expect state.upload("ryegrass", plants("B")) == 3 }
-  expect state.has_removed("ryegrass", 1, name => name == "B")
-  expect not state.has_removed("ryegrass", 1, name => name == "A")
-  expect not state.has_removed("ryegrass", 2, _ => true)
-  expect not state.has_removed("rye", 0, _ => true)
+  expect state.has_changed("ryegrass", 1, name => name == "B")
+  expect not state.has_changed("ryegrass", 1, name => name == "A")
+  expect not state.has_changed("ryegrass", 2, _ => true)
+  expect not state.has_changed("rye", 0, _ => true)
 }
 
 test "the store refuses a removal that open calls wouldn't notice" {
