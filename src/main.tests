@@ -7,8 +7,8 @@ import server/scenarios {
   checkpoint, kill, power_loss, send_sigterm, set_disk_fault, start, wait, write_bytes,
 }
 import ./client {
-  ask, cancel, correct, kinship, more, outline, plan, remove, saved, scored_search, search, send,
-  upload,
+  as_written, ask, cancel, candidates, change, correct, kinship, more, outline, plan, remove, saved,
+  scored_search, search, send, upload,
 }
 import ./genes { counted_kinship }
 import ./plant { Name }
@@ -57,7 +57,7 @@ test "a name is measured, compared and sorted by its bytes" {
     expect ask("tool", kinship(2, "Dune", "Ace"))
       == `{"reply":"kinship","id":2,"kinship":"1/8","unknown_parents":["Cove","bay"],"revision":1}`
 
-    reply = change("upload", `{"name":"` + "é".repeat(51) + `","origin":"founder"}`)
+    reply = ask("tool", change(1, "upload", `{"name":"` + "é".repeat(51) + `","origin":"founder"}`))
     expect outline([reply]) == ["1 refused invalid"] and reply.contains("plants[0].name")
   })
 }
@@ -105,11 +105,6 @@ test "whatever fails, a correction happens whole or not at all, and a confirmed 
   })
 }
 
-// Sends the plants just as they're written.
-fn change(call: Str, plants: Str) -> Text {
-  ask("tool", `{"id":1,"pedigree":"rye","call":"` + call + `","plants":[` + plants + "]}")
-}
-
 fn missing(field: Str) -> Text {
   `{"reply":"refused","id":1,"reason":"invalid","detail":"\"` + field + `\": is needed"}`
 }
@@ -119,19 +114,19 @@ test "a correction has to give every parent, and null makes one unknown" {
     (ace, bay) = (`{"name":"Ace","origin":"founder"}`, `{"name":"Bay","origin":"founder"}`)
     (dune, elm) = (`{"name":"Dune","origin":"cross"`, `{"name":"Elm","origin":"selfed"`)
     plants = [ace, bay, dune + `,"seed":"Ace"}`, elm + `,"parent":"Ace"}`]
-    expect change("upload", plants.join(",")) == saved(1, 1)
+    expect ask("tool", change(1, "upload", plants.join(","))) == saved(1, 1)
 
-    expect change("correct", dune + `,"pollen":"Bay"}`) == missing("plants[0].seed")
-    expect change("correct", "{bay},{elm}}") == missing("plants[1].parent")
-    expect change("correct", dune + `,"seed":"Ace"}`) == missing("plants[0].pollen")
+    expect ask("tool", change(1, "correct", dune + `,"pollen":"Bay"}`)) == missing("plants[0].seed")
+    expect ask("tool", change(1, "correct", "{bay},{elm}}")) == missing("plants[1].parent")
+    expect ask("tool", change(1, "correct", dune + `,"seed":"Ace"}`)) == missing("plants[0].pollen")
     expect ask("tool", kinship(2, "Ace", "Dune"))
       .ends_with(`"1/4","unknown_parents":["Dune"],"revision":1}`)
     expect kinship_of("Ace", "Elm") == "1/2 at 1"
 
-    expect change("correct", dune + `,"seed":"Ace","pollen":"Bay"}`) == saved(1, 2)
+    expect ask("tool", change(1, "correct", dune + `,"seed":"Ace","pollen":"Bay"}`)) == saved(1, 2)
     expect ask("tool", kinship(2, "Ace", "Dune"))
       .ends_with(`"1/4","unknown_parents":[],"revision":2}`)
-    expect change("correct", dune + `,"seed":null,"pollen":"Bay"}`) == saved(1, 3)
+    expect ask("tool", change(1, "correct", dune + `,"seed":null,"pollen":"Bay"}`)) == saved(1, 3)
     expect ask("tool", kinship(2, "Ace", "Dune"))
       .ends_with(`"0/1","unknown_parents":["Dune"],"revision":3}`)
   })
@@ -234,8 +229,8 @@ test "a search writes every pair with the kinship and flag that a question gets"
     // Selfing each candidate makes sure that none is another's clone.
     seedlings = List.filled_by(4, i => "S{i} = self P{Sim.below(12)}").join("; ")
     expect ask("tool", upload(1, "{random_pedigree(seed, 12)}; {seedlings}")) == saved(1, 1)
-    score = each(`"score":`, `"score":-`)
-    replies = send("tool", [search(2, ["S0", "S1", "S2", "S3"], "1").replace(`"score":`, score)])
+    scores = each("S0 4, S1 3, S2 2, S3 1", "S0 -4, S1 -3, S2 -2, S3 -1")
+    replies = send("tool", [scored_search(2, scores, "1")])
     expect outline(replies) == List<Text>.filled(6, "2 pair") + ["2 done"]
 
     for line in replies[..6] {
@@ -380,25 +375,23 @@ test "only scores are rounded" {
     expect scored_pairs(siblings, below: "0.25000001") == ["D-E 0.666666"]
     expect scored_pairs(siblings, below: "0.25").is_empty()
 
-    request = search(2, ["A", "B"], "1", count: 1)
-    expect outline(send("tool", [request.replace(`"count":1`, `"count":1.0000001`)]))
+    fields = candidates("A 2, B 1", "1")
+    expect outline(send("tool", [as_written(2, "search", fields + `,"count":1.0000001`)]))
       == ["2 refused invalid"]
-    expect ask("tool", request.replace(`"id":2`, `"id":2.0000001`))
+    expect ask("tool", `{"id":2.0000001,"call":"search","pedigree":"rye",` + fields + `,"count":1}`)
       == `{"reply":"closing","reason":"not_a_call"}`
   })
 }
 
 // ## Many calls at once
 
-// Sends the request to a second pedigree, which is wide enough for slow questions.
-fn to_wide(request: Str) -> Text { request.replace("rye", "wide") }
-
+// The second pedigree is wide enough for slow questions.
 fn upload_population() {
   expect ask("owner", upload(1, closed_population(30, 30))) == saved(1, 1)
-  expect ask("owner", to_wide(upload(1, closed_population(150, 30)))) == saved(1, 1)
+  expect ask("owner", upload(1, closed_population(150, 30), pedigree: "wide")) == saved(1, 1)
 }
 
-fn slow_question(id: Int) -> Text { to_wide(medium_question(id)) }
+fn slow_question(id: Int) -> Text { kinship(id, "G30.0", "G30.1", pedigree: "wide") }
 
 fn medium_question(id: Int) -> Text { kinship(id, "G30.0", "G30.1") }
 
@@ -416,8 +409,8 @@ fn medium_or_slow_questions(count: Size) -> List<Text> {
 
 fn quick_question(id: Int) -> Text { kinship(id, "G1.0", "G1.1") }
 
-fn slow_search(id: Int, below: Str) -> Text {
-  search(id, List<Name>.filled_by(30, i => "G30.{i}"), below)
+fn slow_search(id: Int, pedigree: Str) -> Text {
+  search(id, List<Name>.filled_by(30, i => "G30.{i}"), "0", pedigree: pedigree)
 }
 
 test "a call sees the changes that were sent ahead of it" {
@@ -439,7 +432,7 @@ test "a quick question passes a medium or slow one" {
 test "a quick question passes as many searches as a connection may have" {
   with_server(() => {
     upload_population()
-    searches = List.filled_by(17, id => slow_search(id, "0"))
+    searches = List.filled_by(17, id => slow_search(id, pedigree: "rye"))
     replies = outline(send("tool", searches + [quick_question(17)]))
     expect replies[..2] == ["16 refused too_many_calls", "17 kinship"]
     expect replies[2..].sorted() == List.filled_by(16, id => "{id} done").sorted()
@@ -482,16 +475,16 @@ test "a question passes all slow calls up to ten times the quick limits, and not
 
     // The searches get turns meanwhile, and one by itself would end during the others' tries.
     slow = List.filled_by(8, id => slow_question(id))
-      + List.filled_by(4, at => to_wide(slow_search(8 + at, "0")))
+      + List.filled_by(4, at => slow_search(8 + at, pedigree: "wide"))
     medium = [
       medium_question(20),
       kinship(21, "C1", "C10000"),
-      to_wide(kinship(22, "G12.0", "G12.1")),  // 149,000 steps
+      kinship(22, "G12.0", "G12.1", pedigree: "wide"),  // 149,000 steps
     ]
 
     beyond = [
       kinship(30, "C1", "C10001"),
-      to_wide(kinship(31, "G13.0", "G13.1")),  // 193,000 steps
+      kinship(31, "G13.0", "G13.1", pedigree: "wide"),  // 193,000 steps
     ]
 
     replies = send("tool", slow + beyond + medium)
@@ -522,7 +515,7 @@ test "eight slow questions run at a time, and no more" {
   set_time_limit(120s)
   with_server(() => {
     upload_population()
-    less_slow = to_wide(kinship(9, "G13.0", "G13.1"))
+    less_slow = kinship(9, "G13.0", "G13.1", pedigree: "wide")
     for (ahead, passes) in [(7, true), (8, false)] {
       questions = List.filled_by(ahead, id => slow_question(id))
       expect (outline(send("tool", questions + [less_slow]))[0] == "9 kinship") == passes
@@ -534,7 +527,7 @@ test "searches together get no more of the core than a slow question does" {
   with_server(() => {
     upload_population()
     candidates = List<Name>.filled_by(30, i => "G20.{i}")  // Each is less work than the question.
-    searches = List.filled_by(8, id => to_wide(search(id, candidates, "0")))
+    searches = List.filled_by(8, id => search(id, candidates, "0", pedigree: "wide"))
     expect outline(send("tool", searches + [slow_question(8)]))[0] == "8 kinship"
   })
 }
@@ -615,7 +608,7 @@ fn progress(replies: [Text]) -> List<Text> {
 test "a search that restarts sends as many pairs as it has been asked for in all" {
   with_server(() => {
     expect ask("owner", upload(1, "A; B; C; D")) == saved(1, 1)
-    request = scored_search(2, "A 8, B 4, C 2, D 1", "1/4").replace(`"count":null`, `"count":1`)
+    request = scored_search(2, "A 8, B 4, C 2, D 1", "1/4", count: 1)
     expect progress(send("tool", [request])) == ["A-B", "paused 1 at 1"]
     expect progress(send("tool", [more(2, 2)])) == ["A-C", "A-D", "paused 3 at 1"]
 
@@ -633,8 +626,8 @@ test "no other change restarts a search" {
       (upload(5, "New = X x D"), "5 saved"),
       (correct(6, "Mother = A x B"), "6 saved"),
       (correct(7, "A = self X"), "7 refused own_ancestor"),
-      (upload(8, "A; C").replace("rye", "ryegrass"), "8 saved"),
-      (correct(9, "A = self C").replace("rye", "ryegrass"), "9 saved"),
+      (upload(8, "A; C", pedigree: "ryegrass"), "8 saved"),
+      (correct(9, "A = self C", pedigree: "ryegrass"), "9 saved"),
     ] {
       expect outline(send("tool", [request])) == [reply]
     }
@@ -909,10 +902,10 @@ test "a plan is refused wherever a search would be" {
       ("A 1, B 1", "12.5", "rye", "invalid"),
       ("A 1, B 1e10", "1", "rye", "invalid"),
     ] {
-      request = plan(2, scores, `"crosses":1,"uses":1`, below).replace("rye", pedigree)
+      request = plan(2, scores, `"crosses":1,"uses":1`, below, pedigree: pedigree)
       expect outline(send("tool", [request])) == ["2 refused {reason}"]
       expect ask("tool", request)
-        == ask("tool", scored_search(2, scores, below).replace("rye", pedigree))
+        == ask("tool", scored_search(2, scores, below, pedigree: pedigree))
     }
   })
 }
@@ -1055,12 +1048,13 @@ test "a removal is refused for the first reason that applies, and takes none of 
   with_tray(() => {
     too_many = json.encode(List.filled_by(10_001, n => "P{n}"))
     for names in ["[]", `[""]`, `[{"name":"F"}]`, too_many] {
-      request = remove(2, []).replace("[]", names)
-      expect outline(send("tool", [request, request.replace("rye", "fescue")]))
-        == ["2 refused invalid", "2 refused invalid"]
+      for pedigree in ["rye", "fescue"] {
+        request = as_written(2, "remove", `"plants":` + names, pedigree)
+        expect outline(send("tool", [request])) == ["2 refused invalid"]
+      }
     }
 
-    expect outline(send("tool", [remove(2, ["F"]).replace("rye", "fescue")]))
+    expect outline(send("tool", [remove(2, ["F"], pedigree: "fescue")]))
       == ["2 refused no_such_pedigree"]
     for (request, reply) in [
       (remove(2, ["F", "Z", "Y"]), refused(2, "no_such_plant", ["Z"])),
@@ -1095,15 +1089,16 @@ test "an old upload can't undo a correction, but brings a removed plant back as 
   })
 }
 
-test "a parent can go along with its offspring, as in README.md" {
+test "a parent can go along with its offspring" {
   with_server(() => {
-    rye = "Ace; Bay; Cove = Ace x Bay; Dune = Ace x ?; S1 = self Dune"
-    expect ask("tool", upload(1, rye).replace("S1", "Dune S1")) == saved(1, 1)
-    expect ask("tool", correct(4, "Dune = Ace x Bay")) == saved(4, 2)
+    expect ask("tool", upload(1, "Ace; Bay; Cove = Ace x Bay; Dune = Ace x ?")) == saved(1, 1)
+    seedling = `{"name":"Dune S1","origin":"selfed","parent":"Dune"}`
+    expect ask("tool", change(2, "upload", seedling)) == saved(2, 2)
+    expect ask("tool", correct(4, "Dune = Ace x Bay")) == saved(4, 3)
     expect ask("tool", `{"id":8,"call":"remove","pedigree":"rye","plants":["Dune"]}`)
       == `{"reply":"refused","id":8,"reason":"still_needed","plants":["Dune","Dune S1"]}`
     expect ask("tool", `{"id":9,"call":"remove","pedigree":"rye","plants":["Dune","Dune S1"]}`)
-      == `{"reply":"saved","id":9,"revision":3}`
+      == saved(9, 4)
     expect ask("tool", `{"id":10,"call":"kinship","pedigree":"rye","a":"Cove","b":"Dune"}`)
       == `{"reply":"refused","id":10,"reason":"no_such_plant","plants":["Dune"]}`
   })
@@ -1130,7 +1125,7 @@ test "a confirmed removal is kept through a crash" {
 
 // Leaves a search of this plant, B and C paused after its best pair.
 fn pause_search(id: Int, best: Str) {
-  request = scored_search(id, "{best} 9, B 8, C 7").replace(`"count":null`, `"count":1`)
+  request = scored_search(id, "{best} 9, B 8, C 7", count: 1)
   expect outline(send("tool", [request])) == ["{id} pair", "{id} paused"]
 }
 

@@ -1,11 +1,7 @@
 import big { Integer, Nat }
 import sim
-import ./client { fields_of, plan, scored_search }
+import ./client { change, fields_of, plan, scored_search }
 import ./samples { plants, random_pedigree }
-
-fn upload_of(plant: Str) -> Text {
-  `{"id":1,"call":"upload","pedigree":"rye","plants":[` + plant + "]}"
-}
 
 fn problem(line: Str) -> Text {
   _ = parse_request(line) catch refusal { return refusal.detail else "no detail" }
@@ -21,7 +17,7 @@ test "each kind of origin is read, and a parent that is null or left out is unkn
     (`{"name":"A","origin":"selfed","parent":"B"}`, "A = self B"),
     (`{"name":"A","origin":"clone","source":"B"}`, "A = clone B"),
   ] {
-    expect parse_request(upload_of(text))
+    expect parse_request(change(1, "upload", text))
       == :upload(Upload { pedigree: "rye", plants: plants(expected) })
   }
 }
@@ -34,7 +30,7 @@ test "a malformed upload is told which field is wrong" {
     (`{"name":"A","origin":"clone"}`, "plants[0].source"),
     ("", "plants"),
   ] {
-    expect problem(upload_of(plant)).starts_with(json.quote(field))
+    expect problem(change(1, "upload", plant)).starts_with(json.quote(field))
   }
 }
 
@@ -56,7 +52,7 @@ test "a correction means just what it lists, and is refused for the first field 
     written.push(object.finish())
   }
 
-  line = upload_of(written.join(",")).replace("upload", "correct")
+  line = change(1, "correct", written.join(","))
   if lacking.first() is some(field) {
     expect problem(line) == "{json.quote(field)}: is needed"
   } else {
