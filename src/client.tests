@@ -15,15 +15,6 @@ pub fn send(connection: Str, requests: [Text]) -> List<Text> {
 // Sends one request, and returns all that comes back.
 pub fn ask(connection: Str, request: Str) -> Text { send(connection, [request]).join("\n") }
 
-// Each reply's id and kind, and its reason if it has one, as in "1 saved" or "2 refused invalid".
-pub fn outline(replies: [Text]) -> List<Text> {
-  replies.map(line => {
-    reply = json.parse(line)
-    summary = "{reply.at("id").int()} {reply.at("reply").text()}"
-    if reply.at("reason").opt_text() is some(reason) { "{summary} {reason}" } else { summary }
-  })
-}
-
 // ## Requests
 
 // Most tests need only one pedigree.
@@ -131,6 +122,10 @@ pub fn more(id: Int, count: Int) -> Text {
 
 pub fn cancel(id: Int) -> Text { json.object().put("id", id).put("call", "cancel").finish() }
 
-pub fn saved(id: Int, revision: Int) -> Text {
-  json.object().put("reply", "saved").put("id", id).put("revision", revision).finish()
+// ## Short exchanges
+
+// Asks for a kinship, and gives it with its revision, as in "1/4 at 2".
+pub fn kinship_of(a: Str, b: Str) -> Text {
+  reply = json.parse(ask("reader", kinship(9, a, b)))
+  "{reply.at("kinship").text()} at {reply.at("revision").int()}"
 }

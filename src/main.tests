@@ -7,9 +7,10 @@ import server/scenarios {
   checkpoint, kill, power_loss, send_sigterm, set_disk_fault, start, wait, write_bytes,
 }
 import ./client {
-  as_written, ask, cancel, candidates, change, correct, kinship, more, outline, plan, remove, saved,
+  as_written, ask, cancel, candidates, change, correct, kinship, kinship_of, more, plan, remove,
   scored_search, search, send, upload,
 }
+import ./expected { after_last_restart, closing, outline, progress, refused, saved }
 import ./genes { counted_kinship }
 import ./plant { Name }
 import ./samples { closed_population, mixed_population, plants, random_pedigree, random_plant }
@@ -22,21 +23,18 @@ fn with_server(scenario: fn()) { scenarios.run(main, settings: ["--port", "8090"
 
 test "an upload is kept through a power failure, and may be sent again" {
   with_server(() => {
-    expect ask("before", upload(1, "A; B; C = A x B")) == `{"reply":"saved","id":1,"revision":1}`
+    expect ask("before", upload(1, "A; B; C = A x B")) == saved(1, 1)
     power_loss()
     start([])
     expect ask("after", upload(2, "A; B; C = A x B")) == saved(2, 1)
-    expect ask("after", upload(3, "C = self A"))
-      == `{"reply":"refused","id":3,"reason":"conflict","plants":["C"]}`
+    expect ask("after", upload(3, "C = self A")) == refused(3, "conflict", ["C"])
   })
 }
 
 test "an upload that is refused adds none of its plants" {
   with_server(() => {
-    expect ask("tool", upload(1, "A; B = clone Z"))
-      == `{"reply":"refused","id":1,"reason":"no_such_plant","plants":["Z"]}`
-    expect ask("tool", upload(2, "A; A"))
-      == `{"reply":"refused","id":2,"reason":"listed_twice","plants":["A"]}`
+    expect ask("tool", upload(1, "A; B = clone Z")) == refused(1, "no_such_plant", ["Z"])
+    expect ask("tool", upload(2, "A; A")) == refused(2, "listed_twice", ["A"])
     expect ask("tool", upload(3, "A = ? x ?")) == saved(3, 1)
   })
 }
@@ -44,8 +42,7 @@ test "an upload that is refused adds none of its plants" {
 test "an upload may list its plants in any order, but can't have a cycle" {
   with_server(() => {
     expect ask("tool", upload(1, "C = A x B; B = clone A; A")) == saved(1, 1)
-    expect ask("tool", upload(2, "D = C x E; E = self D"))
-      == `{"reply":"refused","id":2,"reason":"own_ancestor","plants":["D","E"]}`
+    expect ask("tool", upload(2, "D = C x E; E = self D")) == refused(2, "own_ancestor", ["D", "E"])
   })
 }
 
@@ -66,15 +63,14 @@ test "when two tools upload different origins for a plant at once, one is refuse
   with_server(() => {
     uploads = [upload(1, "A"), upload(1, "A = self ?")]
     replies = simulate(only: [], () => tasks.map_index(2, i => ask("tool-{i}", uploads[i])))
-    expect replies.sorted()
-      == [`{"reply":"refused","id":1,"reason":"conflict","plants":["A"]}`, saved(1, 1)]
+    expect replies.sorted() == [refused(1, "conflict", ["A"]), saved(1, 1)]
   })
 }
 
 test "an upload to a full disk is refused, and works once there's room" {
   with_server(() => {
     set_disk_fault(:full)
-    expect ask("tool", upload(1, "A")) == `{"reply":"refused","id":1,"reason":"unavailable"}`
+    expect ask("tool", upload(1, "A")) == refused(1, "unavailable")
     set_disk_fault(:ok)
     expect ask("tool", upload(2, "A = ? x ?")) == saved(2, 1)
   })
@@ -105,10 +101,6 @@ test "whatever fails, a correction happens whole or not at all, and a confirmed 
   })
 }
 
-fn missing(field: Str) -> Text {
-  `{"reply":"refused","id":1,"reason":"invalid","detail":"\"` + field + `\": is needed"}`
-}
-
 test "a correction has to give every parent, and null makes one unknown" {
   with_server(() => {
     (ace, bay) = (`{"name":"Ace","origin":"founder"}`, `{"name":"Bay","origin":"founder"}`)
@@ -116,9 +108,12 @@ test "a correction has to give every parent, and null makes one unknown" {
     plants = [ace, bay, dune + `,"seed":"Ace"}`, elm + `,"parent":"Ace"}`]
     expect ask("tool", change(1, "upload", plants.join(","))) == saved(1, 1)
 
-    expect ask("tool", change(1, "correct", dune + `,"pollen":"Bay"}`)) == missing("plants[0].seed")
-    expect ask("tool", change(1, "correct", "{bay},{elm}}")) == missing("plants[1].parent")
-    expect ask("tool", change(1, "correct", dune + `,"seed":"Ace"}`)) == missing("plants[0].pollen")
+    expect ask("tool", change(1, "correct", dune + `,"pollen":"Bay"}`))
+      == refused(1, "invalid", detail: `"plants[0].seed": is needed`)
+    expect ask("tool", change(1, "correct", "{bay},{elm}}"))
+      == refused(1, "invalid", detail: `"plants[1].parent": is needed`)
+    expect ask("tool", change(1, "correct", dune + `,"seed":"Ace"}`))
+      == refused(1, "invalid", detail: `"plants[0].pollen": is needed`)
     expect ask("tool", kinship(2, "Ace", "Dune"))
       .ends_with(`"1/4","unknown_parents":["Dune"],"revision":1}`)
     expect kinship_of("Ace", "Elm") == "1/2 at 1"
@@ -194,18 +189,16 @@ test "a refused correction leaves the answers as they were" {
     expect ask("tool", upload(1, "A; B; C = A x B")) == saved(1, 1)
     before = ask("tool", kinship(2, "A", "C"))
     expect ask("tool", correct(3, "B = clone A; A = self C"))
-      == `{"reply":"refused","id":3,"reason":"own_ancestor","plants":["A","C"]}`
+      == refused(3, "own_ancestor", ["A", "C"])
     expect ask("tool", kinship(2, "A", "C")) == before
   })
 }
 
 test "a question about a missing pedigree or plant is refused" {
   with_server(() => {
-    expect ask("tool", kinship(1, "A", "Z"))
-      == `{"reply":"refused","id":1,"reason":"no_such_pedigree"}`
+    expect ask("tool", kinship(1, "A", "Z")) == refused(1, "no_such_pedigree")
     expect ask("tool", upload(2, "A")) == saved(2, 1)
-    expect ask("tool", kinship(3, "A", "Z"))
-      == `{"reply":"refused","id":3,"reason":"no_such_plant","plants":["Z"]}`
+    expect ask("tool", kinship(3, "A", "Z")) == refused(3, "no_such_plant", ["Z"])
   })
 }
 
@@ -379,7 +372,7 @@ test "only scores are rounded" {
     expect outline(send("tool", [as_written(2, "search", fields + `,"count":1.0000001`)]))
       == ["2 refused invalid"]
     expect ask("tool", `{"id":2.0000001,"call":"search","pedigree":"rye",` + fields + `,"count":1}`)
-      == `{"reply":"closing","reason":"not_a_call"}`
+      == closing("not_a_call")
   })
 }
 
@@ -593,18 +586,6 @@ test "correcting a candidate, a clone or an ancestor restarts only the search th
   })
 }
 
-// The replies to a search, with a pair as in "A-B" and any count as in "paused 3 at 2".
-fn progress(replies: [Text]) -> List<Text> {
-  replies.map(line => {
-    reply = json.parse(line)
-    match reply.at("reply").text() {
-      "pair" => "{reply.at("a").text()}-{reply.at("b").text()}"
-      "restarted" => "restarted"
-      kind => "{kind} {reply.at("pairs").int()} at {reply.at("revision").int()}"
-    }
-  })
-}
-
 test "a search that restarts sends as many pairs as it has been asked for in all" {
   with_server(() => {
     expect ask("owner", upload(1, "A; B; C; D")) == saved(1, 1)
@@ -636,33 +617,26 @@ test "no other change restarts a search" {
   })
 }
 
-// What a client has left of one call's replies, once it has dropped all before the last restart.
-fn after_last_restart(replies: [Text], id: Int) -> List<Text> {
-  var kept = List<Text>()
-  for at, summary in outline(replies) {
-    if summary == "{id} restarted" {
-      kept.clear()
-    } else if summary.starts_with("{id} ") {
-      kept.push(replies[at])
-    }
-  }
-
-  kept
+// Starts search 2 on the connection "slow", which reads nothing until the network is full. Returns
+// the request, whose best pair is F0 and F1.
+fn stall_a_search() -> Text {
+  founders = List<Name>.filled_by(70, i => "F{i}")
+  expect ask("owner", upload(1, founders.join("; "))) == saved(1, 1)
+  request = search(2, founders, "1/4")
+  expect write_bytes("slow", "{request}\n", 0s).bytes().is_empty()
+  wait(1s)
+  request
 }
 
 test "a search that is waiting for a slow reader restarts, and holds up nobody else" {
   with_server(() => {
-    founders = List<Name>.filled_by(70, i => "F{i}")
-    expect ask("owner", upload(1, founders.join("; "))) == saved(1, 1)
-    first_bytes = write_bytes("slow", "{search(2, founders, "1/4")}\n", 0s).bytes()
-    wait(1s)
+    request = stall_a_search()
     expect ask("owner", correct(3, "F1 = self F0")) == saved(3, 2)
     expect ask("owner", kinship(4, "F0", "F1")).contains(`"kinship":"1/2"`)
 
-    expect first_bytes.is_empty()
     replies = send("slow", [])
     expect replies[0].contains(`"a":"F0","b":"F1"`)
-    expect after_last_restart(replies, 2) == send("owner", [search(2, founders, "1/4")])
+    expect after_last_restart(replies, 2) == send("owner", [request])
   })
 }
 
@@ -816,7 +790,7 @@ test "a barred pair is left out, either way round and under any clone's name" {
     expect planned(the_four, fields + each(`[["X","B"],["A","A2"]]`, "null"))
       == ["A-B 17.000000 0/1", "C-D 13.000000 0/1", "missing 0, group 1/8"]
     expect ask("tool", plan(2, the_four, fields + `[["A","Z"]]`))
-      == `{"reply":"refused","id":2,"reason":"no_such_plant","plants":["Z"]}`
+      == refused(2, "no_such_plant", ["Z"])
 
     expect ask("owner", correct(3, "X = clone A")) == saved(3, 2)
     expect planned(the_four, fields + `[["X","B"]]`)
@@ -841,27 +815,21 @@ fn fixing(pairs: Str) -> Text {
 
 test "the first fixed cross that can't be taken refuses the plan, for the first reason" {
   with_season(() => {
-    for (fixed, pair, detail) in [
-      (`[["A","D"]]`, `["A","D"]`, "not_a_candidate"),
-      (`[["A2","A"]]`, `["A2","A"]`, "same_plant"),
-      (`[["E","A"]]`, `["E","A"]`, "too_related"),
-      (`[["B","C"]]`, `["B","C"]`, "barred"),
-      (`[["A","B"],["B","A2"]]`, `["B","A2"]`, "repeated"),
-      (`[["A","B"],["C","A2"]]`, `["C","A2"]`, "uses"),
-      (`[["G","E"]]`, `["G","E"]`, "family_uses"),
-      (`[["D","D"]]`, `["D","D"]`, "not_a_candidate"),
-      (`[["A","B"],["E","A"]]`, `["E","A"]`, "too_related"),
-      (`[["A","B"],["B","C"]]`, `["B","C"]`, "barred"),
-      (`[["E","C"],["E","G"]]`, `["E","G"]`, "uses"),
-      (`[["G","E"],["A","D"]]`, `["G","E"]`, "family_uses"),
+    for (fixed, a, b, detail) in [
+      (`[["A","D"]]`, "A", "D", "not_a_candidate"),
+      (`[["A2","A"]]`, "A2", "A", "same_plant"),
+      (`[["E","A"]]`, "E", "A", "too_related"),
+      (`[["B","C"]]`, "B", "C", "barred"),
+      (`[["A","B"],["B","A2"]]`, "B", "A2", "repeated"),
+      (`[["A","B"],["C","A2"]]`, "C", "A2", "uses"),
+      (`[["G","E"]]`, "G", "E", "family_uses"),
+      (`[["D","D"]]`, "D", "D", "not_a_candidate"),
+      (`[["A","B"],["E","A"]]`, "E", "A", "too_related"),
+      (`[["A","B"],["B","C"]]`, "B", "C", "barred"),
+      (`[["E","C"],["E","G"]]`, "E", "G", "uses"),
+      (`[["G","E"],["A","D"]]`, "G", "E", "family_uses"),
     ] {
-      expect ask("tool", fixing(fixed))
-        == `{"reply":"refused","id":2,"reason":"cannot_fix",`
-          + `"plants":`
-          + pair
-          + `,"detail":`
-          + json.quote(detail)
-          + "}"
+      expect ask("tool", fixing(fixed)) == refused(2, "cannot_fix", [Name(a), Name(b)], detail)
     }
   })
 }
@@ -869,8 +837,7 @@ test "the first fixed cross that can't be taken refuses the plan, for the first 
 test "fixed crosses that are unrecorded, malformed or too many are refused before any is tried" {
   with_season(() => {
     for fixed in [`[["A","Z"]]`, `[["A","D"],["A","Z"]]`] {
-      expect ask("tool", fixing(fixed))
-        == `{"reply":"refused","id":2,"reason":"no_such_plant","plants":["Z"]}`
+      expect ask("tool", fixing(fixed)) == refused(2, "no_such_plant", ["Z"])
     }
 
     for fixed in [`[["A","B"],["C","E"],["G","A"]]`, `[["A","B","C"]]`, `["A","B"]`] {
@@ -884,11 +851,11 @@ test "a plan is refused for an unrecorded candidate, then a fixed plant, and the
     expect ask("tool", upload(1, "A; B; Z = A x B; E = B x A")) == saved(1, 1)
     (barring, fixing_too) = (`"crosses":1,"uses":1,"barred":[["A","P"]]`, `,"fixed":[["A","Q"]]`)
     for (request, unrecorded) in [
-      (plan(2, "A 2, R 1", barring + fixing_too), Name("R")),
+      (plan(2, "A 2, R 1", barring + fixing_too), "R"),
       (plan(2, "A 2, B 1", barring + fixing_too), "Q"),
       (plan(2, "A 2, B 1", barring), "P"),
     ] {
-      expect ask("tool", request) == refused(2, "no_such_plant", [unrecorded])
+      expect ask("tool", request) == refused(2, "no_such_plant", [Name(unrecorded)])
     }
   })
 }
@@ -1000,21 +967,6 @@ fn with_tray(scenario: fn()) {
   })
 }
 
-fn refused(id: Int, reason: Str, names: [Name]) -> Text {
-  json.object()
-    .put("reply", "refused")
-    .put("id", id)
-    .put("reason", reason)
-    .put("plants", names)
-    .finish()
-}
-
-// Asks for a kinship, and gives it with its revision, as in "1/4 at 2".
-fn kinship_of(a: Str, b: Str) -> Text {
-  reply = json.parse(ask("reader", kinship(9, a, b)))
-  "{reply.at("kinship").text()} at {reply.at("revision").int()}"
-}
-
 test "every call treats a removed plant as one that was never uploaded" {
   with_tray(() => {
     expect ask("tool", remove(2, ["F"])) == saved(2, 2)
@@ -1096,11 +1048,11 @@ test "a parent can go along with its offspring" {
     expect ask("tool", change(2, "upload", seedling)) == saved(2, 2)
     expect ask("tool", correct(4, "Dune = Ace x Bay")) == saved(4, 3)
     expect ask("tool", `{"id":8,"call":"remove","pedigree":"rye","plants":["Dune"]}`)
-      == `{"reply":"refused","id":8,"reason":"still_needed","plants":["Dune","Dune S1"]}`
+      == refused(8, "still_needed", ["Dune", "Dune S1"])
     expect ask("tool", `{"id":9,"call":"remove","pedigree":"rye","plants":["Dune","Dune S1"]}`)
       == saved(9, 4)
     expect ask("tool", `{"id":10,"call":"kinship","pedigree":"rye","a":"Cove","b":"Dune"}`)
-      == `{"reply":"refused","id":10,"reason":"no_such_plant","plants":["Dune"]}`
+      == refused(10, "no_such_plant", ["Dune"])
   })
 }
 
@@ -1145,16 +1097,13 @@ test "a removal restarts only the search that has the plant, which is then refus
 
 test "a search that's waiting for a slow reader restarts, though its plant is back by then" {
   with_server(() => {
-    founders = List<Name>.filled_by(70, i => "F{i}")
-    expect ask("owner", upload(1, founders.join("; "))) == saved(1, 1)
-    expect write_bytes("slow", "{search(2, founders, "1/4")}\n", 0s).bytes().is_empty()
-    wait(1s)
+    request = stall_a_search()
     expect ask("owner", remove(3, ["F1"])) == saved(3, 2)
     expect ask("owner", upload(4, each("F1", "F1 = self F0"))) == saved(4, 3)
 
     replies = send("slow", [])
     expect outline(replies).count(reply => reply == "2 restarted") == 1
-    expect after_last_restart(replies, 2) == send("owner", [search(2, founders, "1/4")])
+    expect after_last_restart(replies, 2) == send("owner", [request])
   })
 }
 
@@ -1227,7 +1176,7 @@ test "using the id of an open call closes the connection" {
   with_server(() => {
     upload_population()
     second = each(quick_question(1), `{"id":1,"call":"nonsense"}`)
-    expect send("tool", [slow_question(1), second]) == [`{"reply":"closing","reason":"id_in_use"}`]
+    expect send("tool", [slow_question(1), second]) == [closing("id_in_use")]
   })
 }
 
@@ -1236,21 +1185,20 @@ test "a malformed `more` for a paused search closes the connection" {
     expect ask("tool", upload(1, "A; B; C")) == saved(1, 1)
     expect outline(send("tool", [search(2, ["A", "B", "C"], "1", count: 1)]))
       == ["2 pair", "2 paused"]
-    expect ask("tool", more(2, 0)) == `{"reply":"closing","reason":"id_in_use"}`
+    expect ask("tool", more(2, 0)) == closing("id_in_use")
   })
 }
 
 test "a score of NaN isn't JSON, so it closes the connection" {
   with_server(() => {
-    expect ask("tool", scored_search(1, "A NaN, B 1"))
-      == `{"reply":"closing","reason":"not_a_call"}`
+    expect ask("tool", scored_search(1, "A NaN, B 1")) == closing("not_a_call")
   })
 }
 
 test "a line that isn't a call closes the connection, and the lines after it aren't run" {
   with_server(() => {
     reply = write_bytes("stranger", "HELLO\n{upload(1, "A")}\n", 1s)
-    expect reply.bytes().trim() == `{"reply":"closing","reason":"not_a_call"}`
+    expect reply.bytes().trim() == closing("not_a_call")
     expect reply.is_closed()
     expect ask("tool", upload(1, "A = ? x ?")) == saved(1, 1)
   })
@@ -1264,7 +1212,7 @@ test "a connection is idle only from when its last call ends" {
     wait(30m, jumps: 5)
     expect outline(send("tool", [cancel(2)])) == ["2 canceled"]
     wait(11m, jumps: 5)
-    expect send("tool", []) == [`{"reply":"closing","reason":"idle"}`]
+    expect send("tool", []) == [closing("idle")]
   })
 }
 
@@ -1277,7 +1225,7 @@ test "a shutdown tells its clients, and doesn't wait for their searches" {
     expect since.exit_codes() == [0]
     expect checkpoint().at - since.at < 1000
     for connection in ["tool", "searcher"] {
-      expect send(connection, []) == [`{"reply":"closing","reason":"shutting_down"}`]
+      expect send(connection, []) == [closing("shutting_down")]
     }
   })
 }
@@ -1293,6 +1241,6 @@ test "a shutdown waits for a change that has begun" {
         send_sigterm()
       },
     )
-    expect replies == [saved(2, 2), `{"reply":"closing","reason":"shutting_down"}`]
+    expect replies == [saved(2, 2), closing("shutting_down")]
   })
 }
