@@ -13,11 +13,21 @@ import ./client {
 import ./expected { after_last_restart, closing, outline, progress, refused, saved }
 import ./genes { counted_kinship }
 import ./plant { Name }
-import ./samples { closed_population, mixed_population, plants, random_pedigree, random_plant }
+import ./samples {
+  closed_population, line_of_clones, mixed_population, plants, random_pedigree, random_plant,
+}
+import ./scenes/fixtures {
+  interlude, medium_or_slow_questions, medium_question, nursery, quick_question, season, slow_plan,
+  slow_question, the_four, upload_population, with_season, with_tray,
+}
 
 with scenarios
 
-fn with_server(scenario: fn()) { scenarios.run(main, settings: ["--port", "8090"], scenario) }
+pub fn with_server(scenario: fn()) { scenarios.run(main, settings: ["--port", "8090"], scenario) }
+
+pub fn with_call_memory(mebibytes: Int, scenario: fn()) {
+  scenarios.run(main, settings: ["--port", "8090", "--call-memory", "{mebibytes}"], scenario)
+}
 
 // ## Uploads
 
@@ -204,8 +214,6 @@ test "a question about a missing pedigree or plant is refused" {
 
 // ## Searches
 
-const nursery = "A; B; C; Sister = A x B; Brother = A x B; Open = A x ?; Tiller = clone Sister"
-
 test "a search streams its pairs, best first, and then says that it's done" {
   with_server(() => {
     expect ask("tool", upload(1, nursery)) == saved(1, 1)
@@ -277,7 +285,7 @@ test "a search with a count pauses there, and carries on when it's asked for mor
 }
 
 test "a search of many inbred lines doesn't run out of memory" {
-  scenarios.run(main, settings: ["--port", "8090", "--call-memory", "2"], () => {
+  with_call_memory(2, () => {
     var entries = List.filled_by(150, line => "S0.{line}")
     for parents in 0..6 {
       for line in 0..150 {
@@ -378,30 +386,6 @@ test "only scores are rounded" {
 
 // ## Many calls at once
 
-// The second pedigree is wide enough for slow questions.
-fn upload_population() {
-  expect ask("owner", upload(1, closed_population(30, 30))) == saved(1, 1)
-  expect ask("owner", upload(1, closed_population(150, 30), pedigree: "wide")) == saved(1, 1)
-}
-
-fn slow_question(id: Int) -> Text { kinship(id, "G30.0", "G30.1", pedigree: "wide") }
-
-fn medium_question(id: Int) -> Text { kinship(id, "G30.0", "G30.1") }
-
-// Lines that do nothing, but let the calls before them have about a turn each.
-fn interlude(lines: Size) -> List<Text> { List.filled(lines, cancel(999)) }
-
-// The test runs once with each kind. They get well under way, but none has time to finish.
-fn medium_or_slow_questions(count: Size) -> List<Text> {
-  if each(false, true) {
-    List.filled_by(count, id => slow_question(id)) + interlude(110 * count)
-  } else {
-    List.filled_by(count, id => medium_question(id)) + interlude(4 * count)
-  }
-}
-
-fn quick_question(id: Int) -> Text { kinship(id, "G1.0", "G1.1") }
-
 fn slow_search(id: Int, pedigree: Str) -> Text {
   search(id, List<Name>.filled_by(30, i => "G30.{i}"), "0", pedigree: pedigree)
 }
@@ -452,11 +436,6 @@ test "a quick question passes a search while medium or slow questions are runnin
     quick = kinship(9, "G7.0", "G7.1")
     expect outline(send("tool", questions + [long, quick]))[0] == "9 kinship"
   })
-}
-
-// C1 to C`size`, each a clone of the one before.
-fn line_of_clones(size: Size) -> Text {
-  "C1; " + List.filled_by(size - 1, n => "C{n + 2} = clone C{n + 1}").join("; ")
 }
 
 test "a question passes all slow calls up to ten times the quick limits, and not beyond" {
@@ -547,7 +526,7 @@ test "a canceled call ends, and frees its id" {
 
 test "a call that needs too much memory is refused, and the others carry on" {
   sim.allow_panics(1)
-  scenarios.run(main, settings: ["--port", "8090", "--call-memory", "1"], () => {
+  with_call_memory(1, () => {
     expect ask("owner", upload(1, closed_population(100, 30))) == saved(1, 1)
     expect outline(send("tool", [kinship(1, "G30.0", "G30.1")])) == ["1 refused too_large"]
     expect outline(send("tool", [quick_question(2)])) == ["2 kinship"]
@@ -676,19 +655,6 @@ test "an answer that arrives after a correction's confirmation has the new paren
 }
 
 // ## Plans
-
-const season = """
-  A; B; C; D; X; A2 = clone A; E = A x B; F = B x A; G = C x A2; S = self A; U = B x ?; V = C x ?
-  """
-
-const the_four = "A 9, B 8, C 7, D 6"
-
-fn with_season(scenario: fn()) {
-  with_server(() => {
-    expect ask("owner", upload(1, season)) == saved(1, 1)
-    scenario()
-  })
-}
 
 // Asks for a plan, and gives each cross as in "A-B 17.000000 0/1", with a "?" if it's flagged. What
 // the reply says of the whole plan comes last.
@@ -879,11 +845,6 @@ test "a plan is refused wherever a search would be" {
 
 // ## Plans that are running
 
-// It takes over a hundred turns, but no simulated time. So test/plans.py has most of the restarts.
-fn slow_plan(id: Int) -> Text {
-  plan(id, "G30.0 4, G30.1 3, A 2, B 1", `"crosses":2,"uses":1`, below: "1")
-}
-
 fn with_season_and_population(scenario: fn()) {
   with_season(() => {
     expect ask("owner", upload(1, closed_population(80, 30))) == saved(1, 2)
@@ -934,7 +895,7 @@ test "a plan of a shallow pedigree is the same, however little memory it has" (s
 
 test "a plan that needs too much memory is refused" {
   sim.allow_panics(1)
-  scenarios.run(main, settings: ["--port", "8090", "--call-memory", "1"], () => {
+  with_call_memory(1, () => {
     expect ask("owner", upload(1, "{season}; {closed_population(100, 30)}")) == saved(1, 1)
     expect outline(send("tool", [slow_plan(1)])) == ["1 refused too_large"]
     expect outline(send("tool", [plan(2, the_four, `"crosses":2,"uses":1`)])) == ["2 plan"]
@@ -959,13 +920,6 @@ test "a plan or a `cannot_fix` that arrives after a correction's confirmation ha
 }
 
 // ## Removals
-
-fn with_tray(scenario: fn()) {
-  with_server(() => {
-    expect ask("owner", upload(1, "A; B; C; D; A2 = clone A; E = A x B; F = B x A")) == saved(1, 1)
-    scenario()
-  })
-}
 
 test "every call treats a removed plant as one that was never uploaded" {
   with_tray(() => {

@@ -51,6 +51,11 @@ pub fn random_plant(edit rng: random.Rng, number: Size) -> Text {
   }
 }
 
+// C1 to C`size`, each a clone of the one before.
+pub fn line_of_clones(size: Size) -> Text {
+  "C1; " + List.filled_by(size - 1, n => "C{n + 2} = clone C{n + 1}").join("; ")
+}
+
 // Generations of `width` plants named G0.0, G0.1 and so on, each bred at random from the one
 // before.
 pub fn closed_population(width: Size, generations: Size) -> Text {
