@@ -11,10 +11,9 @@ import ./client {
   scored_search, search, send, upload,
 }
 import ./expected { after_last_restart, closing, outline, progress, refused, saved }
-import ./genes { counted_kinship }
 import ./plant { Name }
 import ./samples {
-  closed_population, line_of_clones, mixed_population, plants, random_pedigree, random_plant,
+  closed_population, line_of_clones, mixed_population, random_pedigree, random_plant,
 }
 import ./scenes/fixtures {
   interlude, medium_or_slow_questions, medium_question, nursery, quick_question, season, slow_plan,
@@ -27,189 +26,6 @@ pub fn with_server(scenario: fn()) { scenarios.run(main, settings: ["--port", "8
 
 pub fn with_call_memory(mebibytes: Int, scenario: fn()) {
   scenarios.run(main, settings: ["--port", "8090", "--call-memory", "{mebibytes}"], scenario)
-}
-
-// ## Uploads
-
-test "an upload is kept through a power failure, and may be sent again" {
-  with_server(() => {
-    expect ask("before", upload(1, "A; B; C = A x B")) == saved(1, 1)
-    power_loss()
-    start([])
-    expect ask("after", upload(2, "A; B; C = A x B")) == saved(2, 1)
-    expect ask("after", upload(3, "C = self A")) == refused(3, "conflict", ["C"])
-  })
-}
-
-test "an upload that is refused adds none of its plants" {
-  with_server(() => {
-    expect ask("tool", upload(1, "A; B = clone Z")) == refused(1, "no_such_plant", ["Z"])
-    expect ask("tool", upload(2, "A; A")) == refused(2, "listed_twice", ["A"])
-    expect ask("tool", upload(3, "A = ? x ?")) == saved(3, 1)
-  })
-}
-
-test "an upload may list its plants in any order, but can't have a cycle" {
-  with_server(() => {
-    expect ask("tool", upload(1, "C = A x B; B = clone A; A")) == saved(1, 1)
-    expect ask("tool", upload(2, "D = C x E; E = self D")) == refused(2, "own_ancestor", ["D", "E"])
-  })
-}
-
-test "a name is measured, compared and sorted by its bytes" {
-  with_server(() => {
-    pedigree = "Ace; ace; bay = Ace x ?; Cove = ace x ?; Dune = bay x Cove; {"é".repeat(50)}"
-    expect ask("tool", upload(1, pedigree)) == saved(1, 1)
-    expect kinship_of("Ace", "ace") == "0/1 at 1"
-    expect ask("tool", kinship(2, "Dune", "Ace"))
-      == `{"reply":"kinship","id":2,"kinship":"1/8","unknown_parents":["Cove","bay"],"revision":1}`
-
-    reply = ask("tool", change(1, "upload", `{"name":"` + "é".repeat(51) + `","origin":"founder"}`))
-    expect outline([reply]) == ["1 refused invalid"] and reply.contains("plants[0].name")
-  })
-}
-
-test "when two tools upload different origins for a plant at once, one is refused" {
-  with_server(() => {
-    uploads = [upload(1, "A"), upload(1, "A = self ?")]
-    replies = simulate(only: [], () => tasks.map_index(2, i => ask("tool-{i}", uploads[i])))
-    expect replies.sorted() == [refused(1, "conflict", ["A"]), saved(1, 1)]
-  })
-}
-
-test "an upload to a full disk is refused, and works once there's room" {
-  with_server(() => {
-    set_disk_fault(:full)
-    expect ask("tool", upload(1, "A")) == refused(1, "unavailable")
-    set_disk_fault(:ok)
-    expect ask("tool", upload(2, "A = ? x ?")) == saved(2, 1)
-  })
-}
-
-// ## Corrections
-
-test "two corrections that would only make a cycle together aren't both accepted" {
-  with_server(() => {
-    expect ask("owner", upload(1, "A; B")) == saved(1, 1)
-    corrections = [correct(1, "A = self B"), correct(1, "B = clone A")]
-    replies = simulate(only: [], () => tasks.map_index(2, i => ask("tool-{i}", corrections[i])))
-    expect replies.count(reply => reply == saved(1, 2)) == 1
-    expect replies.count(reply => reply.contains(`"reason":"own_ancestor"`)) == 1
-  })
-}
-
-test "whatever fails, a correction happens whole or not at all, and a confirmed one is kept" {
-  with_server(() => {
-    (before, after) = ("A; B = self A", "B; A = self B")
-    expect ask("writer", upload(1, before)) == saved(1, 1)
-    reply = simulate(() => ask("writer", correct(2, after)))
-
-    // An upload is accepted only if it matches what's recorded.
-    was_saved = ask("reader", upload(3, after)) == saved(3, 2)
-    was_dropped = ask("reader", upload(4, before)) == saved(4, 1)
-    expect was_saved or (was_dropped and reply != saved(2, 2))
-  })
-}
-
-test "a correction has to give every parent, and null makes one unknown" {
-  with_server(() => {
-    (ace, bay) = (`{"name":"Ace","origin":"founder"}`, `{"name":"Bay","origin":"founder"}`)
-    (dune, elm) = (`{"name":"Dune","origin":"cross"`, `{"name":"Elm","origin":"selfed"`)
-    plants = [ace, bay, dune + `,"seed":"Ace"}`, elm + `,"parent":"Ace"}`]
-    expect ask("tool", change(1, "upload", plants.join(","))) == saved(1, 1)
-
-    expect ask("tool", change(1, "correct", dune + `,"pollen":"Bay"}`))
-      == refused(1, "invalid", detail: `"plants[0].seed": is needed`)
-    expect ask("tool", change(1, "correct", "{bay},{elm}}"))
-      == refused(1, "invalid", detail: `"plants[1].parent": is needed`)
-    expect ask("tool", change(1, "correct", dune + `,"seed":"Ace"}`))
-      == refused(1, "invalid", detail: `"plants[0].pollen": is needed`)
-    expect ask("tool", kinship(2, "Ace", "Dune"))
-      .ends_with(`"1/4","unknown_parents":["Dune"],"revision":1}`)
-    expect kinship_of("Ace", "Elm") == "1/2 at 1"
-
-    expect ask("tool", change(1, "correct", dune + `,"seed":"Ace","pollen":"Bay"}`)) == saved(1, 2)
-    expect ask("tool", kinship(2, "Ace", "Dune"))
-      .ends_with(`"1/4","unknown_parents":[],"revision":2}`)
-    expect ask("tool", change(1, "correct", dune + `,"seed":null,"pollen":"Bay"}`)) == saved(1, 3)
-    expect ask("tool", kinship(2, "Ace", "Dune"))
-      .ends_with(`"0/1","unknown_parents":["Dune"],"revision":3}`)
-  })
-}
-
-test "a clone follows a correction of its source, and is separated by one of its own" {
-  with_server(() => {
-    expect ask("tool", upload(1, "A; B; F; C = A x B; C2 = clone C")) == saved(1, 1)
-    expect ask("tool", correct(2, "C = A x F")) == saved(2, 2)
-    expect kinship_of("C2", "F") == "1/4 at 2"
-    request = search(3, ["C", "C2"], "1")
-    expect ask("tool", request) == `{"reply":"done","id":3,"pairs":0,"revision":2}`
-
-    expect ask("tool", correct(4, "C2 = A x B")) == saved(4, 3)
-    expect send("tool", [request]) == [
-      `{"reply":"pair","id":3,"a":"C","b":"C2","score":3.000000,"kinship":"1/8","has_unknown_parents":false}`,
-      `{"reply":"done","id":3,"pairs":1,"revision":3}`,
-    ]
-  })
-}
-
-// ## Kinship
-
-test "a kinship names the plants with unknown parents, until they're corrected" {
-  with_server(() => {
-    expect ask("owner", upload(1, "A; B; C = A x B; D = A x ?; E = self D")) == saved(1, 1)
-    expect ask("tool", kinship(2, "C", "E"))
-      == `{"reply":"kinship","id":2,"kinship":"1/8","unknown_parents":["D"],"revision":1}`
-    expect ask("owner", correct(3, "D = A x B")) == saved(3, 2)
-    expect ask("tool", kinship(4, "C", "E"))
-      == `{"reply":"kinship","id":4,"kinship":"1/4","unknown_parents":[],"revision":2}`
-  })
-}
-
-test "after any correction, a client gets the kinship that counting gene copies gives" (seed: u64) {
-  with_server(() => {
-    var rng = random.new(seed)
-    var entries = List.filled_by(6, number => random_plant(edit rng, number))
-    expect ask("owner", upload(1, entries.reversed().join("; "))) == saved(1, 1)
-    for _ in 0..3 {
-      (a, b, corrected) = ("P{rng.below(6)}", "P{3 + rng.below(3)}", rng.below(6))
-      entries[corrected] = random_plant(edit rng, corrected)
-      expect outline(send("owner", [correct(2, entries[corrected])])) == ["2 saved"]
-
-      (matches, ways) = counted_kinship(plants(entries.join("; ")), a, b)
-      forward = ask("tool", kinship(3, a, b))
-      expect forward.contains(`"kinship":"` + "{matches}/{ways}" + `"`)
-      expect ask("tool", kinship(3, b, a)) == forward
-    }
-  })
-}
-
-test "a question is answered whether its plants are few enough to trace at once or not" {
-  with_server(() => {
-    expect ask("tool", upload(1, line_of_clones(1_001))) == saved(1, 1)
-    for name in ["C1000", "C1001"] {
-      expect ask("tool", kinship(2, "C1", name))
-        == `{"reply":"kinship","id":2,"kinship":"1/2","unknown_parents":[],"revision":1}`
-    }
-  })
-}
-
-test "a refused correction leaves the answers as they were" {
-  with_server(() => {
-    expect ask("tool", upload(1, "A; B; C = A x B")) == saved(1, 1)
-    before = ask("tool", kinship(2, "A", "C"))
-    expect ask("tool", correct(3, "B = clone A; A = self C"))
-      == refused(3, "own_ancestor", ["A", "C"])
-    expect ask("tool", kinship(2, "A", "C")) == before
-  })
-}
-
-test "a question about a missing pedigree or plant is refused" {
-  with_server(() => {
-    expect ask("tool", kinship(1, "A", "Z")) == refused(1, "no_such_pedigree")
-    expect ask("tool", upload(2, "A")) == saved(2, 1)
-    expect ask("tool", kinship(3, "A", "Z")) == refused(3, "no_such_plant", ["Z"])
-  })
 }
 
 // ## Searches

@@ -54,9 +54,8 @@ pub fn medium_or_slow_questions(count: Size) -> List<Text> {
   }
 }
 
-// It's for the season and a population together.
-// It takes over a hundred turns, but no simulated time. So a script in test/ has most of its
-// restarts.
+// It needs the season and a population in one pedigree. It takes over a hundred turns, but no
+// simulated time, so a script in test/ has most of a plan's restarts.
 pub fn slow_plan(id: Int) -> Text {
   plan(id, "G30.0 4, G30.1 3, A 2, B 1", `"crosses":2,"uses":1`, below: "1")
 }
