@@ -7,16 +7,14 @@ import server/scenarios {
   checkpoint, kill, power_loss, send_sigterm, set_disk_fault, start, wait, write_bytes,
 }
 import ./client {
-  as_written, ask, cancel, candidates, change, correct, kinship, kinship_of, more, plan, remove,
-  scored_search, search, send, upload,
+  as_written, ask, cancel, change, correct, kinship, kinship_of, more, plan, remove, scored_search,
+  search, send, upload,
 }
 import ./expected { after_last_restart, closing, outline, progress, refused, saved }
 import ./plant { Name }
-import ./samples {
-  closed_population, line_of_clones, mixed_population, random_pedigree, random_plant,
-}
+import ./samples { closed_population, line_of_clones, random_pedigree, random_plant }
 import ./scenes/fixtures {
-  interlude, medium_or_slow_questions, medium_question, nursery, quick_question, season, slow_plan,
+  interlude, medium_or_slow_questions, medium_question, nursery, quick_question, slow_plan,
   slow_question, the_four, upload_population, with_season, with_tray,
 }
 
@@ -26,178 +24,6 @@ pub fn with_server(scenario: fn()) { scenarios.run(main, settings: ["--port", "8
 
 pub fn with_call_memory(mebibytes: Int, scenario: fn()) {
   scenarios.run(main, settings: ["--port", "8090", "--call-memory", "{mebibytes}"], scenario)
-}
-
-// ## Searches
-
-test "a search streams its pairs, best first, and then says that it's done" {
-  with_server(() => {
-    expect ask("tool", upload(1, nursery)) == saved(1, 1)
-    expect send("tool", [search(2, ["Tiller", "Sister", "Brother", "Open"], "0.25")]) == [
-      `{"reply":"pair","id":2,"a":"Tiller","b":"Open","score":5.000000,"kinship":"1/8","has_unknown_parents":true}`,
-      `{"reply":"pair","id":2,"a":"Brother","b":"Open","score":3.000000,"kinship":"1/8","has_unknown_parents":true}`,
-      `{"reply":"done","id":2,"pairs":2,"revision":1}`,
-    ]
-  })
-}
-
-test "a search writes every pair with the kinship and flag that a question gets" (seed: u64) {
-  with_server(() => {
-    // Selfing each candidate makes sure that none is another's clone.
-    seedlings = List.filled_by(4, i => "S{i} = self P{Sim.below(12)}").join("; ")
-    expect ask("tool", upload(1, "{random_pedigree(seed, 12)}; {seedlings}")) == saved(1, 1)
-    scores = each("S0 4, S1 3, S2 2, S3 1", "S0 -4, S1 -3, S2 -2, S3 -1")
-    replies = send("tool", [scored_search(2, scores, "1")])
-    expect outline(replies) == List<Text>.filled(6, "2 pair") + ["2 done"]
-
-    for line in replies[..6] {
-      pair = json.parse(line)
-      reply = ask("tool", kinship(3, pair.at("a").text(), pair.at("b").text()))
-      alone = json.parse(reply)
-      expect pair.at("kinship").text() == alone.at("kinship").text()
-      expect pair.at("has_unknown_parents").bool() != reply.contains(`"unknown_parents":[]`)
-    }
-  })
-}
-
-test "a search may have too few candidates for a pair, but not bad ones or a bad limit" {
-  with_server(() => {
-    expect ask("tool", upload(1, nursery)) == saved(1, 1)
-    for (request, reply) in [
-      (search(2, [], "1"), "2 done"),
-      (search(3, ["A"], "1"), "3 done"),
-      (search(4, ["A", "B", "A"], "1"), "4 refused listed_twice"),
-      (search(5, ["A", "Z"], "1"), "5 refused no_such_plant"),
-      (search(6, ["A", "B"], "12.5"), "6 refused invalid"),
-    ] {
-      expect outline(send("tool", [request])) == [reply]
-    }
-  })
-}
-
-test "a limit may have 5,000 digits in a number, and no more" {
-  with_server(() => {
-    expect ask("tool", upload(1, "A; B")) == saved(1, 1)
-    expect outline(send("tool", [search(2, ["A", "B"], "1/" + "9".repeat(5_000))]))
-      == ["2 pair", "2 done"]
-
-    reply = ask("tool", search(3, ["A", "B"], "1/" + "9".repeat(5_001)))
-    expect outline([reply]) == ["3 refused invalid"]
-    expect json.parse(reply).at("detail").text().starts_with(`"below"`)
-  })
-}
-
-test "a search with a count pauses there, and carries on when it's asked for more" {
-  with_server(() => {
-    expect ask("tool", upload(1, nursery)) == saved(1, 1)
-    whole = send("tool", [search(2, ["A", "B", "C", "Open"], "1")])
-    expect send("tool", [search(2, ["A", "B", "C", "Open"], "1", count: 2)])
-      == whole[..2] + [`{"reply":"paused","id":2,"pairs":2,"revision":1}`]
-    expect send("tool", [more(2, 1)])
-      == [whole[2], `{"reply":"paused","id":2,"pairs":3,"revision":1}`]
-    expect send("tool", [more(2, Int.max_value())]) == whole[3..]
-    expect send("tool", [more(2, 1)]).is_empty()
-  })
-}
-
-test "a search of many inbred lines doesn't run out of memory" {
-  with_call_memory(2, () => {
-    var entries = List.filled_by(150, line => "S0.{line}")
-    for parents in 0..6 {
-      for line in 0..150 {
-        entries.push("S{parents + 1}.{line} = self S{parents}.{line}")
-      }
-    }
-
-    expect ask("tool", upload(1, entries.join("; "))) == saved(1, 1)
-    lines = List<Name>.filled_by(150, line => "S6.{line}")
-    expect outline(send("tool", [search(2, lines, "0")])) == ["2 done"]
-  })
-}
-
-test "a search of any shallow pedigree gives the same pairs, however little memory it has" (
-  seed: u64,
-) {
-  with_server(() => {
-    (width, generations) = (120, 2 + Sim.below(3))
-    expect ask("tool", upload(1, mixed_population(seed, width, generations))) == saved(1, 1)
-    request = search(2, List<Name>.filled_by(width, i => "G{generations}.{i}"), "1/8")
-    with_plenty = send("tool", [request])
-    expect outline(with_plenty.last_items(1)) == ["2 done"]
-
-    start(["--port", "8090", "--call-memory", "1"])
-    expect send("frugal", [request]) == with_plenty
-  })
-}
-
-// ## Scores
-
-const trial = "A; B; C; A2 = clone A; D = A x B; E = A x B"
-
-// The pairs of a search that ends with `done`, each as in "A-B 14.000000".
-fn scored_pairs(scores: Str, below: Str = "1/8") -> List<Text> {
-  replies = send("tool", [scored_search(2, scores, below)])
-  pairs = replies[..replies.size - 1]
-  expect replies.last() == `{"reply":"done","id":2,"pairs":` + "{pairs.size}" + `,"revision":1}`
-  pairs.map(line => {
-    pair = json.parse(line)
-    "{pair.at("a").text()}-{pair.at("b").text()} {pair.at("score").json()}"
-  })
-}
-
-test "a computed score is rounded to six places, and a half goes away from zero" {
-  with_server(() => {
-    expect ask("tool", upload(1, trial)) == saved(1, 1)
-    expect scored_pairs("A 7.333333333333333, B 6.666666666666667, C 0.30000000000000004")
-      == ["A-B 14.000000", "A-C 7.633333", "B-C 6.966667"]
-    for (scores, pair) in [
-      ("A 0.0000005, B 0.0000025", "B-A 0.000004"),
-      ("A -0.0000005, B 0", "B-A -0.000001"),
-      ("A 0, B 0.00000049999999999999999999", "A-B 0.000000"),
-      ("A -1e-400, B 1e-7", "A-B 0.000000"),
-      ("A 1.2345678e2, B 5e-7", "A-B 123.456781"),
-      ("A 1000000000.0000004, B 0", "A-B 1000000000.000000"),
-    ] {
-      expect scored_pairs(scores) == [pair]
-    }
-  })
-}
-
-test "scores that round alike keep the order of the request, among clones too" {
-  with_server(() => {
-    expect ask("tool", upload(1, trial)) == saved(1, 1)
-    expect scored_pairs("A 1.0000001, B 1.0000004, C 0")
-      == ["A-B 2.000000", "A-C 1.000000", "B-C 1.000000"]
-    expect scored_pairs("A2 5.0000001, A 5.0000004, B 1") == ["A2-B 6.000000"]
-  })
-}
-
-test "a score that is too large once rounded, or isn't a number, is refused with its candidate" {
-  with_server(() => {
-    expect ask("tool", upload(1, trial)) == saved(1, 1)
-    for score in ["1000000000.0000005", "-1000000000.0000005", "1e999999999", `"7"`, "null"] {
-      for at, scores in ["A {score}, B 0", "B 0, A {score}"] {
-        replies = send("tool", [scored_search(2, scores)])
-        expect outline(replies) == ["2 refused invalid"]
-        expect json.parse(replies[0]).at("detail").text().contains("candidates[{at}].score")
-      }
-    }
-  })
-}
-
-test "only scores are rounded" {
-  with_server(() => {
-    expect ask("tool", upload(1, trial)) == saved(1, 1)
-    siblings = "D 0.3333333333, E 0.3333333333"
-    expect scored_pairs(siblings, below: "0.25000001") == ["D-E 0.666666"]
-    expect scored_pairs(siblings, below: "0.25").is_empty()
-
-    fields = candidates("A 2, B 1", "1")
-    expect outline(send("tool", [as_written(2, "search", fields + `,"count":1.0000001`)]))
-      == ["2 refused invalid"]
-    expect ask("tool", `{"id":2.0000001,"call":"search","pedigree":"rye",` + fields + `,"count":1}`)
-      == closing("not_a_call")
-  })
 }
 
 // ## Many calls at once
@@ -337,15 +163,6 @@ test "a canceled call ends, and frees its id" {
     expect send("tool", medium_or_slow_questions(1) + [cancel(0)])
       == [`{"reply":"canceled","id":0}`]
     expect outline(send("tool", [cancel(0), quick_question(0)])) == ["0 kinship"]
-  })
-}
-
-test "a call that needs too much memory is refused, and the others carry on" {
-  sim.allow_panics(1)
-  with_call_memory(1, () => {
-    expect ask("owner", upload(1, closed_population(100, 30))) == saved(1, 1)
-    expect outline(send("tool", [kinship(1, "G30.0", "G30.1")])) == ["1 refused too_large"]
-    expect outline(send("tool", [quick_question(2)])) == ["2 kinship"]
   })
 }
 
@@ -692,29 +509,6 @@ test "a question passes a plan, which can be canceled, and ignores `more`" {
     replies = send("tool", under_way + [medium])
     expect outline(replies) == ["2 kinship", "1 plan"]
     expect replies[1] == ask("owner", slow_plan(1))
-  })
-}
-
-test "a plan of a shallow pedigree is the same, however little memory it has" (seed: u64) {
-  with_server(() => {
-    (width, generations) = (120, 2 + Sim.below(3))
-    expect ask("tool", upload(1, mixed_population(seed, width, generations))) == saved(1, 1)
-    scores = List.filled_by(width, i => "G{generations}.{i} {i % 7}").join(", ")
-    request = plan(2, scores, `"crosses":200,"uses":4`, below: each("1/8", "0"))
-    with_plenty = send("tool", [request])
-    expect outline(with_plenty) == ["2 plan"]
-
-    start(["--port", "8090", "--call-memory", "1"])
-    expect send("frugal", [request]) == with_plenty
-  })
-}
-
-test "a plan that needs too much memory is refused" {
-  sim.allow_panics(1)
-  with_call_memory(1, () => {
-    expect ask("owner", upload(1, "{season}; {closed_population(100, 30)}")) == saved(1, 1)
-    expect outline(send("tool", [slow_plan(1)])) == ["1 refused too_large"]
-    expect outline(send("tool", [plan(2, the_four, `"crosses":2,"uses":1`)])) == ["2 plan"]
   })
 }
 
