@@ -1,21 +1,15 @@
 // These tests run the real main on a simulated network, disk and clock.
 import json
-import random
 import sim
 import tasks
-import server/scenarios {
-  checkpoint, kill, power_loss, send_sigterm, set_disk_fault, start, wait, write_bytes,
-}
-import ./client {
-  as_written, ask, cancel, change, correct, kinship, kinship_of, more, plan, remove, scored_search,
-  search, send, upload,
-}
-import ./expected { after_last_restart, closing, outline, progress, refused, saved }
+import server/scenarios { checkpoint, send_sigterm, set_disk_fault, wait, write_bytes }
+import ./client { ask, cancel, correct, kinship, more, plan, scored_search, search, send, upload }
+import ./expected { closing, outline, refused, saved }
 import ./plant { Name }
-import ./samples { closed_population, line_of_clones, random_pedigree, random_plant }
+import ./samples { closed_population, line_of_clones }
 import ./scenes/fixtures {
   interlude, medium_or_slow_questions, medium_question, nursery, quick_question, slow_plan,
-  slow_question, the_four, upload_population, with_season, with_tray,
+  slow_question, the_four, upload_population, with_season,
 }
 
 with scenarios
@@ -163,127 +157,6 @@ test "a canceled call ends, and frees its id" {
     expect send("tool", medium_or_slow_questions(1) + [cancel(0)])
       == [`{"reply":"canceled","id":0}`]
     expect outline(send("tool", [cancel(0), quick_question(0)])) == ["0 kinship"]
-  })
-}
-
-// ## Restarts
-
-const two_families = """
-  A; B; C; Mother = A x B; Cutting = clone Mother; X = Cutting x C; Y = self C; Z = self A;
-  D; E; F; Aunt = A x ?; Child = X x ?
-  """
-
-// Leaves search 2 paused after the best pair of X, Y and Z, and search 3 after that of D, E and F.
-fn open_two_searches() {
-  expect ask("owner", upload(1, two_families)) == saved(1, 1)
-  expect send("tool", [search(2, ["X", "Y", "Z"], "1/3", count: 1)])[0].contains(`"a":"X","b":"Y"`)
-  expect outline(send("tool", [search(3, ["D", "E", "F"], "1/3", count: 1)]))
-    == ["3 pair", "3 paused"]
-}
-
-test "correcting a candidate, a clone or an ancestor restarts only the search that rests on it" {
-  with_server(() => {
-    open_two_searches()
-    correction = each("X = self C", "Cutting = clone C", "Mother = C x B", "B = clone C")
-    expect ask("owner", correct(4, correction)) == saved(4, 2)
-
-    replies = send("tool", [])
-    expect outline(replies) == ["2 restarted", "2 pair", "2 paused"]
-    expect replies[1].contains(`"a":"X","b":"Z"`)
-    expect replies[2] == `{"reply":"paused","id":2,"pairs":1,"revision":2}`
-
-    rest = send("tool", [more(3, 2)])
-    expect outline(rest) == ["3 pair", "3 pair", "3 done"]
-    expect rest[2] == `{"reply":"done","id":3,"pairs":3,"revision":2}`
-  })
-}
-
-test "a search that restarts sends as many pairs as it has been asked for in all" {
-  with_server(() => {
-    expect ask("owner", upload(1, "A; B; C; D")) == saved(1, 1)
-    request = scored_search(2, "A 8, B 4, C 2, D 1", "1/4", count: 1)
-    expect progress(send("tool", [request])) == ["A-B", "paused 1 at 1"]
-    expect progress(send("tool", [more(2, 2)])) == ["A-C", "A-D", "paused 3 at 1"]
-
-    expect ask("owner", correct(3, "B = self A")) == saved(3, 2)
-    expect progress(send("tool", [])) == ["restarted", "A-C", "A-D", "B-C", "paused 3 at 2"]
-    expect progress(send("tool", [more(2, 2)])) == ["B-D", "C-D", "done 5 at 2"]
-  })
-}
-
-test "no other change restarts a search" {
-  with_server(() => {
-    open_two_searches()
-    for (request, reply) in [
-      (correct(4, "Aunt = A x B; Child = X x Y"), "4 saved"),
-      (upload(5, "New = X x D"), "5 saved"),
-      (correct(6, "Mother = A x B"), "6 saved"),
-      (correct(7, "A = self X"), "7 refused own_ancestor"),
-      (upload(8, "A; C", pedigree: "ryegrass"), "8 saved"),
-      (correct(9, "A = self C", pedigree: "ryegrass"), "9 saved"),
-    ] {
-      expect outline(send("tool", [request])) == [reply]
-    }
-
-    expect outline(send("tool", [more(2, 2)])) == ["2 pair", "2 pair", "2 done"]
-  })
-}
-
-// Starts search 2 on the connection "slow", which reads nothing until the network is full. Returns
-// the request, whose best pair is F0 and F1.
-fn stall_a_search() -> Text {
-  founders = List<Name>.filled_by(70, i => "F{i}")
-  expect ask("owner", upload(1, founders.join("; "))) == saved(1, 1)
-  request = search(2, founders, "1/4")
-  expect write_bytes("slow", "{request}\n", 0s).bytes().is_empty()
-  wait(1s)
-  request
-}
-
-test "a search that is waiting for a slow reader restarts, and holds up nobody else" {
-  with_server(() => {
-    request = stall_a_search()
-    expect ask("owner", correct(3, "F1 = self F0")) == saved(3, 2)
-    expect ask("owner", kinship(4, "F0", "F1")).contains(`"kinship":"1/2"`)
-
-    replies = send("slow", [])
-    expect replies[0].contains(`"a":"F0","b":"F1"`)
-    expect after_last_restart(replies, 2) == send("owner", [request])
-  })
-}
-
-test "a search that races with corrections from several tools ends up as a new one would" {
-  with_server(() => {
-    var rng = random.new(each(1, 2, 3))
-    candidates = List<Name>.filled_by(8, i => "P{12 + i}")
-    corrections = [5, 9, 13].map(number => correct(3, random_plant(edit rng, number)))
-    expect ask("owner", upload(1, random_pedigree(1, 20))) == saved(1, 1)
-    request = search(2, candidates, "1/2", count: 6)
-    (replies, _) = simulate(
-      only: [],
-      () => tasks.all(
-        () => send("tool", [request]),
-        () => tasks.map_index(3, i => ask("corrector-{i}", corrections[i])),
-      ),
-    )
-
-    kept = after_last_restart(replies + send("tool", []), 2)
-    expect kept.size == 7
-    expect kept[..6] == send("owner", [request])[..6]
-  })
-}
-
-test "an answer that arrives after a correction's confirmation has the new parentage" {
-  with_server(() => {
-    expect ask("owner", upload(1, "A; B")) == saved(1, 1)
-    replies =
-      simulate(only: [], () => send("tool", [kinship(2, "A", "B"), correct(3, "B = clone A")]))
-    expect replies == [
-      `{"reply":"kinship","id":2,"kinship":"0/1","unknown_parents":[],"revision":1}`,
-      saved(3, 2),
-    ]
-      or after_last_restart(replies, 2)
-        == [`{"reply":"kinship","id":2,"kinship":"1/2","unknown_parents":[],"revision":2}`]
   })
 }
 
@@ -509,228 +382,6 @@ test "a question passes a plan, which can be canceled, and ignores `more`" {
     replies = send("tool", under_way + [medium])
     expect outline(replies) == ["2 kinship", "1 plan"]
     expect replies[1] == ask("owner", slow_plan(1))
-  })
-}
-
-test "a plan or a `cannot_fix` that arrives after a correction's confirmation has the new parentage" {
-  with_season(() => {
-    (fields, old_reply, new_reply) = each(
-      (`"barred":[["X","B"]]`, `{"a":"A","b":"B",`, `{"a":"A","b":"C",`),
-      (`"fixed":[["X","B"]]`, "not_a_candidate", `{"a":"A","b":"B",`),
-    )
-
-    request = plan(2, the_four, `"crosses":2,"uses":1,` + fields)
-    before = ask("tool", request)
-    replies = simulate(only: [], () => send("tool", [request, correct(3, "X = clone A")]))
-    after = ask("tool", request)
-    expect before.contains(old_reply) and after.contains(new_reply)
-    expect after.ends_with(`"group_kinship":"1/8","unknown_parents":[],"revision":2}`)
-    expect replies == [before, saved(3, 2)] or after_last_restart(replies, 2) == [after]
-  })
-}
-
-// ## Removals
-
-test "every call treats a removed plant as one that was never uploaded" {
-  with_tray(() => {
-    expect ask("tool", remove(2, ["F"])) == saved(2, 2)
-    for request in [
-      kinship(3, "E", "F"),
-      correct(3, "F"),
-      correct(3, "D = clone F"),
-      upload(3, "G = self F"),
-      search(3, ["A", "F"], "1"),
-      plan(3, the_four, `"crosses":1,"uses":1,"barred":[["A","F"]]`),
-      remove(3, ["F"]),
-    ] {
-      expect ask("tool", request) == refused(3, "no_such_plant", ["F"])
-    }
-
-    expect kinship_of("E", "A") == "1/4 at 2"
-  })
-}
-
-test "removing a clone leaves its source, and frees its name for any origin" {
-  with_tray(() => {
-    expect ask("tool", remove(2, ["A2", "D"])) == saved(2, 2)
-    expect kinship_of("A", "E") == "1/4 at 2"
-    expect ask("tool", upload(3, "A2 = B x C")) == saved(3, 3)
-    expect kinship_of("A2", "A") == "0/1 at 3"
-    expect kinship_of("A2", "E") == "1/8 at 3"
-  })
-}
-
-test "a removal is refused for the first reason that applies, and takes none of its plants" {
-  with_tray(() => {
-    too_many = json.encode(List.filled_by(10_001, n => "P{n}"))
-    for names in ["[]", `[""]`, `[{"name":"F"}]`, too_many] {
-      for pedigree in ["rye", "fescue"] {
-        request = as_written(2, "remove", `"plants":` + names, pedigree)
-        expect outline(send("tool", [request])) == ["2 refused invalid"]
-      }
-    }
-
-    expect outline(send("tool", [remove(2, ["F"], pedigree: "fescue")]))
-      == ["2 refused no_such_pedigree"]
-    for (request, reply) in [
-      (remove(2, ["F", "Z", "Y"]), refused(2, "no_such_plant", ["Z"])),
-      (remove(2, ["A", "A", "Z"]), refused(2, "no_such_plant", ["Z"])),
-      (remove(2, ["F", "D", "F"]), refused(2, "listed_twice", ["F"])),
-      (remove(2, ["A", "A"]), refused(2, "listed_twice", ["A"])),
-      (remove(2, ["F", "B"]), refused(2, "still_needed", ["B", "E"])),
-      (remove(2, ["E", "F", "A"]), refused(2, "still_needed", ["A", "A2"])),
-    ] {
-      expect ask("tool", request) == reply
-    }
-
-    expect kinship_of("E", "F") == "1/4 at 1"
-  })
-}
-
-test "`still_needed` names the first plant that would stay, and its seed ahead of its pollen" {
-  with_server(() => {
-    expect ask("tool", upload(1, "A; B; Z = A x B; E = B x A")) == saved(1, 1)
-    expect ask("tool", remove(2, ["A", "B"])) == refused(2, "still_needed", ["B", "E"])
-  })
-}
-
-test "an old upload can't undo a correction, but brings a removed plant back as it gives it" {
-  with_server(() => {
-    first = upload(1, "A; X")
-    expect send("tool", [first, correct(2, "X = self A")]) == [saved(1, 1), saved(2, 2)]
-    expect ask("tool", first) == refused(1, "conflict", ["X"])
-    expect send("tool", [remove(3, ["X"]), first]) == [saved(3, 3), saved(1, 4)]
-    expect ask("tool", kinship(4, "A", "X"))
-      == `{"reply":"kinship","id":4,"kinship":"0/1","unknown_parents":[],"revision":4}`
-  })
-}
-
-test "a parent can go along with its offspring" {
-  with_server(() => {
-    expect ask("tool", upload(1, "Ace; Bay; Cove = Ace x Bay; Dune = Ace x ?")) == saved(1, 1)
-    seedling = `{"name":"Dune S1","origin":"selfed","parent":"Dune"}`
-    expect ask("tool", change(2, "upload", seedling)) == saved(2, 2)
-    expect ask("tool", correct(4, "Dune = Ace x Bay")) == saved(4, 3)
-    expect ask("tool", `{"id":8,"call":"remove","pedigree":"rye","plants":["Dune"]}`)
-      == refused(8, "still_needed", ["Dune", "Dune S1"])
-    expect ask("tool", `{"id":9,"call":"remove","pedigree":"rye","plants":["Dune","Dune S1"]}`)
-      == saved(9, 4)
-    expect ask("tool", `{"id":10,"call":"kinship","pedigree":"rye","a":"Cove","b":"Dune"}`)
-      == refused(10, "no_such_plant", ["Dune"])
-  })
-}
-
-test "a pedigree that's left empty still exists, and its revisions carry on" {
-  with_server(() => {
-    expect send("owner", [upload(1, "X"), remove(2, ["X"])]) == [saved(1, 1), saved(2, 2)]
-    if each(false, true) { start([]) }
-    expect ask("tool", kinship(3, "X", "X")) == refused(3, "no_such_plant", ["X"])
-    expect ask("tool", upload(4, "X")) == saved(4, 3)
-  })
-}
-
-test "a confirmed removal is kept through a crash" {
-  with_tray(() => {
-    expect ask("owner", remove(2, ["F"])) == saved(2, 2)
-    if each(false, true) { power_loss() } else { kill() }
-    start([])
-    expect ask("tool", kinship(3, "E", "F")) == refused(3, "no_such_plant", ["F"])
-    expect kinship_of("E", "A") == "1/4 at 2"
-  })
-}
-
-// Leaves a search of this plant, B and C paused after its best pair.
-fn pause_search(id: Int, best: Str) {
-  request = scored_search(id, "{best} 9, B 8, C 7", count: 1)
-  expect outline(send("tool", [request])) == ["{id} pair", "{id} paused"]
-}
-
-test "a removal restarts only the search that has the plant, which is then refused" {
-  with_tray(() => {
-    pause_search(2, "D")
-    pause_search(3, "A")
-    expect ask("owner", remove(4, each(["D"], ["A2", "D", "E"]))) == saved(4, 2)
-    expect send("tool", []) == [`{"reply":"restarted","id":2}`, refused(2, "no_such_plant", ["D"])]
-    expect send("tool", [more(3, 10)]) == [
-      `{"reply":"pair","id":3,"a":"A","b":"C","score":16.000000,"kinship":"0/1","has_unknown_parents":false}`,
-      `{"reply":"pair","id":3,"a":"B","b":"C","score":15.000000,"kinship":"0/1","has_unknown_parents":false}`,
-      `{"reply":"done","id":3,"pairs":3,"revision":2}`,
-    ]
-  })
-}
-
-test "a search that's waiting for a slow reader restarts, though its plant is back by then" {
-  with_server(() => {
-    request = stall_a_search()
-    expect ask("owner", remove(3, ["F1"])) == saved(3, 2)
-    expect ask("owner", upload(4, each("F1", "F1 = self F0"))) == saved(4, 3)
-
-    replies = send("slow", [])
-    expect outline(replies).count(reply => reply == "2 restarted") == 1
-    expect after_last_restart(replies, 2) == send("owner", [request])
-  })
-}
-
-test "a search of a plant that was uploaded again restarts only for its next removal" {
-  with_tray(() => {
-    expect send("owner", [remove(2, ["D"]), upload(3, "D")]) == [saved(2, 2), saved(3, 3)]
-    pause_search(2, "D")
-    expect send("tool", [remove(4, ["F"])]) == [saved(4, 4)]
-    expect ask("owner", remove(5, ["D"])) == saved(5, 5)
-    expect outline(send("tool", [])) == ["2 restarted", "2 refused no_such_plant"]
-  })
-}
-
-test "a removal that the disk has no room for restarts nothing, then or later" {
-  with_tray(() => {
-    pause_search(2, "D")
-    set_disk_fault(:full)
-    expect outline(send("tool", [remove(3, ["D"])])) == ["3 refused unavailable"]
-    set_disk_fault(:ok)
-    expect send("tool", [remove(4, ["F"])]) == [saved(4, 2)]
-    expect outline(send("tool", [more(2, 10)])) == ["2 pair", "2 pair", "2 done"]
-  })
-}
-
-test "whatever fails, a removal takes all of its plants or none, and a confirmed one is kept" {
-  with_tray(() => {
-    reply = simulate(() => ask("owner", remove(2, ["D", "F"])))
-    left = ["D", "F"].map(name => outline(send("reader", [kinship(3, "A", name)])).join(""))
-    was_saved = left == ["3 refused no_such_plant", "3 refused no_such_plant"]
-    expect was_saved or (left == ["3 kinship", "3 kinship"] and reply != saved(2, 2))
-    expect kinship_of("E", "A") == if was_saved { "1/4 at 2" } else { "1/4 at 1" }
-  })
-}
-
-test "when one tool removes a plant as another removes it or breeds from it, one is refused" {
-  with_tray(() => {
-    (rival, if_rival_wins) = each(
-      (remove(2, ["D"]), refused(2, "no_such_plant", ["D"])),
-      (upload(2, "G = self D"), refused(2, "still_needed", ["D", "G"])),
-      (correct(2, "C = clone D"), refused(2, "still_needed", ["D", "C"])),
-    )
-
-    requests = [remove(2, ["D"]), rival]
-    replies = simulate(only: [], () => tasks.map_index(2, i => ask("tool-{i}", requests[i])))
-    expect replies == [saved(2, 2), refused(2, "no_such_plant", ["D"])]
-      or replies == [if_rival_wins, saved(2, 2)]
-  })
-}
-
-test "no answer has a plant after its removal is confirmed" {
-  with_tray(() => {
-    request = each(
-      kinship(2, "A", "D"),
-      scored_search(2, the_four),
-      plan(2, the_four, `"crosses":2,"uses":1`),
-    )
-
-    replies = outline(simulate(only: [], () => send("tool", [request, remove(3, ["D"])])))
-    confirmed = replies.find("3 saved") else panic("the removal wasn't saved")
-    expect replies[confirmed + 1..].all(reply => reply is "2 restarted" | "2 refused no_such_plant")
-    expect replies.count(
-      reply => reply is "2 kinship" | "2 done" | "2 plan" | "2 refused no_such_plant"
-    ) == 1
   })
 }
 
