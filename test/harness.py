@@ -1,14 +1,29 @@
-"""What the scripts here share: the built server, a client and some pedigrees. The test runner sets
-PROGRAM and PORT."""
+"""What the scripts in test/ and slow/ share: the built server, a client and some pedigrees.
+
+To run a script by hand, run `stet build` and then the script, from any folder. Any words after its
+name pick the checks that have one of them in their names. PROGRAM and PORT may be set, as the test
+runner does."""
 import concurrent.futures
 import contextlib
+import functools
 import json
 import os
+import pathlib
 import random
 import socket
 import subprocess
+import sys
+import tempfile
 
-PORT = int(os.environ["PORT"])
+
+def free_port():
+    with socket.create_server(("127.0.0.1", 0)) as listener:
+        return listener.getsockname()[1]
+
+
+PROJECT = pathlib.Path(__file__).resolve().parent.parent
+PROGRAM = os.path.abspath(os.environ.get("PROGRAM", PROJECT / "tmp/main"))
+PORT = int(os.environ.get("PORT") or free_port())
 MAX_PLANTS_IN_CHANGE = 10_000
 MAX_PLANTS_IN_PEDIGREE = 200_000
 MAX_CANDIDATES = 10_000
@@ -18,11 +33,49 @@ MAX_OPEN_KINSHIPS = 256
 MAX_RUNNING_KINSHIPS = 8
 LAST_REPLIES = {"kinship", "done", "plan", "canceled", "refused"}
 
+checks = []  # Each is a function and its arguments.
+
+
+def check(function):
+    """Marks a check that starts its own servers. It has a data folder to itself."""
+    checks.append((function, ()))
+
+
+def check_with_seeds(count):
+    """The same for a check that draws its input. It's run once with each seed."""
+    return lambda function: checks.extend((function, (seed,)) for seed in range(count))
+
+
+def check_on_a_new_server(**settings):
+    """Marks a check that's run on an empty server, which then has to shut down cleanly."""
+
+    def mark(function):
+        @functools.wraps(function)
+        def on_a_new_server():
+            with running_server(**settings) as server:
+                function()
+                shut_down(server)
+
+        check(on_a_new_server)
+
+    return mark
+
+
+def run_checks():
+    words = sys.argv[1:] or [""]
+    chosen = [each for each in checks if any(word in each[0].__name__ for word in words)]
+    assert chosen, "no check has any of those words in its name"
+    for function, arguments in chosen:
+        print(function.__name__, *arguments, flush=True)
+        with tempfile.TemporaryDirectory() as folder:
+            os.chdir(folder)
+            function(*arguments)
+
 
 @contextlib.contextmanager
-def running_server(call_memory=None, data=None, **settings):
-    command = [os.environ["PROGRAM"], "--port", str(PORT)]
-    command += ["--data", data] if data else []
+def running_server(call_memory=None, **settings):
+    """It's killed at the end of the block, and the check's next server starts from its data."""
+    command = [PROGRAM, "--port", str(PORT)]
     command += ["--call-memory", str(call_memory)] if call_memory else []
     server = subprocess.Popen(command, stdout=subprocess.PIPE, env={**os.environ, **settings})
     try:
@@ -31,6 +84,11 @@ def running_server(call_memory=None, data=None, **settings):
     finally:
         server.kill()
         server.wait()
+
+
+def shut_down(server):
+    server.terminate()
+    assert server.wait(30) == 0
 
 
 def ticks_used(server):

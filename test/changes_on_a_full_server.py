@@ -1,12 +1,13 @@
 #!/usr/bin/env python3
-"""Changes the built server when its memory is full. slow/full.py does so at a real size."""
+"""Changes the built server when its memory is full. slow/removals_on_a_full_server.py does so at
+a real size."""
 import collections
 import contextlib
 import itertools
 import random
 import time
 
-from harness import Client, founder, request_line, running_server, selfed
+from harness import Client, check_with_seeds, founder, request_line, run_checks, running_server, selfed
 
 SIZES = [50, 1000, 3000, 9998]  # An upload also lists two founders.
 ALWAYS_READ = 16 << 10  # A full server still has room for a line this long.
@@ -70,8 +71,10 @@ class Breeder:
                 self.change("remove", batch, None)
 
 
-def every_change_says_truly_whether_it_was_saved(seed, memory):
-    with running_server(data=f"data {seed}", STET_MEMORY=memory):
+@check_with_seeds(3)
+def every_change_says_truly_whether_it_was_saved(seed):
+    memory = ["32M", "48M", "96M"][seed]
+    with running_server(STET_MEMORY=memory):
         breeder = Breeder(seed)
         sizes = itertools.cycle(SIZES)
         while breeder.outcomes["unavailable"] + breeder.outcomes["server_full"] < 6:
@@ -79,7 +82,7 @@ def every_change_says_truly_whether_it_was_saved(seed, memory):
         for _ in range(30):
             breeder.change_at_random()
 
-    with running_server(data=f"data {seed}", STET_MEMORY=memory):
+    with running_server(STET_MEMORY=memory):
         breeder.reconnect()
         for _ in range(15):
             breeder.change_at_random()
@@ -88,5 +91,4 @@ def every_change_says_truly_whether_it_was_saved(seed, memory):
     assert breeder.outcomes["unavailable"], breeder.outcomes
 
 
-for seed, memory in enumerate(["32M", "48M", "96M"]):
-    every_change_says_truly_whether_it_was_saved(seed, memory)
+run_checks()

@@ -2,11 +2,12 @@
 """Runs the built server with too little memory for all that it's asked to do."""
 import random
 
-from harness import Client, at_once, population, running_server, scored
+from harness import Client, at_once, check_with_seeds, population, run_checks, running_server, scored
 
 WIDE = population([2000] * 10)
 
 
+@check_with_seeds(6)
 def a_call_is_answered_as_on_a_large_server_or_else_is_unavailable(seed):
     """That goes for `too_large` too, so it can't depend on the server's memory or on other calls."""
     rng = random.Random(seed)
@@ -20,6 +21,9 @@ def a_call_is_answered_as_on_a_large_server_or_else_is_unavailable(seed):
             ("plan", dict(candidates=candidates, below="1/8", crosses=50, uses=1)),
         ])
 
+    with running_server():
+        Client().upload("wide", WIDE)
+
     calls = [drawn_call() for _ in range(3)]
     with running_server(call_memory):
         expected = at_once("wide", calls)
@@ -31,8 +35,4 @@ def a_call_is_answered_as_on_a_large_server_or_else_is_unavailable(seed):
                 assert (end, pairs) == (right_end, all_pairs), (seed, end, right_end)
 
 
-with running_server():
-    Client().upload("wide", WIDE)
-
-for seed in range(6):
-    a_call_is_answered_as_on_a_large_server_or_else_is_unavailable(seed)
+run_checks()

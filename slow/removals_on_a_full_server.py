@@ -1,12 +1,11 @@
 #!/usr/bin/env python3
-"""Fills a server of 300 MB, which takes over a minute and 2 GB of disk. Run it in an empty folder,
-with PROGRAM and PORT set."""
+"""Fills a server of 300 MB and then removes plants, which takes over a minute and 2 GB of disk."""
 import itertools
 import pathlib
 import sys
 
 sys.path.append(str(pathlib.Path(__file__).parent.parent / "test"))
-from harness import MAX_PLANTS_IN_CHANGE, Client, founder, running_server
+from harness import MAX_PLANTS_IN_CHANGE, Client, check, founder, run_checks, running_server
 
 
 def names_in(batch):
@@ -23,7 +22,7 @@ def upload_until_unavailable():
             return
 
 
-def a_removal_says_whether_it_was_saved(batch):
+def remove_and_compare(batch):
     client, names = Client(), names_in(batch)
     reply = client.ask("remove", pedigree="0", plants=names)
     assert reply.get("reason") in [None, "unavailable", "server_full"], reply
@@ -34,9 +33,14 @@ def a_removal_says_whether_it_was_saved(batch):
         assert found.get("reason") == ("no_such_plant" if reply["reply"] == "saved" else None), found
 
 
-with running_server(STET_MEMORY="300M"):
-    upload_until_unavailable()
-    a_removal_says_whether_it_was_saved(0)
+@check
+def a_removal_says_whether_it_was_saved_before_and_after_a_restart():
+    with running_server(STET_MEMORY="300M"):
+        upload_until_unavailable()
+        remove_and_compare(0)
 
-with running_server(STET_MEMORY="300M"):
-    a_removal_says_whether_it_was_saved(1)
+    with running_server(STET_MEMORY="300M"):
+        remove_and_compare(1)
+
+
+run_checks()

@@ -1,15 +1,18 @@
 #!/usr/bin/env python3
-"""Gives the built server's searches and plans little memory. slow/wide.py has the full sizes."""
+"""Gives the built server's searches and plans little memory. slow/wide_pedigrees.py has the
+full sizes."""
 import itertools
 import random
 
 from harness import (
-    Client, population, renamed, running_server, scored, scored_at_random, selfed, ticks_used,
+    Client, check, check_with_seeds, population, renamed, run_checks, running_server, scored,
+    scored_at_random, selfed, ticks_used,
 )
 
 PLENTY = 4096
 
 
+@check
 def a_wide_search_and_plan_finish_in_64_mib():
     with running_server(call_memory=64):
         client, plants = Client(), population([500] * 13)
@@ -46,6 +49,7 @@ def least_memory_for(questions):
             return mebibytes
 
 
+@check_with_seeds(8)
 def a_call_whose_kinships_each_fit_gives_what_it_would_with_plenty(seed):
     pedigree, (plants, chosen) = f"fitting {seed}", drawn_populations(random.Random(seed))
     asked = dict(pedigree=pedigree, candidates=scored(chosen), below="1")
@@ -67,6 +71,7 @@ def a_call_whose_kinships_each_fit_gives_what_it_would_with_plenty(seed):
         assert found == expected, (seed, found[0][1], found[1])
 
 
+@check_with_seeds(3)
 def any_search_of_2250_plants_in_30_generations_is_as_fast_in_64_mib(seed):
     """That's a sixteenth of the pairs that 9,000 plants have, and of the default memory."""
     rng, pedigree = random.Random(seed), f"timed {seed}"
@@ -88,8 +93,4 @@ def any_search_of_2250_plants_in_30_generations_is_as_fast_in_64_mib(seed):
         assert ticks_used(server) <= allowed, seed
 
 
-a_wide_search_and_plan_finish_in_64_mib()
-for seed in range(8):
-    a_call_whose_kinships_each_fit_gives_what_it_would_with_plenty(seed)
-for seed in range(3):
-    any_search_of_2250_plants_in_30_generations_is_as_fast_in_64_mib(seed)
+run_checks()

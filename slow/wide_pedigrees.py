@@ -1,13 +1,14 @@
 #!/usr/bin/env python3
-"""Searches and plans of wide pedigrees at the default memory, which take minutes in all. Run it in
-an empty folder, with PROGRAM and PORT set."""
+"""Searches and plans of wide pedigrees at the default memory, which take minutes in all."""
 import contextlib
 import pathlib
 import sys
 import time
 
 sys.path.append(str(pathlib.Path(__file__).parent.parent / "test"))
-from harness import Client, population, renamed, running_server, scored, scored_at_random
+from harness import (
+    Client, check_on_a_new_server, population, renamed, run_checks, scored, scored_at_random,
+)
 
 
 def search(pedigree, candidates, below="1/8", **fields):
@@ -21,6 +22,7 @@ def planned(pedigree, plants, crosses):
     return dict(pedigree=pedigree, candidates=scored(plants), below="1/8", crosses=crosses, uses=2)
 
 
+@check_on_a_new_server()
 def fifteen_generations_of_two_thousand_are_searched_and_planned():
     plants = population([2000] * 15)
     Client().upload("fifteen", plants)
@@ -33,6 +35,7 @@ def fifteen_generations_of_two_thousand_are_searched_and_planned():
     assert (plan.get("missing"), plan.get("group_kinship")) == (0, "479696057/24159191040"), plan
 
 
+@check_on_a_new_server()
 def four_unrelated_populations_are_searched():
     populations = [renamed(population([1000] * 20), prefix) for prefix in "ABCD"]
     Client().upload("four", sum(populations, []))
@@ -41,6 +44,7 @@ def four_unrelated_populations_are_searched():
     assert sorted(pair["kinship"] for pair in pairs) == ["0/1"] * 24 + ["2275956135/274877906944"] * 4
 
 
+@check_on_a_new_server()
 def twelve_generations_of_two_thousand_take_under_a_minute():
     client, plants = Client(), population([2000] * 12)
     client.upload("twelve", plants)
@@ -65,6 +69,7 @@ def twelve_generations_of_two_thousand_take_under_a_minute():
     assert (ends[1]["missing"], ends[1]["group_kinship"]) == (0, "5440292447/1677721600000")
 
 
+@check_on_a_new_server()
 def thirty_generations_of_three_hundred_take_under_five_minutes():
     client, plants = Client(), population([300] * 30)
     client.upload("thirty", plants)
@@ -76,8 +81,4 @@ def thirty_generations_of_three_hundred_take_under_five_minutes():
     assert time.monotonic() - started < 300
 
 
-with running_server():
-    twelve_generations_of_two_thousand_take_under_a_minute()
-    fifteen_generations_of_two_thousand_are_searched_and_planned()
-    four_unrelated_populations_are_searched()
-    thirty_generations_of_three_hundred_take_under_five_minutes()
+run_checks()
