@@ -14,6 +14,7 @@ import socket
 import subprocess
 import sys
 import tempfile
+import time
 
 
 def free_port():
@@ -119,6 +120,12 @@ class Client:
     def ask(self, call, **fields):
         self.send(0, call, **fields)
         return self.receive()
+
+    def ask_within_ten_seconds(self, call, **fields):
+        started = time.monotonic()
+        reply = self.ask(call, **fields)
+        assert time.monotonic() - started < 10
+        return reply
 
     def receive_through(self, kind):
         replies = [self.receive()]

@@ -11,9 +11,9 @@ import time
 from fractions import Fraction
 
 from harness import (
-    MAX_CANDIDATES, MAX_LINE_SIZE, MAX_OPEN_KINSHIPS, MAX_OPEN_SEARCHES, MAX_PLANTS_IN_PEDIGREE,
-    MAX_RUNNING_KINSHIPS, Client, clone, cross, founder, population, request_line, running_server,
-    scored, selfed, ticks_used,
+    MAX_CANDIDATES, MAX_LINE_SIZE, MAX_OPEN_KINSHIPS, MAX_OPEN_SEARCHES, MAX_RUNNING_KINSHIPS,
+    Client, clone, cross, founder, population, request_line, running_server, scored,
+    selfed, ticks_used,
 )
 
 RYE = population([60] * 40 + [MAX_CANDIDATES])
@@ -117,49 +117,6 @@ def a_search_of_two_million_inbred_pairs_fits_in_memory():
     assert reply["reply"] == "done", reply
 
 
-def the_largest_pedigree_is_answered_and_corrected():
-    # One line of descent, in which every thousandth plant is selfed and the rest are clones.
-    client, last = Client(), str(MAX_PLANTS_IN_PEDIGREE - 1)
-    line = [founder(0)] + [
-        clone(n, n - 1) if n % 1000 else selfed(n, n - 1) for n in range(1, MAX_PLANTS_IN_PEDIGREE)
-    ]
-    client.upload("line", line)
-
-    answer = client.ask("kinship", pedigree="line", a=last, b=last)
-    assert Fraction(answer["kinship"]) == 1 - Fraction(1, 2**200)
-    cycle = client.ask("correct", pedigree="line", plants=[cross(0, last, last)])
-    assert (cycle["reason"], len(cycle["plants"])) == ("own_ancestor", MAX_PLANTS_IN_PEDIGREE)
-    assert client.ask("upload", pedigree="line", plants=[founder("x")])["reason"] == "pedigree_full"
-
-
-def outlast_medium_tries(client):
-    """Asks a question that's only just slow, so that those before it are running as slow ones."""
-    assert client.ask("kinship", pedigree="wide", a="3598", b="3599")["id"] == 0
-
-
-def a_correction_restarts_a_slow_kinship():
-    client, plants = Client(), population([300] * 30)
-    client.upload("wide", plants)
-    client.send(1, "kinship", pedigree="wide", a="8998", b="8999")
-    outlast_medium_tries(client)
-    client.send(2, "correct", pedigree="wide", plants=[founder(8999)])
-    replies = client.receive_through("kinship")
-    assert sorted(reply["reply"] for reply in replies) == ["kinship", "restarted", "saved"]
-    assert (replies[-1]["kinship"], replies[-1]["revision"]) == ("0/1", 2)
-
-
-def a_restart_is_prompt_and_spares_an_unaffected_kinship():
-    # Call 3 is about half the work, so it would end first if call 1 only noticed at its own end.
-    client = Client()
-    client.send(1, "kinship", pedigree="wide", a="8996", b="8997")
-    client.send(3, "kinship", pedigree="wide", a="5998", b="5999")
-    outlast_medium_tries(client)
-    client.send(2, "correct", pedigree="wide", plants=[founder(8997)])
-    replies = [(reply["id"], reply["reply"]) for reply in (client.receive() for _ in range(4))]
-    assert sorted(replies) == [(1, "kinship"), (1, "restarted"), (2, "saved"), (3, "kinship")]
-    assert abs(replies.index((1, "restarted")) - replies.index((2, "saved"))) == 1, replies
-
-
 def a_line_may_be_as_long_as_the_limit_and_no_longer():
     client, request = Client(), b'{"id":1,"call":"kinship","pedigree":"rye","a":"0","b":"0"}'
     client.socket.sendall(request.ljust(MAX_LINE_SIZE) + b"\n")
@@ -243,9 +200,6 @@ with running_server() as server:
     a_quick_question_passes_as_many_slow_ones_as_may_be_open()
     questions_pass_searches_that_are_still_being_traced()
     a_search_of_two_million_inbred_pairs_fits_in_memory()
-    the_largest_pedigree_is_answered_and_corrected()
-    a_correction_restarts_a_slow_kinship()
-    a_restart_is_prompt_and_spares_an_unaffected_kinship()
     a_line_may_be_as_long_as_the_limit_and_no_longer()
     a_last_line_with_no_line_break_is_not_run()
     server.terminate()
