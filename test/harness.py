@@ -215,3 +215,13 @@ def scored_at_random(plants):
 
 def renamed(plants, prefix):
     return [{k: v if k == "origin" else prefix + v for k, v in plant.items()} for plant in plants]
+
+
+# Forty narrow generations, and then as many plants as a search may have.
+RYE = population([60] * 40 + [MAX_CANDIDATES])
+
+
+def client_with_rye():
+    client = Client()
+    client.upload("rye", RYE)
+    return client

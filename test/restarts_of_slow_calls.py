@@ -1,6 +1,5 @@
 #!/usr/bin/env python3
 """Corrects and removes plants from under calls that take real time."""
-
 from harness import Client, check_on_a_new_server, founder, population, run_checks, scored
 
 WIDE = population([300] * 30)
