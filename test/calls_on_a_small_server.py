@@ -2,7 +2,9 @@
 """Runs the built server with too little memory for all that it's asked to do."""
 import random
 
-from harness import Client, at_once, check_with_seeds, population, run_checks, running_server, scored
+from harness import (
+    Client, at_once, check_with_seeds, population, run_checks, running_server, scored,
+)
 
 WIDE = population([2000] * 10)
 

@@ -7,7 +7,9 @@ import itertools
 import random
 import time
 
-from harness import Client, check_with_seeds, founder, request_line, run_checks, running_server, selfed
+from harness import (
+    Client, check_with_seeds, founder, request_line, run_checks, running_server, selfed,
+)
 
 SIZES = [50, 1000, 3000, 9998]  # An upload also lists two founders.
 ALWAYS_READ = 16 << 10  # A full server still has room for a line this long.

@@ -60,7 +60,8 @@ def the_largest_removal_is_checked_against_the_largest_pedigree():
     reply = client.ask_within_ten_seconds("remove", pedigree="long", plants=all_but_the_last)
     assert (reply["reason"], reply["plants"]) == ("still_needed", names[-2:])
     youngest = names[-MAX_PLANTS_IN_CHANGE:]
-    assert client.ask_within_ten_seconds("remove", pedigree="long", plants=youngest)["revision"] == 21
+    reply = client.ask_within_ten_seconds("remove", pedigree="long", plants=youngest)
+    assert reply["revision"] == 21
 
 
 run_checks()

@@ -3,16 +3,17 @@
 import concurrent.futures
 import itertools
 import random
-import time
 from fractions import Fraction
 
 from harness import (
-    MAX_CANDIDATES, Client, clone, cross, founder, population, running_server, scored, selfed,
+    MAX_CANDIDATES, Client, check_on_a_new_server, clone, cross, founder, population, run_checks,
+    scored, selfed,
 )
 
 WIDE = population([300] * 40)
 SLOW_PAIR = [plant["name"] for plant in WIDE[-2:]]
 BESIDE = [founder(name) for name in "ABCDX"] + [cross("E", "A", "B"), cross("V", "C", "D")]
+SIBLINGS = [cross(n, "A", "B") for n in range(MAX_CANDIDATES)]
 
 
 def slow_plan(pedigree, **fields):
@@ -23,7 +24,8 @@ def slow_plan(pedigree, **fields):
 
 
 def expect_silent_turns(client, pedigree):
-    """One search outlasts the plan's trace, and the plan has turns among the other's."""
+    """One search outlasts the plan's trace, and the plan has turns among the other's. The pedigree
+    has to have WIDE's plants."""
     for plants in [WIDE[-1:], WIDE[:300]]:
         reply = client.ask("search", pedigree=pedigree, candidates=scored(plants), below="0")
         assert reply["reply"] == "done", reply
@@ -35,6 +37,7 @@ def last_reply(client):
     return {**reply, "id": 0}
 
 
+@check_on_a_new_server()
 def a_plan_restarts_for_the_plants_that_it_names_and_their_ancestors_and_no_others():
     changes = [
         ("correct", selfed("E", "A"), False),
@@ -63,6 +66,7 @@ def a_plan_restarts_for_the_plants_that_it_names_and_their_ancestors_and_no_othe
         assert reply == owner.ask("plan", **plan) and reply["missing"] == missing, reply
 
 
+@check_on_a_new_server()
 def plans_that_race_with_corrections_from_several_tools_end_up_as_a_new_one_would():
     plan, clients = slow_plan("raced", barred=[["X", "D"]]), [Client() for _ in range(3)]
     for client in clients:
@@ -81,35 +85,34 @@ def plans_that_race_with_corrections_from_several_tools_end_up_as_a_new_one_woul
     assert [last_reply(client) for client in clients] == [expected] * 3
 
 
-def plan_within_ten_seconds(**plan):
-    started = time.monotonic()
-    reply = Client().ask("plan", **plan)
-    assert time.monotonic() - started < 10
-    crosses = [(int(pair["a"]), int(pair["b"]), pair["kinship"]) for pair in reply["crosses"]]
-    return crosses, reply["missing"], reply["group_kinship"]
+def summary(plan):
+    crosses = [(int(pair["a"]), int(pair["b"]), pair["kinship"]) for pair in plan["crosses"]]
+    return crosses, plan["missing"], plan["group_kinship"]
 
 
+@check_on_a_new_server()
 def the_most_crosses_are_chosen_from_the_most_candidates():
     Client().upload("founders", population([MAX_CANDIDATES]))
     candidates = [{"name": str(n), "score": MAX_CANDIDATES - n} for n in range(MAX_CANDIDATES)]
-    found = plan_within_ten_seconds(
-        pedigree="founders", candidates=candidates, below="1/8", crosses=1_000, uses=1
+    plan = Client().ask_within_ten_seconds(
+        "plan", pedigree="founders", candidates=candidates, below="1/8", crosses=1_000, uses=1
     )
-    assert found == ([(n, n + 1, "0/1") for n in range(0, 2_000, 2)], 0, "1/4000")
+    assert summary(plan) == ([(n, n + 1, "0/1") for n in range(0, 2_000, 2)], 0, "1/4000")
 
 
+@check_on_a_new_server()
 def a_full_family_ends_a_plan_soon():
-    siblings = [cross(n, "A", "B") for n in range(MAX_CANDIDATES)]
-    Client().upload("siblings", BESIDE + siblings)
-    candidates = [{"name": plant["name"], "score": 1} for plant in siblings]
+    Client().upload("siblings", BESIDE + SIBLINGS)
+    candidates = [{"name": plant["name"], "score": 1} for plant in SIBLINGS]
     for family_uses in [4, 5]:  # With 5, each plant still has a place, but no pair has two.
-        found = plan_within_ten_seconds(
-            pedigree="siblings", candidates=candidates, below="1/2", crosses=30, uses=1,
+        plan = Client().ask_within_ten_seconds(
+            "plan", pedigree="siblings", candidates=candidates, below="1/2", crosses=30, uses=1,
             family_uses=family_uses,
         )
-        assert found == ([(0, 1, "1/4"), (2, 3, "1/4")], 28, "5/16")
+        assert summary(plan) == ([(0, 1, "1/4"), (2, 3, "1/4")], 28, "5/16")
 
 
+@check_on_a_new_server()
 def the_largest_request_is_answered():
     def name(number):
         return str(number).zfill(100)
@@ -131,6 +134,7 @@ def the_largest_request_is_answered():
         assert [[pair["a"], pair["b"]] for pair in reply["crosses"]] == promised + rest
 
 
+@check_on_a_new_server()
 def a_deep_group_kinship_is_the_mean_of_what_questions_give():
     client, plants = Client(), population([20] * 60)
     client.upload("deep", plants)
@@ -145,24 +149,19 @@ def a_deep_group_kinship_is_the_mean_of_what_questions_give():
     assert plan["group_kinship"] == str(sum(kinships) / 14**2)
 
 
+@check_on_a_new_server()
 def questions_and_a_cancel_pass_a_plan_that_tries_every_pair():
-    client, candidates = Client(), scored(population([MAX_CANDIDATES]))
+    client, candidates = Client(), scored(SIBLINGS)
     clones = [clone("C0", "A")] + [clone(f"C{n + 1}", f"C{n}") for n in range(5_000)]
-    client.upload("siblings", clones)
+    client.upload("siblings", BESIDE + SIBLINGS + clones)
+    client.upload("wide", WIDE)
     plan = dict(pedigree="siblings", candidates=candidates, below="1/4", crosses=1, uses=1)
     client.send(1, "plan", **plan)
-    expect_silent_turns(client, "raced")
+    expect_silent_turns(client, "wide")
     for plant in ["A", "C5000"]:  # quick, and medium
         assert client.ask("kinship", pedigree="siblings", a=plant, b="B")["kinship"] == "0/1"
     client.send(1, "cancel")
     assert client.receive() == {"reply": "canceled", "id": 1}
 
 
-with running_server():
-    a_plan_restarts_for_the_plants_that_it_names_and_their_ancestors_and_no_others()
-    plans_that_race_with_corrections_from_several_tools_end_up_as_a_new_one_would()
-    the_most_crosses_are_chosen_from_the_most_candidates()
-    a_full_family_ends_a_plan_soon()
-    the_largest_request_is_answered()
-    a_deep_group_kinship_is_the_mean_of_what_questions_give()
-    questions_and_a_cancel_pass_a_plan_that_tries_every_pair()
+run_checks()

@@ -3,17 +3,28 @@
 import itertools
 
 from harness import (
-    MAX_PLANTS_IN_PEDIGREE, Client, clone, founder, population, request_line, running_server,
-    scored,
+    MAX_PLANTS_IN_PEDIGREE, Client, check_on_a_new_server, clone, founder, population, request_line,
+    run_checks, scored,
 )
 
 WIDE = population([200] * 25)
-EVERYDAY = population([50] * 15)
+EVERYDAY = population([50] * 15) + [founder("A"), founder("B")]
 LINE = [founder(0)] + [clone(n, n - 1) for n in range(1, MAX_PLANTS_IN_PEDIGREE)]
+PEDIGREES = {"wide": WIDE, "everyday": EVERYDAY, "line": LINE}
 
 SLOW = [{"pedigree": "wide", "a": str(n), "b": str(n + 1)} for n in range(4_920, 5_000, 2)]
 MEDIUM = {"pedigree": "everyday", "a": "748", "b": "749"}
 QUICK = {"pedigree": "everyday", "a": "A", "b": "B"}
+
+# With one core, a single slow trace leaves no helper thread free, whatever machine this is.
+check_on_one_core = check_on_a_new_server(STET_CORES="1")
+
+
+def client_with(*pedigrees):
+    client = Client()
+    for pedigree in pedigrees:
+        client.upload(pedigree, PEDIGREES[pedigree])
+    return client
 
 
 def kinship_lines(questions):
@@ -21,8 +32,9 @@ def kinship_lines(questions):
     return b"".join(request_line(id, "kinship", **fields) for id, fields in enumerate(questions))
 
 
+@check_on_one_core
 def a_medium_question_passes_slow_ones_and_a_quick_one_passes_both():
-    client, questions = Client(), SLOW + [MEDIUM, QUICK]
+    client, questions = client_with("wide", "everyday"), SLOW + [MEDIUM, QUICK]
     client.socket.sendall(kinship_lines(questions))
     replies = [client.receive() for _ in questions]
 
@@ -33,8 +45,9 @@ def a_medium_question_passes_slow_ones_and_a_quick_one_passes_both():
         assert {**reply, "id": 0} == client.ask("kinship", **questions[reply["id"]])
 
 
+@check_on_one_core
 def a_correction_reaches_a_medium_question_in_line_and_spares_the_slow_ones():
-    client = Client()
+    client = client_with("wide", "everyday")
     correction = request_line(41, "correct", pedigree="everyday", plants=[founder(749)])
     client.socket.sendall(kinship_lines(SLOW + [MEDIUM]) + correction)
     replies = []
@@ -50,6 +63,7 @@ def a_correction_reaches_a_medium_question_in_line_and_spares_the_slow_ones():
     client.close()
 
 
+@check_on_one_core
 def a_medium_question_of_any_kind_passes_slow_calls_of_any_kind():
     # A call may be slow for its arithmetic, or for the number of plants that it has to trace.
     slow_calls = [
@@ -64,7 +78,7 @@ def a_medium_question_of_any_kind_passes_slow_calls_of_any_kind():
         {"pedigree": "line", "a": "0", "b": "9999"},  # at the limit on plants
     ]
 
-    client, ahead = Client(), range(1, 13)
+    client, ahead = client_with("wide", "everyday", "line"), range(1, 13)
     for (call, slow), medium in itertools.product(slow_calls, medium_questions):
         requests = [request_line(id, call, **slow) for id in ahead]
         client.socket.sendall(b"".join(requests) + request_line(0, "kinship", **medium))
@@ -73,10 +87,11 @@ def a_medium_question_of_any_kind_passes_slow_calls_of_any_kind():
         assert passed >= 8, (call, slow["pedigree"], medium, passed)
 
 
+@check_on_one_core
 def a_correction_restarts_the_medium_tries_that_it_affects():
     # The first spends most of its try on arithmetic, and the second on its trace.
     for pedigree, a, spared, corrected in [("wide", 1997, 1998, 1999), ("line", 0, 9998, 9999)]:
-        client, plants = Client(), [corrected, spared] * 50
+        client, plants = client_with(pedigree), [corrected, spared] * 50
         questions = [{"pedigree": pedigree, "a": str(a), "b": str(b)} for b in plants]
         before = client.ask("kinship", **questions[1])["kinship"]
         correction = request_line(100, "correct", pedigree=pedigree, plants=[founder(corrected)])
@@ -91,12 +106,4 @@ def a_correction_restarts_the_medium_tries_that_it_affects():
                 assert (reply["kinship"], reply["revision"]) == (kinship, saved["revision"]), reply
 
 
-# With one core, a single slow trace leaves no helper thread free, whatever machine this is.
-with running_server(STET_CORES="1"):
-    Client().upload("wide", WIDE)
-    Client().upload("everyday", EVERYDAY + [founder("A"), founder("B")])
-    Client().upload("line", LINE)
-    a_medium_question_of_any_kind_passes_slow_calls_of_any_kind()
-    a_medium_question_passes_slow_ones_and_a_quick_one_passes_both()
-    a_correction_reaches_a_medium_question_in_line_and_spares_the_slow_ones()
-    a_correction_restarts_the_medium_tries_that_it_affects()
+run_checks()
