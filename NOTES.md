@@ -6,7 +6,7 @@ None.
 ## Rules that must always hold
 1. Every kinship, a plan's group kinship included, is the exact fraction that the pedigree gives, with selfing counted. It's the same in either direction.
 2. A clone gets the same answers as the plant that it was taken from.
-3. No plant is ever its own ancestor, and every parent that a record names is in its pedigree. A change that would break that is refused.
+3. No plant is ever its own ancestor, and every parent that a record names is in its pedigree. A change that would break that is refused, so a misspelled parent is never taken as unknown.
 4. A search offers every pair below my limit, once and best first, and no pair at or above it.
 5. An answer that rests on an unknown parent says so.
 6. Once a change is confirmed, it's kept, even after a crash, and no answer comes from the old records. So no kinship, pair, plan or `cannot_fix` rests on parentage that I've corrected, or on a plant that I've removed and not uploaded again. Only the calls that a change affects start again.
@@ -19,20 +19,15 @@ None.
 13. How much memory a call has never changes its pairs, their order or a kinship.
 
 ## Other rules
-- A `founder` is unrelated base stock, and isn't flagged. To have a plant flagged, upload it as a `cross` with no parents.
-- A pair's score is the sum of its two plants' scores.
-- Names are compared byte for byte, so "Ace" and "ace" are different plants.
-- A parent that's named has to be in the pedigree or in the same upload. A misspelled one is refused, and isn't taken as unknown.
+- Names are compared and sorted byte for byte, so "Ace" and "ace" are different plants. `unknown_parents` is in that order.
+- A `founder` isn't flagged. To have a plant flagged, upload it as a `cross` with no parents.
 - Two unknown parents are never the same plant, except that a selfed plant's one parent gave both of its gene copies.
-- An upload may repeat a recorded plant, but only with the same origin, so an old upload can't undo a correction.
+- An upload may repeat a recorded plant, but only with the same origin, so an old upload can't undo a correction. It does bring back any of its plants that were removed, with the origins that it gives.
 - A change that alters nothing keeps the revision, and restarts nothing. If two tools correct one plant, the later correction stands.
-- A correction affects a call if the plant is in that call's ancestry, even if the answer comes out the same.
+- A call restarts even if its answer comes out the same, as when a removed plant has been uploaded again by the time that the call looks.
 - A question that's waiting in line has begun nothing, so a correction or a removal doesn't restart it. It's answered, or refused, from the new records.
-- A removal is `still_needed` even if the parent that's needed is a clone, but only if no other reason applies. Of the plants that would stay and that name a removed one, it gives the first in byte order, and its seed ahead of its pollen.
-- A removal restarts a call that's working from the plant even if it has been uploaded again, with the same origin, by the time that the call looks.
-- Sending an old upload again brings back any of its plants that were removed, with the origins that it gives.
+- A removal is `still_needed` even if the parent that's needed is a clone. Of the plants that would stay and that name a removed one, it gives the first in byte order, and its seed ahead of its pollen.
 - A score that's over the limit or isn't a number refuses its search or plan as `invalid`. `detail` gives the first such candidate by its position from 0, as in `candidates[2].score`.
-- Clones enter a search once, under the name with the best score. A plant is never paired with itself or its clone.
 - Candidates whose scores round alike keep the order of the request. Pairs with equal totals go in the order of their better plants.
 - A plan's optional fields, and a candidate's own `uses`, may be null, which is the same as leaving them out.
 - A cross of two clones of one plant is in that plant's family once, as a selfed plant is. A plant isn't in its own family.
