@@ -4,7 +4,7 @@ import error
 import tasks
 import server/rules
 import ./plant { Name }
-import ./protocol { Upload, Correction, Removal }
+import ./protocol { Correction, Removal, Upload }
 import ./refusal { Refusal }
 import ./state { database, Revision, State }
 import ./stops

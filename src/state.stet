@@ -154,6 +154,7 @@ pub fn State.remove(edit self, pedigree: Name, names: [Name]) -> Revision fails 
   revision = @revision(pedigree) + 1
   @revisions.put(pedigree, revision)
   for at, name in names {
+    // The plants so far are gone and marked as removed, and no other row has changed.
     invariant every key: PlantKey {
       if key.0 == pedigree and names[..at].has(key.1) {
         @plants.row(key) is none and @removals.row(key) == revision
@@ -363,11 +364,11 @@ pub spec fn State.saved_revision(self, pedigree: Name) -> Revision {
   @revisions.row(pedigree) else 0
 }
 
-spec fn State.is_corrected_after(self, pedigree: Name, name: Name, since: Revision) -> Bool {
+pub spec fn State.is_corrected_after(self, pedigree: Name, name: Name, since: Revision) -> Bool {
   @plants.row((pedigree, name))?.corrected_at is some(revision) and revision > since
 }
 
-spec fn State.is_removed_after(self, pedigree: Name, name: Name, since: Revision) -> Bool {
+pub spec fn State.is_removed_after(self, pedigree: Name, name: Name, since: Revision) -> Bool {
   @removals.row((pedigree, name)) is some(revision) and revision > since
 }
 
