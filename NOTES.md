@@ -1,7 +1,7 @@
 # Notes
 
 ## Open questions
-None.
+- Should a nearly full server refuse a large correction before it tries to save it? Today the store may take one that leaves no memory for its reply, so the client gets `outcome_unknown`, or a reset connection. That fails test/changes_on_a_full_server.py in about one run in twenty on a busy machine. Refusing early should prevent it, but would also refuse some corrections that are saved today.
 
 ## Rules that must always hold
 1. Every kinship, a plan's group kinship included, is the exact fraction that the pedigree gives, with selfing counted. It's the same in either direction.

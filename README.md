@@ -202,7 +202,7 @@ A kinship's memory grows with the square of the number of ancestors in a generat
 When the whole server is short, which begins at three quarters of its limit, it answers `unavailable`, and you can try again later. There's no quota on the memory of all calls together.
 - A call that runs short while within its own limit is `unavailable`, even if it's alone. A search doesn't forget for the server's sake, so on a small server, set `--call-memory` lower too.
 - A paused search holds its memory, and can end as `unavailable`. Cancel one that you've finished with.
-- A change that runs short is `unavailable`, and its connection carries on. If the store had begun to take it, and its pedigree's revision has moved, as by another tool's change, it's `outcome_unknown`.
+- A change that runs short is `unavailable`, and its connection carries on. If the store had begun to take it, and its pedigree's revision has moved, as by another tool's change, it's `outcome_unknown`. Rarely, a large correction leaves no memory for its own reply, and gets `outcome_unknown` or a reset connection. It may then have been saved.
 - Even a removal can run short, and then a smaller one, a restart or a higher limit may help. Each removed name stays in memory until the server stops.
 - A line that there's no room even to read gets `closing` with `server_full`, and isn't run.
 
